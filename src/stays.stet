@@ -25,6 +25,23 @@ pub spec fn Stay.includes(self, day: Date) -> Bool {
     and (@ending is not some(end) or day.day_number() < end.date.day_number())
 }
 
+// Says whether the stay includes the last day of `year`.
+pub fn Stay.outlasts(self, year: Int) -> Bool {
+  claim every day: Date {
+    if day.year == year and day.month == 12 and day.day == 31 { result == @includes(day) }
+  }
+
+  @start.year <= year and (@ending is not some(end) or end.date.year > year)
+}
+
+pub fn Stay.starts_by(self, entrance: Entrance, year: Year) -> Bool {
+  @entrance == entrance and @start.year == year
+}
+
+pub fn Stay.ends_by(self, exit: Exit, year: Year) -> Bool {
+  @ending is some(end) and end.exit == exit and end.date.year == year
+}
+
 // Returns the age in whole years. A birthday on 29 February falls on 1 March in a common year.
 pub fn age_on(day: Date, born: Date) -> Int {
   is_before_birthday = day.month < born.month or (day.month == born.month and day.day < born.day)

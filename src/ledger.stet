@@ -1,0 +1,138 @@
+// Adds up stays into days lived, deaths and population changes, for each region and year.
+import time { Year }
+import ./balance { Balance }
+import ./stays { Piece, Stay, age_on }
+
+// Whole calendar years, including both ends.
+pub data Period { first: Year, last: Year } where first <= last
+
+// Time is kept in whole days, so that no sum is ever rounded.
+pub data Tally { days: Int = 0, deaths: Int = 0 }
+
+pub fn Tally.plus(self, other: Tally) -> Tally {
+  Tally { days: @days + other.days, deaths: @deaths + other.deaths }
+}
+
+// All that happened in one region in one year, or the sum of several of those.
+pub data Sheet { balance: Balance = Balance.new(), by_age: Map<Int, Tally> = Map() }
+
+pub fn Sheet.at_age(self, age: Int) -> Tally { @by_age.get(age) else Tally {} }
+
+fn Sheet.add_tally(edit self, age: Int, tally: Tally) {
+  edit total = @by_age.get_or_insert(age, Tally {})
+  total = total.plus(tally)
+}
+
+fn Sheet.add_piece(edit self, piece: Piece) {
+  if piece.days() > 0 { @add_tally(piece.age, Tally { days: piece.days() }) }
+}
+
+spec fn days_at_age(stay: Stay, year: Year, age: Int) -> Int {
+  (before, after) = stay.cut(year)
+  (if before.age == age { before.days() } else { 0 })
+    + if after.age == age { after.days() } else { 0 }
+}
+
+spec fn dies_at_age(stay: Stay, year: Year, age: Int) -> Bool {
+  stay.ending is some(end)
+    and end.exit == :death
+    and end.date.year == year
+    and age_on(end.date, stay.born) == age
+}
+
+// Says whether `after` is `before` with the stay's part of the year added exactly once.
+spec fn gains(before: Sheet, after: Sheet, stay: Stay, year: Year) -> Bool {
+  after.balance.is_sum(before.balance, Balance.of_stay(stay, year)) and every age: Int {
+    after.at_age(age).days == before.at_age(age).days + days_at_age(stay, year, age)
+      and after.at_age(age).deaths == before.at_age(age).deaths + Int(dies_at_age(stay, year, age))
+  }
+}
+
+fn Sheet.add_stay(edit self, stay: Stay, year: Year) {
+  claim gains(old self, self, stay, year)
+
+  @balance = @balance.plus(Balance.of_stay(stay, year))
+
+  (before_birthday, after_birthday) = stay.cut(year)
+  @add_piece(before_birthday)
+  @add_piece(after_birthday)
+
+  if stay.ending is some(end) and end.exit == :death and end.date.year == year {
+    @add_tally(age_on(end.date, stay.born), Tally { deaths: 1 })
+  }
+}
+
+fn Sheet.add_sheet(edit self, other: Sheet) {
+  @balance = @balance.plus(other.balance)
+  for age, tally in other.by_age { @add_tally(age, tally) }
+}
+
+pub type Ledger {
+  pub readonly period: Period,
+  sheets: Map<(Int, Int), Sheet>,  // The key is a region and a year.
+}
+  // Each year opens as the one before it closed.
+  claim every region: Size {
+    every year in @period.first..@period.last {
+      sheet_in(@sheets, region, year).balance.closing
+        == sheet_in(@sheets, region, year + 1).balance.opening
+    }
+  }
+
+spec fn sheet_in(sheets: Map<(Int, Int), Sheet>, region: Int, year: Int) -> Sheet {
+  sheets.get((region, year)) else Sheet {}
+}
+
+pub fn Ledger.new(period: Period) -> Ledger { Ledger { period, sheets: Map() } }
+
+pub fn Ledger.add(edit self, stay: Stay) {
+  // The stay is counted in every year of the period, in its own region and no other.
+  claim @period == old @period
+  claim every year in @period.first..=@period.last {
+    gains(
+      sheet_in(old @sheets, stay.region, year),
+      sheet_in(@sheets, stay.region, year),
+      stay,
+      year,
+    )
+  }
+
+  claim every region: Size, year: Year {
+    if region != stay.region {
+      identical(sheet_in(@sheets, region, year), sheet_in(old @sheets, region, year))
+    }
+  }
+
+  first = max(@period.first, stay.start.year)
+  last = if stay.ending is some(end) { min(@period.last, end.date.year) } else { @period.last }
+  for year in first..last + 1 {
+    invariant every done in first..year {
+      gains(
+        sheet_in(old @sheets, stay.region, done),
+        sheet_in(@sheets, stay.region, done),
+        stay,
+        done,
+      )
+    }
+
+    invariant every region: Size, other: Year {
+      if region != stay.region or not (first <= other < year) {
+        identical(sheet_in(@sheets, region, other), sheet_in(old @sheets, region, other))
+      }
+    }
+
+    @sheets.get_or_insert_by((stay.region, year), () => Sheet {}).add_stay(stay, year)
+  }
+}
+
+// Returns the sum of these regions' sheets for these years.
+pub fn Ledger.total(self, regions: [Size], years: Period) -> Sheet {
+  var total = Sheet {}
+  for region in regions {
+    for year in years.first..=years.last {
+      if @sheets.get((region, year)) is some(sheet) { total.add_sheet(sheet) }
+    }
+  }
+
+  total
+}
