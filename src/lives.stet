@@ -1,0 +1,143 @@
+// Turns one person's register entries into stays, and refuses entries that can't all be true.
+import time { Date }
+import ./stays { Ending, Entrance, Exit, Stay }
+
+// A region is its position in the register's list of regions.
+pub type Event =
+  | resident(region: Size)  // The person already lived there when the day began.
+  | birth(region: Size)
+  | immigration(region: Size)
+  | move(to: Size)
+  | emigration(from: Size?)
+  | death(region: Size?)
+
+pub data Entry { person: Size, line: Size, date: Date, event: Event, born: Date? = none }
+
+pub table Conflict   | message: Str {
+  no_beginning       | "no birth, immigration or resident entry comes before this one"
+  no_date_of_birth   | "a person's first entry needs the date of birth, in the born column"
+  not_yet_born       | "the person wasn't born yet"
+  two_dates_of_birth | "the person has two dates of birth"
+  not_first          | "this has to be the person's first entry"
+  already_resident   | "the person immigrates, but already lives in the country"
+  abroad             | "the person has emigrated, and hasn't come back"
+  wrong_region       | "the person lives in another region"
+  dead               | "the person has already died"
+}
+
+pub data Contradiction { line: Size, conflict: Conflict, previous_line: Size? }
+
+pub type Life {
+  pub readonly stays: List<Stay> = [],
+  pub readonly death: Date? = none,  // This includes a death abroad, which ends no stay.
+}
+  // Nobody lives in two places at once, and nothing follows a death.
+  claim every later in 0..@stays.size {
+    every earlier in 0..later {
+      @stays[earlier].ending is some(end)
+        and end.exit != :death
+        and end.date.day_number() <= @stays[later].start.day_number()
+    }
+  }
+  claim @death is not none or @stays.all(stay => stay.ending is not some(end) or end.exit != :death)
+
+// On one day, a birth comes first and a death last. Other entries keep the order that they came in.
+table rank(event: Event) -> Int {
+  :resident(_)                                  => 0
+  :birth(_)                                     => 1
+  :immigration(_) or :move(_) or :emigration(_) => 2
+  :death(_)                                     => 3
+}
+
+// Takes all of one person's entries, in any order of dates.
+pub fn Life.of(entries: [Entry]) -> Life {
+  in_order = entries.sorted_by(entry => (entry.date.day_number(), rank(entry.event)))
+  var life = Life {}, previous_line: Size? = none
+  for entry in in_order {
+    life.apply(entry) catch conflict {
+      fail Contradiction { line: entry.line, conflict, previous_line }
+    }
+
+    previous_line = entry.line
+  }
+
+  life
+}
+
+pub fn Life.died_abroad(self) -> Bool {
+  @death is not none and @stays.last()?.ending?.exit == :emigration
+}
+
+fn Life.apply(edit self, entry: Entry) {
+  if @death is not none { fail Conflict.dead }
+  latest = @stays.last() else {
+    @begin(first_stay(entry))
+    return
+  }
+
+  if entry.born is some(born) and born != latest.born { fail Conflict.two_dates_of_birth }
+  next = Stay { ..latest, start: entry.date, ending: none }
+  is_abroad = latest.ending is not none
+
+  match entry.event {
+    :resident(_) | :birth(_) => fail Conflict.not_first
+    :immigration(region) => {
+      if not is_abroad { fail Conflict.already_resident }
+      @begin(Stay { ..next, region, entrance: :immigration })
+    }
+    :move(region) => {
+      if is_abroad { fail Conflict.abroad }
+      if region == latest.region { return }  // A new address in the same region changes nothing.
+      @end(entry.date, :move, none)
+      @begin(Stay { ..next, region, entrance: :move })
+    }
+    :emigration(region) => @end(entry.date, :emigration, region)
+    :death(none) if is_abroad => @death = entry.date
+    :death(region) => @end(entry.date, :death, region)
+  }
+}
+
+fn first_stay(entry: Entry) -> Stay {
+  (region, entrance): (Size, Entrance) = match entry.event {
+    :birth(region) => (region, :birth)
+    :resident(region) | :immigration(region) => (region, :immigration)
+    :move(_) | :emigration(_) | :death(_) => fail Conflict.no_beginning
+  }
+
+  if entrance == :birth and entry.born is some(given) and given != entry.date {
+    fail Conflict.two_dates_of_birth
+  }
+
+  born = if entrance == :birth {
+    entry.date
+  } else {
+    entry.born else fail Conflict.no_date_of_birth
+  }
+
+  // A resident is taken to have arrived the day before, in a year that's never reported.
+  days_earlier = if entry.event is :resident(_) { 1 } else { 0 }
+  start = entry.date.plus_days(-days_earlier) else fail Conflict.not_yet_born
+  if start.day_number() < born.day_number() { fail Conflict.not_yet_born }
+
+  Stay { region, born, start, entrance, ending: none }
+}
+
+fn Life.begin(edit self, stay: Stay) {
+  require @death is none and stay.ending is none
+  require @stays.last() is not some(latest)
+    or (latest.ending is some(end) and end.date.day_number() <= stay.start.day_number())
+
+  @stays.push(stay)
+}
+
+// Ends the latest stay. `region` is where the entry says that the person lived, if it says.
+fn Life.end(edit self, date: Date, exit: Exit, region: Size?) {
+  require not @stays.is_empty()
+
+  edit latest = @stays[@stays.size - 1]
+  if latest.ending is not none { fail Conflict.abroad }
+  if region is some(given) and given != latest.region { fail Conflict.wrong_region }
+
+  latest.ending = Ending { date, exit }
+  if exit == :death { @death = date }
+}
