@@ -1,0 +1,202 @@
+// Reads a register's CSV file a line at a time, and gathers its entries by person.
+import csv
+import time { Date }
+import unicode
+import ./lives { Entry, Event, Life }
+
+pub const all_regions = "All regions"  // The name of the totals, which no region may have.
+
+// One mistake in an export can spoil millions of lines, so the rest are only counted.
+const max_listed_problems = 20
+
+// No message quotes a cell, since cells hold personal data.
+pub data Problem { line: Size, message: Text }
+
+// The failure for a file that has mistakes in it.
+pub data Problems { listed: List<Problem> = [], count: Int = 0 }
+
+fn Problems.add(edit self, line: Size, message: Str) {
+  @count += 1
+  if @listed.size < max_listed_problems { @listed.push(Problem { line, message }) }
+}
+
+type BadRow { message: Text }
+
+// Where each column is in a row.
+type Columns { person: Size, date: Size, event: Size, region: Size, born: Size?, count: Size }
+
+fn Columns.of_header(header: [Text]) -> Columns {
+  names = header.map(name => name.trim().lower_ascii())
+  Columns {
+    person: required_column(names, "person"),
+    date: required_column(names, "date"),
+    event: required_column(names, "event"),
+    region: required_column(names, "region"),
+    born: find_column(names, "born"),
+    count: names.size,
+  }
+}
+
+fn find_column(names: [Text], wanted: Str) -> Size? {
+  if names.count(name => name == wanted) > 1 {
+    fail BadRow { message: "the header has more than one {wanted} column" }
+  }
+
+  names.find_where(name => name == wanted)
+}
+
+fn required_column(names: [Text], wanted: Str) -> Size {
+  find_column(names, wanted) else fail BadRow { message: "the header has no {wanted} column" }
+}
+
+// Names that differ only in case, or in how an accent was typed, are the same region.
+pub type Regions {
+  pub readonly names: List<Text> = [],  // Each is as it was first written.
+  by_key: Map<Text, Size> = Map(),
+  by_spelling: Map<Text, Size> = Map(),  // This saves working out a key for every row.
+}
+
+pub fn Regions.find(self, name: Str) -> Size? { @by_key.get(unicode.name_key(name)) }
+
+// Returns none for a blank cell.
+fn Regions.find_or_add(edit self, cell: Str) -> Size? {
+  if @by_spelling.get(cell) is some(region) { return region }
+  key = unicode.name_key(cell)
+  if key.is_empty() { return none }
+  if key == unicode.name_key(all_regions) {
+    fail BadRow { message: "the name \"{all_regions}\" is kept for the totals" }
+  }
+
+  region = @by_key.get_or_insert(key, @names.size)
+  if region == @names.size { @names.push(unicode.trim(cell)) }
+  @by_spelling[cell] = region
+  region
+}
+
+pub fn Regions.sorted_by_name(self) -> List<Size> {
+  List
+    .filled_by(@names.size, region => Size(region))
+    .sorted_by(region => unicode.name_key(@names[region]))
+}
+
+fn parse_date(cell: Str, column: Str) -> Date {
+  Date.parse(cell.trim())
+    else fail BadRow { message: "the {column} column needs a real date, written as 2024-12-31" }
+}
+
+fn parse_event(cell: Str, region: Size?) -> Event {
+  match cell.trim().lower_ascii() {
+    "resident" => :resident(required_region(region))
+    "birth" => :birth(required_region(region))
+    "immigration" => :immigration(required_region(region))
+    "move" => :move(required_region(region))
+    "emigration" => :emigration(region)
+    "death" => :death(region)
+    else => fail BadRow {
+      message: "the event has to be resident, birth, immigration, move, emigration or death",
+    }
+  }
+}
+
+fn required_region(region: Size?) -> Size {
+  region else fail BadRow { message: "this event needs a region" }
+}
+
+// Turns rows into entries.
+type Parser {
+  columns: Columns? = none,  // This is none until the header has been read.
+  people: Map<Text, Size> = Map(),
+  regions: Regions = Regions {},
+  entries: List<Entry> = [],
+}
+
+fn Parser.add_row(edit self, row: [Text], line: Size) {
+  columns = @columns else {
+    @columns = Columns.of_header(row)
+    return
+  }
+
+  if row.size != columns.count {
+    fail BadRow {
+      message: "expected {columns.count} cells, as in the header, and found {row.size}",
+    }
+  }
+
+  id = row[columns.person].trim()
+  if id.is_empty() { fail BadRow { message: "the person column is blank" } }
+
+  date = parse_date(row[columns.date], "date")
+  event = parse_event(row[columns.event], @regions.find_or_add(row[columns.region]))
+  if event is :resident(_) and (date.month, date.day) != (1, 1) {
+    fail BadRow { message: "a resident entry has to be dated 1 January" }
+  }
+
+  born = if columns.born is some(at) and not row[at].is_blank() {
+    parse_date(row[at], "born")
+  } else {
+    none
+  }
+
+  person = @people.get_or_insert(id, @people.size)
+  @entries.push(Entry { person, line, date, event, born })
+}
+
+pub type Reader {
+  rows: csv.LineReader,
+  parser: Parser = Parser {},
+  problems: Problems = Problems {},
+}
+
+pub fn Reader.new() -> Reader { Reader { rows: csv.line_reader(',') } }
+
+pub fn Reader.add_line(edit self, line: [u8]) {
+  @handle(@rows.add_line(line))
+
+  // Without a header, no later row can be understood.
+  if @parser.columns is none and @problems.count > 0 { fail @problems }
+}
+
+fn Reader.handle(edit self, result: csv.LineResult) {
+  match result {
+    :need_input => {}
+    :invalid(kind) => @problems.add(@rows.error_line(), "{kind.message()}")
+    :row => @parser.add_row(@rows.row, @rows.line) catch e { @problems.add(@rows.line, e.message) }
+  }
+}
+
+pub fn Reader.finish(take self) -> Register {
+  @handle(@rows.end())
+  if @problems.count == 0 and @parser.entries.is_empty() {
+    @problems.add(1, "the file has no entries")
+  }
+
+  if @problems.count > 0 { fail @problems }
+
+  var entries = take @parser.entries
+  entries.sort_by_int(entry => entry.person)
+  Register { regions: take @parser.regions, entries }
+}
+
+// A person's entries are next to each other, in the order of their lines. There's at least one.
+pub type Register { pub readonly regions: Regions, pub readonly entries: List<Entry> }
+
+// Visits every life that makes sense, and then fails if any didn't.
+pub fn Register.each_life(self, visit: fn(Life)) {
+  var problems = Problems {}
+  for entries in @entries.chunks_by(entry => entry.person) {
+    life = Life.of(entries) catch e {
+      context = if e.previous_line is some(line) {
+        " (the entry before is on line {line})"
+      } else {
+        ""
+      }
+
+      problems.add(e.line, "{e.conflict.message}{context}")
+      continue
+    }
+
+    visit(life)
+  }
+
+  if problems.count > 0 { fail problems }
+}

@@ -1,0 +1,94 @@
+import ./helpers { date }
+
+const header = "person,date,event,region,born\n"
+
+fn read(text: Str) -> Register {
+  var reader = Reader.new()
+  for line in text.lines() { reader.add_line(line) }
+  reader.finish()
+}
+
+fn problems_in(text: Str) -> List<Text> {
+  read(text).each_life(_ => {}) catch e {
+    return e.listed.map(problem => "{problem.line}: {problem.message}")
+  }
+
+  []
+}
+
+test "columns are found by name, and entries are gathered by person" {
+  register = read("""
+    Event, Region ,note,date,person
+    birth,"Nord, övre",x,2020-01-02,a
+
+    birth,Syd,"two
+    lines",2020-01-03,b
+    Death ,,, 2021-01-02, a
+    """)
+  expect register.regions.names == ["Nord, övre", "Syd"]
+  expect register.entries == [
+    Entry { person: 0, line: 2, date: date("2020-01-02"), event: :birth(0) },
+    Entry { person: 0, line: 6, date: date("2021-01-02"), event: :death(none) },
+    Entry { person: 1, line: 4, date: date("2020-01-03"), event: :birth(1) },
+  ]
+}
+
+test "spellings of one name are one region" {
+  var regions = Regions {}
+  expect ["Skåne", " SKÅNE ", "Ska\u{30a}ne", "blekinge", " "].map(
+    name => regions.find_or_add(name)
+  ) == [some(0), some(0), some(0), some(1), none]
+  expect regions.find("skåne") == 0
+  expect regions.find("Skane") is none
+  expect regions.sorted_by_name() == [1, 0]
+}
+
+test "a file needs a header and an entry" {
+  expect problems_in(each("", header)) == ["1: the file has no entries"]
+  expect problems_in("a,2020-01-01,birth,X\nb,2020-01-01,birth,X")
+    == ["1: the header has no person column"]
+  expect problems_in("person,date,event,region,Date")
+    == ["1: the header has more than one date column"]
+}
+
+test "every bad row is reported" {
+  rows = """
+    a,2021-02-29,birth,X,
+    b,2021-01-01,wedding,X,
+    c,2021-01-01,move,,
+     ,2021-01-01,birth,X,
+    e,2021-01-02,resident,X,1950-01-01
+    f,2021-01-01,resident,X,1950
+    g,2021-01-01,birth,X
+    h,2021-01-01,birth,all regions,
+    i,2021-01-01,birth,"X,
+    """
+  expect problems_in(header + rows) == [
+    "2: the date column needs a real date, written as 2024-12-31",
+    "3: the event has to be resident, birth, immigration, move, emigration or death",
+    "4: this event needs a region",
+    "5: the person column is blank",
+    "6: a resident entry has to be dated 1 January",
+    "7: the born column needs a real date, written as 2024-12-31",
+    "8: expected 5 cells, as in the header, and found 4",
+    "9: the name \"All regions\" is kept for the totals",
+    "10: a quote isn't closed",
+  ]
+}
+
+test "each person's first contradiction is reported" {
+  rows = "a,2022-01-01,move,Y,\nb,2020-01-01,death,,\na,2020-01-01,birth,X,\na,2021-01-01,death,X,"
+  expect problems_in(header + rows) == [
+    "2: the person has already died (the entry before is on line 5)",
+    "3: no birth, immigration or resident entry comes before this one",
+  ]
+}
+
+test "problems past the twentieth are only counted" {
+  _ = read(header + "x\n".repeat(25)) catch e {
+    expect (e.listed.size, e.count) == (20, 25)
+    return
+  }
+
+  expect false
+}
