@@ -6,6 +6,16 @@ import ./stays { Piece, Stay, age_on }
 // Whole calendar years, including both ends.
 pub data Period { first: Year, last: Year } where first <= last
 
+pub Period is Shown {
+  fn text(self) -> Text {
+    if @first == @last { "{@first}" } else { "{@first} to {@last}" }
+  }
+}
+
+pub fn Period.each_year(self) -> List<Period> {
+  List.filled_by(@last - @first + 1, i => Period { first: @first + i, last: @first + i })
+}
+
 // Time is kept in whole days, so that no sum is ever rounded.
 pub data Tally { days: Int = 0, deaths: Int = 0 }
 
