@@ -19,6 +19,13 @@ pub fn Period.each_year(self) -> List<Period> {
 // Time is kept in whole days, so that no sum is ever rounded.
 pub data Tally { days: Int = 0, deaths: Int = 0 }
 
+pub fn Tally.years(self) -> F64 { F64(@days) / 365.25 }
+
+// Returns the deaths for each year lived, or none if no time was lived.
+pub fn Tally.rate(self) -> F64? {
+  if @days > 0 { F64(@deaths) / @years() } else { none }
+}
+
 pub fn Tally.plus(self, other: Tally) -> Tally {
   Tally { days: @days + other.days, deaths: @deaths + other.deaths }
 }

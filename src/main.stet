@@ -13,6 +13,8 @@ import ./tables { Table }
 // input.
 type Command =
   | changes(file: cli.FileOrDash, Options)  // print each year's population changes
+  // print the time lived and deaths at each age, in each year
+  | lived(file: cli.FileOrDash, Options)
 
 data Options {
   from: Year?,         // the first year, if not the first in the file
@@ -42,6 +44,7 @@ fn print_report(file: cli.FileOrDash, options: Options, report: fn(Study) -> Tab
 fn run(command: Command) {
   match command {
     :changes(file, options) => print_report(file, options, study => reports.changes(study))
+    :lived(file, options) => print_report(file, options, study => reports.lived(study))
   }
 }
 

@@ -68,3 +68,22 @@ test "a file with mistakes ends with 1, and prints no table" with scenarios {
       .ends_with("lifetables: and 2 more problems\n")
   })
 }
+
+test "lived cuts each life at birthdays, new years and moves" with scenarios {
+  with_tool(() => {
+    expect run_command("lived small.csv --region Söder") == printed("""
+      Time lived, 2020 to 2021
+
+      Region  Year  Age  Days lived  Years lived  Deaths  Death rate
+      Söder   2020   19          59        0.162       0         0.0
+      Söder   2020   20         307        0.841       0         0.0
+      Söder   2020   80          92        0.252       0         0.0
+      Söder   2021   20          59        0.162       0         0.0
+      Söder   2021   21           1        0.003       0         0.0
+      Söder   2021   80         181        0.496       0         0.0
+      Söder   2021   81         154        0.422       1   237,175.3
+
+      Rates are deaths per 100,000 years lived.
+      """)
+  })
+}
