@@ -3,8 +3,10 @@ import cli
 import io
 import system
 import time { Year }
+import ./ledger { Period }
 import ./register { Problems, Reader, Register }
 import ./reports
+import ./sample
 import ./study { BadRequest, Request, Study }
 import ./tables { Table }
 
@@ -15,6 +17,7 @@ type Command =
   | changes(file: cli.FileOrDash, Options)  // print each year's population changes
   // print the time lived and deaths at each age, in each year
   | lived(file: cli.FileOrDash, Options)
+  | sample(SampleOptions)  // print a made-up register
 
 data Options {
   from: Year?,         // the first year, if not the first in the file
@@ -23,7 +26,17 @@ data Options {
   csv: Bool,           // print CSV
 }
 
+type People = Size where it >= 1
+
+data SampleOptions {
+  people: People = 200_000,       // the opening population
+  from: sample.FirstYear = 2020,  // the first year
+  to: Year = 2024,                // the last year
+  seed: Int = 1,                  // the same seed makes the same register
+} where from <= to, "--from is after --to"
+
 Command is cli.Cli
+SampleOptions is cli.Cli { from as "--from YEAR", to as "--to YEAR" }
 
 Options is cli.Cli {
   from as "--from YEAR", to as "--to YEAR", region as "--region NAME"
@@ -41,10 +54,16 @@ fn print_report(file: cli.FileOrDash, options: Options, report: fn(Study) -> Tab
   io.with_stdout(add => add(if options.csv { table.to_csv() } else { table.to_text() }))
 }
 
+fn print_sample(options: SampleOptions) {
+  years = Period { first: options.from, last: options.to }
+  io.with_stdout(add => sample.generate(options.people, years, options.seed, add))
+}
+
 fn run(command: Command) {
   match command {
     :changes(file, options) => print_report(file, options, study => reports.changes(study))
     :lived(file, options) => print_report(file, options, study => reports.lived(study))
+    :sample(options) => print_sample(options)
   }
 }
 

@@ -87,3 +87,21 @@ test "lived cuts each life at birthdays, new years and moves" with scenarios {
       """)
   })
 }
+
+test "a made-up register is valid, and its seed repeats it" with scenarios {
+  years = each("", "--from 101 --to 102", "--from 9990 --to 9999")
+  with_tool(() => {
+    register = run_command("sample --people 500 {years}").stdout
+    expect run_command("sample --people 500 {years}").stdout == register
+    expect run_command("sample --people 500 --seed 2 {years}").stdout != register
+
+    result = run_command("changes - --csv", input: register)
+    expect result.exit_code == 0
+    expect result.stdout.lines()
+        .first_where(row => row.starts_with("All regions"))
+        ?.split(',')
+        .get(2)
+      == "500"
+    expect run_command("sample --from 2025 --to 2024").exit_code == 2
+  })
+}
