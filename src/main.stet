@@ -3,6 +3,7 @@ import cli
 import io
 import system
 import time { Year }
+import ./bands { AtLeastOne, Minimum }
 import ./ledger { Period }
 import ./register { Problems, Reader, Register }
 import ./reports
@@ -17,13 +18,27 @@ type Command =
   | changes(file: cli.FileOrDash, Options)  // print each year's population changes
   // print the time lived and deaths at each age, in each year
   | lived(file: cli.FileOrDash, Options)
-  | sample(SampleOptions)  // print a made-up register
+  | table(file: cli.FileOrDash, Options, MethodOptions)  // print each region's life table
+  | sample(SampleOptions)                                // print a made-up register
 
 data Options {
   from: Year?,         // the first year, if not the first in the file
   to: Year?,           // the last year, if not the last in the file
   region: List<Text>,  // print only this region
   csv: Bool,           // print CSV
+}
+
+data MethodOptions {
+  each_year: Bool,              // take each year by itself, and not the years together
+  min_deaths: AtLeastOne = 10,  // widen an age band that has fewer deaths
+  min_years: AtLeastOne = 20,   // widen an age band that has fewer years lived
+}
+
+fn MethodOptions.method(self) -> reports.Method {
+  reports.Method {
+    minimum: Minimum { deaths: @min_deaths, years: @min_years },
+    is_yearly: @each_year,
+  }
 }
 
 type People = Size where it >= 1
@@ -63,6 +78,8 @@ fn run(command: Command) {
   match command {
     :changes(file, options) => print_report(file, options, study => reports.changes(study))
     :lived(file, options) => print_report(file, options, study => reports.lived(study))
+    :table(file, options, method) =>
+      print_report(file, options, study => reports.life_tables(study, method.method()))
     :sample(options) => print_sample(options)
   }
 }

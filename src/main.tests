@@ -12,8 +12,28 @@ const small = """
   ann,2021-12-02,death,Söder,
   """
 
+// Norr has one resident of each age up to 99, and Söder one of every other age. Four die in each.
+// The figures that the tests expect were worked out by a separate program.
+fn two_regions() -> Text {
+  var text = "person,date,event,region,born\n"
+  for (region, step, dying) in [("Norr", 1, [60, 80, 81, 97]), ("Söder", 2, [30, 72, 90, 92])] {
+    for age in 0..100 {
+      if age % step != 0 { continue }
+      text.add("{region}{age},2020-01-01,resident,{region},{2019 - age}-07-01\n")
+      if dying.has(age) { text.add("{region}{age},2020-12-15,death,,\n") }
+    }
+  }
+
+  text
+}
+
 fn with_tool(scene: fn()) {
-  scenarios.run(main, autostart: false, files: [("small.csv", small)], scene)
+  scenarios.run(
+    main,
+    autostart: false,
+    files: [("small.csv", small), ("two.csv", two_regions())],
+    scene,
+  )
 }
 
 fn printed(lines: Str) -> CommandResult { CommandResult { stdout: "{lines}\n" } }
@@ -103,5 +123,38 @@ test "a made-up register is valid, and its seed repeats it" with scenarios {
         .get(2)
       == "500"
     expect run_command("sample --from 2025 --to 2024").exit_code == 2
+  })
+}
+
+test "table prints a life table, and marks its widened bands" with scenarios {
+  with_tool(() => {
+    expect run_command("table two.csv --min-deaths 1 --min-years 1 --region Norr --csv")
+      == printed("""
+        region,period,ages,years_lived,deaths,death_rate,risk_of_dying,survivors,life_expectancy,life_expectancy_margin,note
+        Norr,2020,0 to 64,64.6,1,1548.4,0.63432,100000,46.18,42.11,widened
+        Norr,2020,65 to 84,19.9,2,10026.1,0.86579,36568,12.22,14.17,widened
+        Norr,2020,85+,15.5,1,6456.6,1.00000,4908,15.67,31.40,widened
+        """)
+
+    // The last band of all regions together is a standard one.
+    expect run_command("table two.csv --min-deaths 1 --min-years 1 --csv").stdout
+      .ends_with("\nAll regions,2020,95+,8.0,1,12538.6,1.00000,925,7.98,15.63,\n")
+  })
+}
+
+test "table says why there's no life table" with scenarios {
+  with_tool(() => {
+    expect run_command("table small.csv --region Norr --each-year") == printed("""
+      Life tables, 2020 to 2021
+
+      Region  Period  Ages  Years lived  Deaths  Death rate  Risk  Survivors  Life expectancy  ±  Note
+      Norr    2020    0+            0.8       0         0.0                                       widened, and no life table: too little data
+      Norr    2021    0+            1.9       0         0.0                                       widened, and no life table: too little data
+
+      Rates are deaths per 100,000 years lived. ± gives a 95% confidence interval.
+      Age bands are widened until each has at least 10 deaths and 20 years lived.
+      Risk is the chance of dying within the band. Survivors, of 100,000 born, and life expectancy are at its start.
+      """)
+    expect run_command("table small.csv --min-deaths 0").exit_code == 2
   })
 }

@@ -1,4 +1,7 @@
 // The tables that the commands print.
+import ./bands { Band, Minimum, total, widen }
+import ./ledger { Period, Tally }
+import ./mortality { Estimate, Gap, Mortality }
 import ./study { Study }
 import ./tables { Column, Table }
 
@@ -7,8 +10,13 @@ const year_column = Column { heading: "Year", name: "year", kind: :label }
 const deaths_column = Column { heading: "Deaths", name: "deaths" }
 const years_lived_column = Column { heading: "Years lived", name: "years_lived" }
 const rate_column = Column { heading: "Death rate", name: "death_rate" }
+const period_column = Column { heading: "Period", name: "period", kind: :label }
+const expectancy_column = Column { heading: "Life expectancy", name: "life_expectancy" }
+const expectancy_margin_column = Column { heading: "±", name: "life_expectancy_margin" }
+const note_column = Column { heading: "Note", name: "note", kind: :label }
 
 const rate_footnote = "Rates are deaths per 100,000 years lived."
+const margin_footnote = "± gives a 95% confidence interval."
 
 // A figure that can't be worked out is left blank.
 fn format_rate(rate: F64?) -> Text { rate.map(value => (value * 100_000.0).to_fixed(1)) else "" }
@@ -79,4 +87,94 @@ pub fn lived(study: Study) -> Table {
   }
 
   Table { title: "Time lived, {study.period()}", columns, rows, footnotes: [rate_footnote] }
+}
+
+pub data Method { minimum: Minimum, is_yearly: Bool }
+
+fn Method.periods(self, study: Study) -> List<Period> {
+  if @is_yearly { study.period().each_year() } else { [study.period()] }
+}
+
+fn Method.footnotes(self) -> List<Text> {
+  deaths = @minimum.deaths.with_noun("death", "deaths")
+  years = @minimum.years.with_noun("year", "years")
+  [
+    "{rate_footnote} {margin_footnote}",
+    "Age bands are widened until each has at least {deaths} and {years} lived.",
+  ]
+}
+
+// One area in one period. `reference` is all regions together in that period.
+type Subject { name: Text, period: Period, groups: List<Tally>, reference: List<Tally> }
+
+fn subjects(study: Study, method: Method) -> List<Subject> {
+  periods = method.periods(study)
+  references = periods.map(period => study.age_groups(study.everywhere, period))
+  var found = List<Subject>()
+  for area in study.areas {
+    for i, period in periods {
+      groups = study.age_groups(area, period)
+      found.push(Subject { name: area.name, period, groups, reference: references[i] })
+    }
+  }
+
+  found
+}
+
+fn expectancy_cells(expectancy: Estimate) -> List<Text> {
+  [expectancy.value.to_fixed(2), expectancy.margin().to_fixed(2)]
+}
+
+fn tally_cells(tally: Tally) -> List<Text> {
+  [tally.years().to_fixed(1), "{tally.deaths}", format_rate(tally.rate())]
+}
+
+pub fn life_tables(study: Study, method: Method) -> Table {
+  columns: List<Column> = [
+    region_column,
+    period_column,
+    Column { heading: "Ages", name: "ages", kind: :label },
+    years_lived_column,
+    deaths_column,
+    rate_column,
+    Column { heading: "Risk", name: "risk_of_dying" },
+    Column { heading: "Survivors", name: "survivors" },
+    expectancy_column,
+    expectancy_margin_column,
+    note_column,
+  ]
+
+  rows = subjects(study, method).flat_map(subject => life_table_rows(subject, method.minimum))
+  footnotes = method.footnotes() + [
+    "Risk is the chance of dying within the band. Survivors, of 100,000 born, and life expectancy are at its start.",
+  ]
+  Table { title: "Life tables, {study.period()}", columns, rows, footnotes }
+}
+
+fn life_table_rows(subject: Subject, minimum: Minimum) -> List<List<Text>> {
+  bands = widen(subject.groups, minimum)
+  mortality = Mortality.of(subject.groups, subject.reference, minimum) catch gap {
+    return bands.map(band => life_table_row(subject, band, ["", "", "", ""], gap))
+  }
+
+  var rows = List<List<Text>>(), survivors = 100_000.0
+  for i, life in mortality.life_table() {
+    figures =
+      [(1.0 - life.survival).to_fixed(5), survivors.to_fixed(0)] + expectancy_cells(life.expectancy)
+    rows.push(life_table_row(subject, bands[i], figures, none))
+    survivors *= life.survival
+  }
+
+  rows
+}
+
+fn life_table_row(subject: Subject, band: Band, figures: [Text], gap: Gap?) -> List<Text> {
+  var notes = List<Text>()
+  if band.is_widened() { notes.push("widened") }
+  if gap is some(reason) { notes.push("no life table: {reason}") }
+
+  [subject.name, "{subject.period}", "{band}"]
+    + tally_cells(total(subject.groups[band.first..band.end]))
+    + figures
+    + [notes.join(", and ")]
 }

@@ -1,6 +1,7 @@
 // Settles which years and regions the user asked about, and counts the register for them.
 import time { Year }
-import ./ledger { Ledger, Period, Sheet }
+import ./bands { by_group }
+import ./ledger { Ledger, Period, Sheet, Tally }
 import ./register { Regions, Register, all_regions }
 
 // An empty list of regions means all of them.
@@ -11,18 +12,23 @@ pub data BadRequest { message: Text }
 // A region, or all of them together.
 pub data Area { name: Text, regions: List<Size> }
 
-pub type Study { pub readonly areas: List<Area>, ledger: Ledger }
+pub type Study { pub readonly areas: List<Area>, pub readonly everywhere: Area, ledger: Ledger }
 
 pub fn Study.of(register: Register, request: Request) -> Study {
-  areas = choose_areas(register.regions, request.regions)
+  everywhere = Area { name: all_regions, regions: register.regions.sorted_by_name() }
+  areas = choose_areas(register.regions, everywhere, request.regions)
   var ledger = Ledger.new(choose_period(register, request))
   register.each_life(life => for stay in life.stays { ledger.add(stay) })
-  Study { areas, ledger }
+  Study { areas, everywhere, ledger }
 }
 
 pub fn Study.period(self) -> Period { @ledger.period }
 
 pub fn Study.sheet(self, area: Area, years: Period) -> Sheet { @ledger.total(area.regions, years) }
+
+pub fn Study.age_groups(self, area: Area, years: Period) -> List<Tally> {
+  by_group(@sheet(area, years))
+}
 
 fn choose_period(register: Register, request: Request) -> Period {
   years = register.entries.map(entry => entry.date.year)
@@ -47,18 +53,13 @@ fn choose_period(register: Register, request: Request) -> Period {
   Period { first, last }
 }
 
-fn choose_areas(regions: Regions, wanted: [Text]) -> List<Area> {
-  in_order = regions.sorted_by_name()
+fn choose_areas(regions: Regions, everywhere: Area, wanted: [Text]) -> List<Area> {
   if wanted.is_empty() {
-    return in_order.map(region => area_of(regions, region))
-      + [Area { name: all_regions, regions: in_order }]
+    return everywhere.regions.map(region => area_of(regions, region)) + [everywhere]
   }
 
   wanted.map(name => {
-    if name.equals_no_case_ascii(all_regions) {
-      return Area { name: all_regions, regions: in_order }
-    }
-
+    if name.equals_no_case_ascii(everywhere.name) { return everywhere }
     region = regions.find(name)
       else fail BadRequest { message: "the file has no region called {name}" }
     area_of(regions, region)

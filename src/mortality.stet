@@ -1,0 +1,138 @@
+// Works out life expectancy and adjusted death rates from an area's deaths and time lived.
+//
+// The variances treat each band's deaths as a Poisson count, and all else as exact.
+import ./bands { Band, Minimum, first_age, group_count, total, widen }
+import ./ledger { Tally }
+
+// Most deaths come after this age, so a last band that starts before it would leave life expectancy
+// to guesswork. A region of students would seem to live for centuries.
+const earliest_last_band = 70
+
+// Why an area gets no life expectancy or adjusted rate.
+pub type Gap = too_little_data | too_little_in_old_age | nobody_aged(Band)
+
+pub Gap is Shown {
+  fn text(self) -> Text {
+    match self {
+      :too_little_data => "too little data"
+      :too_little_in_old_age => "too little data at ages {earliest_last_band}+"
+      :nobody_aged(band) => "nobody aged {band}"
+    }
+  }
+}
+
+pub data Estimate { value: F64, variance: F64 }
+
+// Returns half the width of a 95% confidence interval.
+pub fn Estimate.margin(self) -> F64 { 1.96 * @variance.sqrt() }
+
+// A band with its deaths, and a death rate for each of its groups.
+data FittedBand { band: Band, deaths: F64, rates: List<F64> }
+
+pub type Mortality { bands: List<FittedBand> }
+
+// Fails with a Gap if the area's data can't support a life table. `reference` is all regions
+// together, so it includes `groups`.
+//
+// One rate for a whole widened band would depend on which of its ages the residents happen to be,
+// and that's the bias that these tables exist to remove. So the band takes the reference's rate for
+// each group, scaled until it gives the band's own number of deaths.
+pub fn Mortality.of(groups: [Tally], reference: [Tally], minimum: Minimum) -> Mortality {
+  require groups.size == group_count and reference.size == group_count
+
+  if find_gap(groups, minimum) is some(gap) { fail gap }
+  pattern = rates_by_group(reference, minimum)
+  fitted = widen(groups, minimum).map(band => fit(band, groups, pattern))
+  Mortality { bands: fitted }
+}
+
+fn find_gap(groups: [Tally], minimum: Minimum) -> Gap? {
+  if not minimum.is_met_by(groups) { return :too_little_data }
+  last_band = widen(groups, minimum).last() else panic("there's always a band")
+  if first_age(last_band.first) < earliest_last_band { return :too_little_in_old_age }
+
+  empty = try groups[..last_band.first].find_where(group => group.days == 0)
+  :nobody_aged(Band { first: empty, end: empty + 1 })
+}
+
+// Gives each group the rate of its band.
+fn rates_by_group(groups: [Tally], minimum: Minimum) -> List<F64> {
+  widen(groups, minimum).flat_map(band => {
+    rate = total(groups[band.first..band.end]).rate() else panic("a band has enough time lived")
+    List.filled(band.end - band.first, rate)
+  })
+}
+
+fn fit(band: Band, groups: [Tally], pattern: [F64]) -> FittedBand {
+  var expected = 0.0
+  for group in band.first..band.end { expected += pattern[group] * groups[group].years() }
+
+  deaths = F64(total(groups[band.first..band.end]).deaths)
+  rates = pattern[band.first..band.end].map(rate => rate * deaths / expected)
+  FittedBand { band, deaths, rates }
+}
+
+// `survival` is the chance that somebody who enters the band outlives it, and `expectancy` is the
+// years that they have left as they enter it.
+pub data LifeRow { survival: F64, expectancy: Estimate }
+
+// Returns a row for each band, from the youngest. The death rate is constant within each group.
+pub fn Mortality.life_table(self) -> List<LifeRow> {
+  var rows = List<LifeRow>(), older = Estimate { value: 0.0, variance: 0.0 }
+  for fitted in reverse @bands {
+    row = life_row(fitted, older)
+    rows.push(row)
+    older = row.expectancy
+  }
+
+  rows.reversed()
+}
+
+// Works back from the expectancy at the band's end, so it never divides by the share that survives.
+fn life_row(fitted: FittedBand, older: Estimate) -> LifeRow {
+  // `slope` is the derivative of `years_left` by the logarithm of the band's rates.
+  var years_left = older.value, slope = 0.0, survival = 1.0
+  for group in reverse fitted.band.first..fitted.band.end {
+    rate = fitted.rates[group - fitted.band.first]
+    if group == group_count - 1 {
+      (years_left, slope, survival) = (1.0 / rate, -1.0 / rate, 0.0)
+      continue
+    }
+
+    width = F64(first_age(group + 1) - first_age(group))
+    passing = (-rate * width).exp()
+    years_within = -(-rate * width).expm1() / rate
+    slope = width * passing * (1.0 - rate * years_left) - years_within + passing * slope
+    years_left = years_within + passing * years_left
+    survival *= passing
+  }
+
+  variance = slope * slope / fitted.deaths + survival * survival * older.variance
+  LifeRow { survival, expectancy: Estimate { value: years_left, variance } }
+}
+
+pub fn Mortality.life_expectancy(self) -> Estimate { @life_table()[0].expectancy }
+
+// The European Standard Population of 2013, from Eurostat. It adds up to 100,000.
+pub const european_standard: [Int; group_count] = [
+  1000, 4000, 5500, 5500, 5500, 6000, 6000, 6500, 7000, 7000, 7000,
+  7000, 6500, 6000, 5500, 5000, 4000, 2500, 1500, 800, 200,
+]
+
+// Returns the death rate that the area would have if its groups had these sizes.
+pub fn Mortality.adjusted_rate(self, age_mix: [Int]) -> Estimate {
+  require age_mix.size == group_count and age_mix.sum() > 0
+
+  var value = 0.0, variance = 0.0
+  for fitted in @bands {
+    var share = 0.0
+    for i, rate in fitted.rates {
+      share += rate * F64(age_mix[fitted.band.first + i]) / F64(age_mix.sum())
+    }
+
+    value += share
+    variance += share * share / fitted.deaths
+  }
+
+  Estimate { value, variance }
+}

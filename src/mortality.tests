@@ -1,0 +1,103 @@
+const usual = Minimum { deaths: 10, years: 20 }
+
+fn is_close(a: F64, b: F64, within: F64 = 1e-9) -> Bool { (a - b).abs() <= within * b.abs() }
+
+// A unit is 4,000 years lived, and these are the deaths in one.
+const unit_days = 1_461_000
+const unit_deaths = [9, 1, 1, 1, 1, 2, 2, 3, 3, 4, 7, 11, 18, 30, 50, 90, 160, 300, 560, 950, 1600]
+
+fn population(units: fn(Int) -> Int, risk: Int = 1) -> List<Tally> {
+  List.filled_by(group_count, group => Tally {
+    days: unit_days * units(group),
+    deaths: unit_deaths[group] * units(group) * risk,
+  })
+}
+
+fn alone(groups: [Tally]) -> Mortality { Mortality.of(groups, groups, usual) }
+
+test "with one rate at every age, life expectancy is its inverse" {
+  mortality = alone(List.filled(group_count, Tally { days: unit_days, deaths: 50 }))
+  for row in mortality.life_table() { expect is_close(row.expectancy.value, 80.0) }
+  expect is_close(mortality.adjusted_rate(european_standard).value, 0.0125)
+  expect european_standard.sum() == 100_000
+}
+
+test "life expectancy is the area under the survival curve" {
+  var alive = 1.0, area = 0.0
+  for step in 0..200_000 {
+    age = step / 1000
+    rate = F64(unit_deaths[if age == 0 { 0 } else { min(age / 5 + 1, 20) }]) / 4000.0
+    area += alive * (-rate / 2000.0).exp() / 1000.0
+    alive *= (-rate / 1000.0).exp()
+  }
+
+  expect is_close(alone(population(_ => 10)).life_expectancy().value, area, within: 1e-7)
+}
+
+test "the same rates give the same figures, whatever the age mix and the bands" (
+  sizes: [u8; group_count],
+  minimum_deaths: u8,
+  is_doubled: Bool,
+) {
+  risk = if is_doubled { 2 } else { 1 }
+  minimum = Minimum { deaths: Int(minimum_deaths) + 1, years: 20 }
+  reference = population(_ => 1000)
+  uneven = Mortality.of(population(group => Int(sizes[group]) + 1, risk), reference, minimum)
+  even = alone(population(_ => 10, risk))
+
+  expect is_close(uneven.life_expectancy().value, even.life_expectancy().value)
+  expect is_close(
+    uneven.adjusted_rate(european_standard).value,
+    even.adjusted_rate(european_standard).value,
+  )
+}
+
+test "adjusting to an area's own age mix gives its crude rate" (sizes: [u8; group_count]) {
+  groups = population(group => Int(sizes[group]) + 1)
+  reference = groups.map(group => group.plus(Tally { days: unit_days, deaths: 77 }))
+  adjusted = Mortality.of(groups, reference, usual).adjusted_rate(groups.map(group => group.days))
+  crude = total(groups).rate() else panic("time was lived")
+  expect is_close(adjusted.value, crude)
+  expect is_close(adjusted.variance, crude * crude / F64(total(groups).deaths))
+}
+
+test "the variance of life expectancy agrees with nudging each band's rates" {
+  mortality = Mortality.of(population(_ => 1), population(_ => 100), Minimum {
+    deaths: each(10, 500),
+    years: 20,
+  })
+
+  estimate = mortality.life_expectancy()
+  var variance = 0.0
+  for index, fitted in mortality.bands {
+    var nudged = copy mortality
+    for edit rate in nudged.bands[index].rates { rate *= 1.000001 }
+    slope = (nudged.life_expectancy().value - estimate.value) / 0.000001
+    variance += slope * slope / fitted.deaths
+  }
+
+  expect is_close(estimate.variance, variance, within: 1e-4)
+}
+
+test "no figures are given where the data can't support them" {
+  expect alone(population(_ => 0)) fails :too_little_data
+  expect alone(population(group => Int(first_age(group) < 70))) fails :too_little_in_old_age
+  expect alone(population(group => Int(first_age(group) < 75))).bands.last()?.band
+    == Band { first: 15, end: 21 }
+  expect alone(population(group => Int(first_age(group) >= 65))) fails :nobody_aged(Band {
+    first: 0,
+    end: 1,
+  })
+}
+
+test "extreme data gives a gap or finite figures" (
+  days: [u32; group_count],
+  deaths: [u32; group_count],
+) {
+  groups = List.filled_by(group_count, i => Tally { days: Int(days[i]), deaths: Int(deaths[i]) })
+  mortality = alone(groups) catch _ { return }
+  for row in mortality.life_table() {
+    expect 0.0 <= row.survival <= 1.0
+    expect 0.0 < row.expectancy.value < F64.infinity() and row.expectancy.margin() < F64.infinity()
+  }
+}
