@@ -15,11 +15,16 @@ import ./tables { Table }
 // FILE is a CSV file with the columns person, date, event, region and born, or - for standard
 // input.
 type Command =
-  | changes(file: cli.FileOrDash, Options)  // print each year's population changes
-  // print the time lived and deaths at each age, in each year
+  // print each year's population changes
+  | changes(file: cli.FileOrDash, Options)
+  // print the time lived and the deaths at each age, in each year
   | lived(file: cli.FileOrDash, Options)
-  | table(file: cli.FileOrDash, Options, MethodOptions)  // print each region's life table
-  | sample(SampleOptions)                                // print a made-up register
+  // print each region's life table
+  | table(file: cli.FileOrDash, Options, MethodOptions)
+  // print each region's life expectancy and age-adjusted death rate
+  | compare(file: cli.FileOrDash, Options, MethodOptions, CompareOptions)
+  // print a made-up register
+  | sample(SampleOptions)
 
 data Options {
   from: Year?,         // the first year, if not the first in the file
@@ -41,6 +46,10 @@ fn MethodOptions.method(self) -> reports.Method {
   }
 }
 
+data CompareOptions {
+  age_mix: reports.AgeMix = :europe,  // adjust to the European standard, or the register's own ages
+}
+
 type People = Size where it >= 1
 
 data SampleOptions {
@@ -51,6 +60,7 @@ data SampleOptions {
 } where from <= to, "--from is after --to"
 
 Command is cli.Cli
+CompareOptions is cli.Cli { age_mix as "--age-mix" }
 SampleOptions is cli.Cli { from as "--from YEAR", to as "--to YEAR" }
 
 Options is cli.Cli {
@@ -80,6 +90,11 @@ fn run(command: Command) {
     :lived(file, options) => print_report(file, options, study => reports.lived(study))
     :table(file, options, method) =>
       print_report(file, options, study => reports.life_tables(study, method.method()))
+    :compare(file, options, method, compare) => print_report(
+      file,
+      options,
+      study => reports.comparison(study, method.method(), compare.age_mix),
+    )
     :sample(options) => print_sample(options)
   }
 }

@@ -158,3 +158,39 @@ test "table says why there's no life table" with scenarios {
     expect run_command("table small.csv --min-deaths 0").exit_code == 2
   })
 }
+
+test "compare prints adjusted rates and life expectancy, and lists the widened bands"
+    with scenarios {
+  with_tool(() => {
+    expect run_command("compare two.csv --min-deaths 1 --min-years 1") == printed("""
+      Regions compared, 2020
+
+      Region       Period  Years lived  Deaths  Crude rate  Adjusted rate        ±  Life expectancy      ±  Note
+      Norr         2020          100.0       4     3,999.2        2,990.3  3,299.9            46.18  42.11  widened: 0 to 64, 65 to 84, 85+
+      Söder        2020           49.9       4     8,013.4        6,157.6  6,815.9            18.11  32.27  widened: 0 to 34, 35 to 74, 75+
+      All regions  2020          149.9       8     5,335.6        3,571.5  2,983.2            39.59  35.16  widened: 0 to 34, 35 to 64, 65 to 74, 75 to 84, 85 to 94
+
+      Rates are deaths per 100,000 years lived. ± gives a 95% confidence interval.
+      Age bands are widened until each has at least 1 death and 1 year lived.
+      Rates are adjusted to the European Standard Population of 2013. Life expectancy is at birth.
+      """)
+  })
+}
+
+test "the register's own age mix has every region in it, whichever are printed" with scenarios {
+  with_tool(() => {
+    result = run_command(
+      "compare two.csv --min-deaths 1 --min-years 1 --age-mix register --region Söder --csv"
+    )
+    expect result.stdout.lines()[1]
+      == `Söder,2020,49.9,4,8013.4,8049.3,7888.6,18.11,32.27,"widened: 0 to 34, 35 to 74, 75+"`
+  })
+}
+
+test "compare leaves figures blank where nobody lived" with scenarios {
+  with_tool(() => {
+    input = "person,date,event,region\na,2020-12-31,birth,X\na,2020-12-31,death,X\n"
+    expect run_command("compare - --age-mix register --csv", input: input).stdout.lines()[1]
+      == "X,2020,0.0,1,,,,,,no life table: too little data"
+  })
+}

@@ -15,7 +15,7 @@ pub Gap is Shown {
   fn text(self) -> Text {
     match self {
       :too_little_data => "too little data"
-      :too_little_in_old_age => "too little data at ages {earliest_last_band}+"
+      :too_little_in_old_age => "too little data in old age"
       :nobody_aged(band) => "nobody aged {band}"
     }
   }

@@ -1,7 +1,7 @@
 // The tables that the commands print.
 import ./bands { Band, Minimum, total, widen }
 import ./ledger { Period, Tally }
-import ./mortality { Estimate, Gap, Mortality }
+import ./mortality { Estimate, Gap, Mortality, european_standard }
 import ./study { Study }
 import ./tables { Column, Table }
 
@@ -177,4 +177,53 @@ fn life_table_row(subject: Subject, band: Band, figures: [Text], gap: Gap?) -> L
     + tally_cells(total(subject.groups[band.first..band.end]))
     + figures
     + [notes.join(", and ")]
+}
+
+pub table AgeMix | description: Str {
+  europe         | "the European Standard Population of 2013"
+  register       | "the age mix of all regions together"
+}
+
+pub fn comparison(study: Study, method: Method, age_mix: AgeMix) -> Table {
+  columns: List<Column> = [
+    region_column,
+    period_column,
+    years_lived_column,
+    deaths_column,
+    Column { heading: "Crude rate", name: "crude_rate" },
+    Column { heading: "Adjusted rate", name: "adjusted_rate" },
+    Column { heading: "±", name: "adjusted_rate_margin" },
+    expectancy_column,
+    expectancy_margin_column,
+    note_column,
+  ]
+
+  // Even a yearly table has one mix for all its years, so that they can be compared too.
+  group_sizes: List<Int> = match age_mix {
+    :europe => copy european_standard[..]
+    :register => study.age_groups(study.everywhere, study.period()).map(group => group.days)
+  }
+
+  rows = subjects(study, method).map(subject => {
+    [subject.name, "{subject.period}"]
+      + tally_cells(total(subject.groups))
+      + comparable_cells(subject, method.minimum, group_sizes)
+  })
+
+  footnotes = method.footnotes()
+    + ["Rates are adjusted to {age_mix.description}. Life expectancy is at birth."]
+  Table { title: "Regions compared, {study.period()}", columns, rows, footnotes }
+}
+
+fn comparable_cells(subject: Subject, minimum: Minimum, group_sizes: [Int]) -> List<Text> {
+  mortality = Mortality.of(subject.groups, subject.reference, minimum) catch gap {
+    return ["", "", "", "", "no life table: {gap}"]
+  }
+
+  adjusted = mortality.adjusted_rate(group_sizes)
+  widened = widen(subject.groups, minimum).filter(band => band.is_widened()).map(band => "{band}")
+  note = if widened.is_empty() { "" } else { "widened: {widened.join(", ")}" }
+  [format_rate(adjusted.value), format_rate(adjusted.margin())]
+    + expectancy_cells(mortality.life_expectancy())
+    + [note]
 }
