@@ -75,7 +75,10 @@ fn read_register(file: cli.FileOrDash) -> Register {
 
 fn print_report(file: cli.FileOrDash, options: Options, report: fn(Study) -> Table) {
   request = Request { from: options.from, to: options.to, regions: options.region }
-  table = report(Study.of(read_register(file), request))
+  study = Study.of(read_register(file), request)
+  for warning in study.warnings { log("warning: {warning}") }
+
+  table = report(study)
   io.with_stdout(add => add(if options.csv { table.to_csv() } else { table.to_text() }))
 }
 

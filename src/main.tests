@@ -36,7 +36,12 @@ fn with_tool(scene: fn()) {
   )
 }
 
-fn printed(lines: Str) -> CommandResult { CommandResult { stdout: "{lines}\n" } }
+// Nobody in small.csv dies in its first year.
+const no_early_deaths = "lifetables: warning: no death is recorded before 2021. If the file leaves out earlier ones, use --from 2021\n"
+
+fn printed(lines: Str, stderr: Str = "") -> CommandResult {
+  CommandResult { stdout: "{lines}\n", stderr }
+}
 
 fn refused(exit_code: u8, message: Str) -> CommandResult {
   CommandResult { exit_code, stderr: "lifetables: {message}\n" }
@@ -44,17 +49,20 @@ fn refused(exit_code: u8, message: Str) -> CommandResult {
 
 test "changes prints each region's years, and their totals" with scenarios {
   with_tool(() => {
-    expect run_command("changes small.csv") == printed("""
-      Population changes, 2020 to 2021
+    expect run_command("changes small.csv") == printed(
+      """
+        Population changes, 2020 to 2021
 
-      Region       Year  Opening  Births  Moved in  Immigrated  Deaths  Moved out  Emigrated  Closing
-      Norr         2020        1       1         0           0       0          1          0        1
-      Norr         2021        1       0         0           1       0          0          0        2
-      Söder        2020        1       0         1           0       0          0          0        2
-      Söder        2021        2       0         0           0       1          0          1        0
-      All regions  2020        2       1         1           0       0          1          0        3
-      All regions  2021        3       0         0           1       1          0          1        2
-      """)
+        Region       Year  Opening  Births  Moved in  Immigrated  Deaths  Moved out  Emigrated  Closing
+        Norr         2020        1       1         0           0       0          1          0        1
+        Norr         2021        1       0         0           1       0          0          0        2
+        Söder        2020        1       0         1           0       0          0          0        2
+        Söder        2021        2       0         0           0       1          0          1        0
+        All regions  2020        2       1         1           0       0          1          0        3
+        All regions  2021        3       0         0           1       1          0          1        2
+        """,
+      stderr: no_early_deaths,
+    )
   })
 }
 
@@ -91,20 +99,23 @@ test "a file with mistakes ends with 1, and prints no table" with scenarios {
 
 test "lived cuts each life at birthdays, new years and moves" with scenarios {
   with_tool(() => {
-    expect run_command("lived small.csv --region Söder") == printed("""
-      Time lived, 2020 to 2021
+    expect run_command("lived small.csv --region Söder") == printed(
+      """
+        Time lived, 2020 to 2021
 
-      Region  Year  Age  Days lived  Years lived  Deaths  Death rate
-      Söder   2020   19          59        0.162       0         0.0
-      Söder   2020   20         307        0.841       0         0.0
-      Söder   2020   80          92        0.252       0         0.0
-      Söder   2021   20          59        0.162       0         0.0
-      Söder   2021   21           1        0.003       0         0.0
-      Söder   2021   80         181        0.496       0         0.0
-      Söder   2021   81         154        0.422       1   237,175.3
+        Region  Year  Age  Days lived  Years lived  Deaths  Death rate
+        Söder   2020   19          59        0.162       0         0.0
+        Söder   2020   20         307        0.841       0         0.0
+        Söder   2020   80          92        0.252       0         0.0
+        Söder   2021   20          59        0.162       0         0.0
+        Söder   2021   21           1        0.003       0         0.0
+        Söder   2021   80         181        0.496       0         0.0
+        Söder   2021   81         154        0.422       1   237,175.3
 
-      Rates are deaths per 100,000 years lived.
-      """)
+        Rates are deaths per 100,000 years lived.
+        """,
+      stderr: no_early_deaths,
+    )
   })
 }
 
@@ -144,17 +155,20 @@ test "table prints a life table, and marks its widened bands" with scenarios {
 
 test "table says why there's no life table" with scenarios {
   with_tool(() => {
-    expect run_command("table small.csv --region Norr --each-year") == printed("""
-      Life tables, 2020 to 2021
+    expect run_command("table small.csv --region Norr --each-year") == printed(
+      """
+        Life tables, 2020 to 2021
 
-      Region  Period  Ages  Years lived  Deaths  Death rate  Risk  Survivors  Life expectancy  ±  Note
-      Norr    2020    0+            0.8       0         0.0                                       widened, and no life table: too little data
-      Norr    2021    0+            1.9       0         0.0                                       widened, and no life table: too little data
+        Region  Period  Ages  Years lived  Deaths  Death rate  Risk  Survivors  Life expectancy  ±  Note
+        Norr    2020    0+            0.8       0         0.0                                       widened, and no life table: too little data
+        Norr    2021    0+            1.9       0         0.0                                       widened, and no life table: too little data
 
-      Rates are deaths per 100,000 years lived. ± gives a 95% confidence interval.
-      Age bands are widened until each has at least 10 deaths and 20 years lived.
-      Risk is the chance of dying within the band. Survivors, of 100,000 born, and life expectancy are at its start.
-      """)
+        Rates are deaths per 100,000 years lived. ± gives a 95% confidence interval.
+        Age bands are widened until each has at least 10 deaths and 20 years lived.
+        Risk is the chance of dying within the band. Survivors, of 100,000 born, and life expectancy are at its start.
+        """,
+      stderr: no_early_deaths,
+    )
     expect run_command("table small.csv --min-deaths 0").exit_code == 2
   })
 }
@@ -192,5 +206,26 @@ test "compare leaves figures blank where nobody lived" with scenarios {
     input = "person,date,event,region\na,2020-12-31,birth,X\na,2020-12-31,death,X\n"
     expect run_command("compare - --age-mix register --csv", input: input).stdout.lines()[1]
       == "X,2020,0.0,1,,,,,,no life table: too little data"
+  })
+}
+
+test "a file that may not cover the years gets warnings, and still gets its table" with scenarios {
+  with_tool(() => {
+    input = """
+      person,date,event,region
+      a,1900-06-01,birth,X
+      b,1950-01-01,birth,X
+      b,1960-01-01,emigration,
+      b,2015-11-30,death,
+      """
+    result = run_command("changes -", input: input)
+    expect result.exit_code == 0 and result.stdout.starts_with("Population changes, 1900 to 2015")
+    expect result.stderr.lines() == [
+      "lifetables: warning: no death is recorded before 2015. If the file leaves out earlier ones, use --from 2015",
+      "lifetables: warning: the last entry is dated 2015-11-30, and those resident then are counted to the end of 2015",
+      "lifetables: warning: somebody is counted at age 115 or more, so a death or an emigration may be missing",
+      "lifetables: warning: left out 1 death of people who had emigrated",
+    ]
+    expect run_command("changes - --to 2014", input: input).stderr.lines().size == 1
   })
 }

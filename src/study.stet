@@ -3,6 +3,7 @@ import time { Year }
 import ./bands { by_group }
 import ./ledger { Ledger, Period, Sheet, Tally }
 import ./register { Regions, Register, all_regions }
+import ./warnings { about_ages, about_coverage, about_deaths_abroad }
 
 // An empty list of regions means all of them.
 pub data Request { from: Year? = none, to: Year? = none, regions: List<Text> = [] }
@@ -12,14 +13,32 @@ pub data BadRequest { message: Text }
 // A region, or all of them together.
 pub data Area { name: Text, regions: List<Size> }
 
-pub type Study { pub readonly areas: List<Area>, pub readonly everywhere: Area, ledger: Ledger }
+pub type Study {
+  pub readonly areas: List<Area>,
+  pub readonly everywhere: Area,
+  pub readonly warnings: List<Text>,
+  ledger: Ledger,
+}
 
 pub fn Study.of(register: Register, request: Request) -> Study {
   everywhere = Area { name: all_regions, regions: register.regions.sorted_by_name() }
   areas = choose_areas(register.regions, everywhere, request.regions)
-  var ledger = Ledger.new(choose_period(register, request))
-  register.each_life(life => for stay in life.stays { ledger.add(stay) })
-  Study { areas, everywhere, ledger }
+  period = choose_period(register, request)
+
+  var ledger = Ledger.new(period), deaths_abroad = 0
+  register.each_life(life => {
+    for stay in life.stays { ledger.add(stay) }
+    if life.died_abroad()
+        and life.death is some(date)
+        and period.first <= date.year <= period.last {
+      deaths_abroad += 1
+    }
+  })
+
+  warnings = about_coverage(register.entries, period)
+    + about_ages(ledger.total(everywhere.regions, period))
+    + about_deaths_abroad(deaths_abroad)
+  Study { areas, everywhere, warnings, ledger }
 }
 
 pub fn Study.period(self) -> Period { @ledger.period }

@@ -1,0 +1,38 @@
+// Notices signs that a file doesn't cover the years that were asked for. Its entries can't show
+// what's missing, and missing deaths would make everyone seem to live longer.
+import ./ledger { Period, Sheet }
+import ./lives { Entry }
+
+// Hardly anybody has reached this age, so such a resident has probably died or left unrecorded.
+const doubtful_age = 115
+
+pub fn about_coverage(entries: [Entry], period: Period) -> List<Text> {
+  var warnings = List<Text>()
+  first_death = entries
+    .filter_map(entry => if entry.event is :death(_) { some(entry.date.year) } else { none })
+    .min()
+  if first_death is some(year) and year > period.first {
+    warnings.push(
+      "no death is recorded before {year}. If the file leaves out earlier ones, use --from {year}"
+    )
+  }
+
+  latest = entries.max_by(entry => entry.date.day_number()) else panic("a register has an entry")
+  if (latest.date.year, latest.date.month) < (period.last, 12) {
+    warnings.push(
+      "the last entry is dated {latest.date}, and those resident then are counted to the end of {period.last}"
+    )
+  }
+
+  warnings
+}
+
+pub fn about_ages(everywhere: Sheet) -> List<Text> {
+  if not everywhere.by_age.any((age, _) => age >= doubtful_age) { return [] }
+  ["somebody is counted at age {doubtful_age} or more, so a death or an emigration may be missing"]
+}
+
+pub fn about_deaths_abroad(count: Int) -> List<Text> {
+  if count == 0 { return [] }
+  ["left out {count.with_noun("death", "deaths")} of people who had emigrated"]
+}
