@@ -229,3 +229,18 @@ test "a file that may not cover the years gets warnings, and still gets its tabl
     expect run_command("changes - --to 2014", input: input).stderr.lines().size == 1
   })
 }
+
+test "the years aren't guessed from a stray date" with scenarios {
+  with_tool(() => {
+    input = "{small}\ncia,9999-12-31,death,,"
+    expect run_command("changes -", input: input) == refused(
+      2,
+      "the dates jump from 2021 (line 8) to 9999 (line 9). Correct them, or give --from and --to",
+    )
+    expect run_command("changes - --to 2021", input: input) == run_command("changes small.csv")
+
+    early = "person,date,event,region\na,0202-01-01,birth,X\nb,2020-01-01,birth,X"
+    expect run_command("changes -", input: early).exit_code == 2
+    expect run_command("changes - --from 2020", input: early).exit_code == 0
+  })
+}

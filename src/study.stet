@@ -3,7 +3,7 @@ import time { Year }
 import ./bands { by_group }
 import ./ledger { Ledger, Period, Sheet, Tally }
 import ./register { Regions, Register, all_regions }
-import ./warnings { about_ages, about_coverage, about_deaths_abroad }
+import ./warnings { about_ages, about_coverage, about_deaths_abroad, doubtful_age }
 
 // An empty list of regions means all of them.
 pub data Request { from: Year? = none, to: Year? = none, regions: List<Text> = [] }
@@ -50,23 +50,35 @@ pub fn Study.age_groups(self, area: Area, years: Period) -> List<Tally> {
 }
 
 fn choose_period(register: Register, request: Request) -> Period {
-  years = register.entries.map(entry => entry.date.year)
-  earliest = years.min() else panic("a register has an entry")
-  latest = years.max() else panic("a register has an entry")
+  var example_lines = Map<Year, Size>()
+  for entry in register.entries { _ = example_lines.get_or_insert(entry.date.year, entry.line) }
+  years = example_lines.keys().sorted()
 
   // Before the residents were listed, the file knows only part of the population.
   opening_year = register.entries
     .filter_map(entry => if entry.event is :resident(_) { some(entry.date.year) } else { none })
     .max()
 
-  first = request.from else opening_year else earliest
-  last = request.to else latest
+  first = request.from else opening_year else years[0]
+  last = request.to else years[years.size - 1]
   if opening_year is some(year) and first < year {
     fail BadRequest { message: "--from can't be before {year}, when the residents were listed" }
   }
 
   if first > last {
     fail BadRequest { message: "there are no years from {first} to {last}" }
+  }
+
+  // A stray date such as 9999-12-31 would have everyone counted for thousands of years.
+  for i in 1..years.size {
+    (before, after) = (years[i - 1], years[i])
+    is_guessed =
+      (request.from is none and first <= before < last) or (request.to is none and first < after)
+    if is_guessed and after - before > doubtful_age {
+      fail BadRequest {
+        message: "the dates jump from {before} (line {example_lines[before]}) to {after} (line {example_lines[after]}). Correct them, or give --from and --to",
+      }
+    }
   }
 
   Period { first, last }

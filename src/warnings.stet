@@ -4,7 +4,7 @@ import ./ledger { Period, Sheet }
 import ./lives { Entry }
 
 // Hardly anybody has reached this age, so such a resident has probably died or left unrecorded.
-const doubtful_age = 115
+pub const doubtful_age = 115
 
 pub fn about_coverage(entries: [Entry], period: Period) -> List<Text> {
   var warnings = List<Text>()
