@@ -244,3 +244,17 @@ test "the years aren't guessed from a stray date" with scenarios {
     expect run_command("changes - --from 2020", input: early).exit_code == 0
   })
 }
+
+test "a damaged file is reported on or refused, and never crashes the program" (
+  position: u16,
+  new_byte: u8?,
+) with scenarios {
+  var input = copy small.bytes
+  index = Int(position) % input.size
+  if new_byte is some(byte) { input[index] = byte } else { input.truncate(index) }
+  with_tool(() => {
+    scenarios.write_file("damaged.csv", input)
+    result = run_command("compare damaged.csv --from 2020 --to 2021 --min-deaths 1 --min-years 1")
+    expect result.exit_code <= 2 and result.stdout.is_empty() == (result.exit_code != 0)
+  })
+}
