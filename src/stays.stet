@@ -51,7 +51,11 @@ pub fn age_on(day: Date, born: Date) -> Int {
 // The days from `start` up to but not including `end`, as day numbers, all lived at one age.
 pub data Piece { age: Int, start: Int, end: Int }
 
-pub fn Piece.days(self) -> Int { max(@end - @start, 0) }
+pub fn Piece.days(self) -> Int {
+  claim result == range_list(@start, @end).size
+
+  max(@end - @start, 0)
+}
 
 pub spec fn Piece.includes(self, day: Date) -> Bool { @start <= day.day_number() < @end }
 
