@@ -6,6 +6,8 @@ SPEC.md is a short brief, so these were decided here. The owner may want them ot
   With those alone, nobody could be born abroad or come back, and a file would have to reach back to
   every birth. So there are two more events, `immigration` and `resident`.
 - **Too little data** is taken to mean fewer than 10 deaths or 20 years lived. Both are options.
+- **A widened band borrows its age pattern from all regions together** (see README.md), so a small
+  region's figures depend a little on which other regions are in the file.
 - **The common age mix** is the European Standard Population of 2013, unless the user asks for the
   register's own.
 - **Somebody born on 29 February** turns a year older on 1 March in a common year.
@@ -17,6 +19,27 @@ SPEC.md is a short brief, so these were decided here. The owner may want them ot
 3. Opening population plus births and arrivals, less deaths and departures, equals closing
    population exactly, and each year opens as the one before it closed.
 4. A band with too little data is widened, and the table says so. Widening loses no day or death.
-5. Regions with the same death rates in each band get the same life expectancy and adjusted rate,
-   however old their residents are.
+5. A region doesn't look better or worse because of how old its residents are. Where the data can't
+   support a figure, none is given.
 6. Records that can't all be true are refused, with their line numbers. No table is made from them.
+
+## Other rules
+- Of one person's entries on one day, a birth comes first and a death last. The others keep the
+  file's order.
+- A move within a region changes nothing.
+- A death with no region, of somebody who has emigrated, is left out with a warning. With a region,
+  it's refused.
+- A `resident` entry has to be the person's first. `--from` can't be before the latest one.
+- Region names that differ only in case, surrounding spaces or how an accent was typed are the same
+  region. No region may be called "All regions". Regions are sorted by code point, ignoring case.
+- "All regions", the register's own age mix and the borrowed age pattern cover every region in the
+  file, whichever ones `--region` prints. The age mix covers all the chosen years, even with
+  `--each-year`.
+- `lived` leaves out ages with no days and no deaths. A rate with no time lived is blank.
+- At most 20 mistakes are listed, and the rest are counted. Contradictions are looked for once every
+  row can be read. Messages give line numbers, and never a person's id.
+- A warning goes to standard error if the first death comes after the first year, if the entries end
+  before December of the last year, or if somebody is counted at age 115 or more.
+- The years aren't guessed across a gap of more than 115 years between entries, which is probably a
+  stray date. `--from` and `--to` then have to be given.
+- In CSV output, a region name that a spreadsheet would run as a formula gets a ' before it.
