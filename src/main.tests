@@ -258,3 +258,115 @@ test "a damaged file is reported on or refused, and never crashes the program" (
     expect result.exit_code <= 2 and result.stdout.is_empty() == (result.exit_code != 0)
   })
 }
+
+// Norr has a resident in each age group, all born in December, and two of them die in 2020. No
+// entry is dated in a December, unless it's in `rows`.
+fn extract(rows: [Text]) -> Text {
+  var text = "person,date,event,region,born\np0,2020-01-01,resident,Norr,2019-12-01\n"
+  for age in 2..100 by 5 {
+    text.add("p{age},2020-01-01,resident,Norr,{2019 - age}-12-01\n")
+  }
+
+  text + "p72,2020-06-01,death,,\np87,2020-09-01,death,Norr,\n" + rows.join("\n")
+}
+
+const december_2020 = "s,2020-12-01,immigration,Söder,1990-05-05"
+const february_2021 = "p82,2021-02-15,death,,"
+
+fn run_on_extract(command: Str, rows: [Text]) -> CommandResult {
+  run_command("{command} - --min-deaths 1 --min-years 1", input: extract(rows))
+}
+
+fn no_december(year: Int) -> CommandResult {
+  refused(
+    2,
+    "no entry is dated in December {year}, so the file may not cover that year. Give --to, with the last year that it covers in full",
+  )
+}
+
+test "table and compare refuse the earliest year that has no entry in December" with scenarios {
+  command = each("compare", "table --from 2020 --each-year")
+  with_tool(() => {
+    expect run_on_extract(command, [december_2020, february_2021]) == no_december(2021)
+    expect run_on_extract(command, [december_2020, "x,2042-12-02,birth,Norr,"]) == no_december(2021)
+    expect run_on_extract(command, [
+      "s,2020-11-30,immigration,Söder,1990-05-05", "t,2021-01-04,birth,Norr,",
+      "p82,2021-12-15,death,,",
+    ]) == no_december(2020)
+  })
+}
+
+test "a December entry counts in a region that isn't printed" with scenarios {
+  with_tool(() => {
+    expect run_on_extract("compare --region Norr --csv", [december_2020]) == printed("""
+      region,period,years_lived,deaths,crude_rate,adjusted_rate,adjusted_rate_margin,life_expectancy,life_expectancy_margin,note
+      Norr,2020,20.1,2,9938.8,7815.7,12147.2,15.36,29.24,"widened: 0 to 74, 75+"
+      """)
+  })
+}
+
+test "a year before --from needs no entry in December" with scenarios {
+  with_tool(() => {
+    expect run_on_extract("table --from 2021 --region Norr --csv", [
+      "p77,2021-03-01,death,,", "p92,2021-12-15,death,,",
+    ])
+      == printed("""
+        region,period,ages,years_lived,deaths,death_rate,risk_of_dying,survivors,life_expectancy,life_expectancy_margin,note
+        Norr,2021,0 to 79,15.2,1,6600.1,,,,,"widened, and no life table: nobody aged 0"
+        Norr,2021,80+,3.0,1,33882.2,,,,,"widened, and no life table: nobody aged 0"
+        """)
+  })
+}
+
+const ends_in_february = "lifetables: warning: the last entry is dated 2021-02-15, and those resident then are counted to the end of 2021\n"
+
+test "with --to, a year that has no entry in December only gets a warning" with scenarios {
+  with_tool(() => {
+    expect run_on_extract("compare --to 2021 --region Norr --csv", [december_2020, february_2021])
+      == printed(
+        """
+          region,period,years_lived,deaths,crude_rate,adjusted_rate,adjusted_rate_margin,life_expectancy,life_expectancy_margin,note
+          Norr,2020 to 2021,38.2,3,7846.4,5604.0,7214.1,28.12,43.39,"widened: 0 to 74, 75 to 84, 85+"
+          """,
+        stderr: ends_in_february,
+      )
+  })
+}
+
+test "changes shows where a file ends" with scenarios {
+  with_tool(() => {
+    expect run_command("changes - --csv", input: extract([december_2020, february_2021]))
+      == printed(
+        """
+          region,year,opening,births,moved_in,immigrated,deaths,moved_out,emigrated,closing
+          Norr,2020,21,0,0,0,2,0,0,19
+          Norr,2021,19,0,0,0,1,0,0,18
+          Söder,2020,0,0,0,1,0,0,0,1
+          Söder,2021,1,0,0,0,0,0,0,1
+          All regions,2020,21,0,0,1,2,0,0,20
+          All regions,2021,20,0,0,0,1,0,0,19
+          """,
+        stderr: ends_in_february,
+      )
+  })
+}
+
+test "every other refusal comes before that of a year with no entry in December" with scenarios {
+  command = each("compare", "table")
+  with_tool(() => {
+    expect run_on_extract(command, [december_2020, february_2021, "p82,2021-02-16,move,Söder,"])
+      == refused(1, "line 27: the person has already died (the entry before is on line 26)")
+    expect run_on_extract(command, ["x,2021-02-16,move,,"])
+      == refused(1, "line 25: this event needs a region")
+    expect run_on_extract("{command} --region Öst", [])
+      == refused(2, "the file has no region called Öst")
+    expect run_on_extract("{command} --from 2019", [])
+      == refused(2, "--from can't be before 2020, when the residents were listed")
+    expect run_on_extract("{command} --from 2021", [])
+      == refused(2, "there are no years from 2021 to 2020")
+    expect run_on_extract(command, ["x,9999-12-31,birth,Norr,"]) == refused(
+      2,
+      "the dates jump from 2020 (line 2) to 9999 (line 25). Correct them, or give --from and --to",
+    )
+  })
+}
