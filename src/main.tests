@@ -370,3 +370,68 @@ test "every other refusal comes before that of a year with no entry in December"
     )
   })
 }
+
+table Day      | text: Str {
+  new_year     | "01-01"
+  mid_february | "02-15"
+  november_end | "11-30"
+  december_1   | "12-01"
+  year_end     | "12-31"
+}
+
+// The last two leave no trace in any table.
+type Happening = birth | immigration | move | emigration | death | new_address | death_abroad
+
+// Returns one person's rows. Those that only lead up to the happening are dated 2020-01-01.
+fn Happening.rows(self, id: Str, date: Str) -> List<Text> {
+  resident = "{id},2020-01-01,resident,Söder,1950-12-24"
+  match self {
+    :birth => ["{id},{date},birth,Norr,"]
+    :immigration => ["{id},{date},immigration,Öst,2019-12-31"]
+    :move => [resident, "{id},{date},move,Norr,"]
+    :emigration => [resident, "{id},{date},emigration,,"]
+    :death => [resident, "{id},{date},death,,"]
+    :new_address => [resident, "{id},{date},move,Söder,"]
+    :death_abroad => [resident, "{id},2020-01-01,emigration,,", "{id},{date},death,,"]
+  }
+}
+
+type NearYear = Int where 2020 <= it <= 2022
+
+test "without --to, the tables are those of --to if every year has a December, and else refused" (
+  happenings: List<(NearYear, Day, Happening)>,
+  from: NearYear?,
+  is_yearly: Bool,
+  is_one_region: Bool,
+) with scenarios {
+  var rows = List<Text>(), decembers = Set<Int>(), last = 2020
+  for i, (year, day, happening) in happenings {
+    rows.append(happening.rows("h{i}", "{year}-{day.text}"))
+    if day.text.starts_with("12-") { decembers.add(year) }
+    last = max(last, year)
+  }
+
+  var missing: Int? = none
+  for year in reverse (from else 2020)..last + 1 {
+    if not decembers.has(year) { missing = year }
+  }
+
+  var options = "--csv"
+  if from is some(year) { options.add(" --from {year}") }
+  if is_one_region { options.add(" --region Norr") }
+  method = if is_yearly { "{options} --each-year" } else { options }
+
+  with_tool(() => {
+    for command in ["table", "compare", "compare --age-mix register"] {
+      vouched = run_on_extract("{command} {method} --to {last}", rows)
+      expect vouched.exit_code == if (from else 2020) <= last { 0 } else { 2 }
+      expect run_on_extract("{command} {method}", rows)
+        == (missing.map(year => no_december(year)) else vouched)
+    }
+
+    for command in ["changes", "lived"] {
+      expect run_command("{command} - {options}", input: extract(rows))
+        == run_command("{command} - {options} --to {last}", input: extract(rows))
+    }
+  })
+}

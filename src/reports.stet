@@ -130,6 +130,8 @@ fn tally_cells(tally: Tally) -> List<Text> {
 }
 
 pub fn life_tables(study: Study, method: Method) -> Table {
+  claim succeeds == study.is_covered()
+
   columns: List<Column> = [
     region_column,
     period_column,
@@ -185,6 +187,8 @@ pub table AgeMix | description: Str {
 }
 
 pub fn comparison(study: Study, method: Method, age_mix: AgeMix) -> Table {
+  claim succeeds == study.is_covered()
+
   columns: List<Column> = [
     region_column,
     period_column,

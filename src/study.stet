@@ -2,6 +2,7 @@
 import time { Year }
 import ./bands { by_group }
 import ./ledger { Ledger, Period, Sheet, Tally }
+import ./lives { Entry }
 import ./register { Regions, Register, all_regions }
 import ./warnings { about_ages, about_coverage, about_deaths_abroad, doubtful_age }
 
@@ -18,9 +19,24 @@ pub type Study {
   pub readonly everywhere: Area,
   pub readonly warnings: List<Text>,
   ledger: Ledger,
+  entries: ProofOnly<List<Entry>>,
+  is_vouched_for: ProofOnly<Bool>,  // The user gave --to.
+}
+
+spec fn has_december(entries: [Entry], year: Int) -> Bool {
+  any entry in entries { entry.date.year == year and entry.date.month == 12 }
+}
+
+pub spec fn Study.is_covered(self) -> Bool {
+  @is_vouched_for
+    or every year in @ledger.period.first..=@ledger.period.last { has_december(@entries, year) }
 }
 
 pub fn Study.of(register: Register, request: Request) -> Study {
+  claim if succeeds {
+    result.entries == register.entries and result.is_vouched_for == (request.to is not none)
+  }
+
   everywhere = Area { name: all_regions, regions: register.regions.sorted_by_name() }
   areas = choose_areas(register.regions, everywhere, request.regions)
   period = choose_period(register, request)
@@ -38,14 +54,24 @@ pub fn Study.of(register: Register, request: Request) -> Study {
   warnings = about_coverage(register.entries, period)
     + about_ages(ledger.total(everywhere.regions, period))
     + about_deaths_abroad(deaths_abroad)
-  Study { areas, everywhere, warnings, ledger }
+  Study {
+    areas,
+    everywhere,
+    warnings,
+    ledger,
+    entries: proof_only(register.entries),
+    is_vouched_for: proof_only(request.to is not none),
+  }
 }
 
 pub fn Study.period(self) -> Period { @ledger.period }
 
 pub fn Study.sheet(self, area: Area, years: Period) -> Sheet { @ledger.total(area.regions, years) }
 
+// Every life expectancy and adjusted rate is worked out from these.
 pub fn Study.age_groups(self, area: Area, years: Period) -> List<Tally> {
+  claim succeeds == @is_covered()
+
   by_group(@sheet(area, years))
 }
 
