@@ -22,6 +22,8 @@ SPEC.md is a short brief, so these were decided here. The owner may want them ot
 5. A region doesn't look better or worse because of how old its residents are. Where the data can't
    support a figure, none is given.
 6. Records that can't all be true are refused, with their line numbers. No table is made from them.
+7. Unless `--to` is given, no life expectancy or adjusted rate rests on a year that has no entry in
+   December.
 
 ## Other rules
 - Of one person's entries on one day, a birth comes first and a death last. The others keep the
@@ -40,6 +42,8 @@ SPEC.md is a short brief, so these were decided here. The owner may want them ot
   row can be read. Messages give line numbers, and never a person's id.
 - A warning goes to standard error if the first death comes after the first year, if the entries end
   before December of the last year, or if somebody is counted at age 115 or more.
+- A year with no entry in December is refused only if nothing else is wrong with the file or the
+  request. A refused run prints no warnings.
 - The years aren't guessed across a gap of more than 115 years between entries, which is probably a
   stray date. `--from` and `--to` then have to be given.
 - In CSV output, a region name that a spreadsheet would run as a formula gets a ' before it.

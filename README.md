@@ -61,6 +61,16 @@ person,date,event,region,born
 The tables cover whole years, from that of the `resident` entries (or else the first entry) to that
 of the last entry. Use `--from` and `--to` if the file isn't complete for all of those.
 
+Time that the file doesn't cover would count as lived, with no deaths. So without `--to`, `table` and
+`compare` need an entry dated in the December of every year that they would cover. Any event counts,
+in any region of the file, but a date in the `born` column doesn't. Otherwise they print no table,
+name the earliest year without one and exit with 2, even with `--from` or `--each-year`. With `--to`,
+you vouch for the years. `changes` and `lived` don't have this rule, so use them to see where a file
+ends.
+
+A file can't show for certain where it ends. An extract that ends during December still passes, and
+so does a stray date in the December after the last real year.
+
 ## Method
 
 - An event takes effect as its day begins. So the day of a birth or an arrival is lived in the
@@ -87,6 +97,8 @@ Proved, for every input:
   population, which is counted by itself. Each region's year opens as the one before it closed.
 - Widening puts each age group in exactly one band, and loses no day or death. Each band has enough
   data unless all ages together have too little, and none could have ended sooner.
+- Without `--to`, a life table or a comparison is made only if each of its years has an entry in
+  December, among those that were read. With those entries, or with `--to`, this rule refuses none.
 
 Checked on every run: no stay starts before the person's birth, or ends before it starts.
 
@@ -94,5 +106,7 @@ Only tested:
 - Reading the file, finding the right stays in it, and refusing contradictions. Adding up regions,
   years and age groups, and printing the tables and their notes. `changes` and `lived` are compared
   with a model that follows each person a day at a time.
+- The message and the exit code for a year with no entry in December, and that other refusals come
+  first.
 - Rates, life expectancy and margins. They're compared with figures worked out in other ways, and
   life expectancy with the known truth of a made-up register as large as Sweden's.

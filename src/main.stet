@@ -73,12 +73,16 @@ fn read_register(file: cli.FileOrDash) -> Register {
   reader.finish()
 }
 
-fn print_report(file: cli.FileOrDash, options: Options, report: fn(Study) -> Table) {
+fn print_report(
+  file: cli.FileOrDash,
+  options: Options,
+  report: fn(Study) -> Table fails BadRequest,
+) {
   request = Request { from: options.from, to: options.to, regions: options.region }
   study = Study.of(read_register(file), request)
-  for warning in study.warnings { log("warning: {warning}") }
-
   table = report(study)
+
+  for warning in study.warnings { log("warning: {warning}") }
   io.with_stdout(add => add(if options.csv { table.to_csv() } else { table.to_text() }))
 }
 

@@ -19,9 +19,11 @@ pub type Study {
   pub readonly everywhere: Area,
   pub readonly warnings: List<Text>,
   ledger: Ledger,
+  uncovered_year: Year?,  // The earliest year that the file may not cover in full.
   entries: ProofOnly<List<Entry>>,
   is_vouched_for: ProofOnly<Bool>,  // The user gave --to.
 }
+  claim (@uncovered_year is none) == @is_covered()
 
 spec fn has_december(entries: [Entry], year: Int) -> Bool {
   any entry in entries { entry.date.year == year and entry.date.month == 12 }
@@ -59,6 +61,11 @@ pub fn Study.of(register: Register, request: Request) -> Study {
     everywhere,
     warnings,
     ledger,
+    uncovered_year: if request.to is none {
+      first_without_december(register.entries, period)
+    } else {
+      none
+    },
     entries: proof_only(register.entries),
     is_vouched_for: proof_only(request.to is not none),
   }
@@ -68,9 +75,16 @@ pub fn Study.period(self) -> Period { @ledger.period }
 
 pub fn Study.sheet(self, area: Area, years: Period) -> Sheet { @ledger.total(area.regions, years) }
 
-// Every life expectancy and adjusted rate is worked out from these.
+// Every life expectancy and adjusted rate is worked out from these, so they're refused if the file
+// may not cover a year. Its residents would be counted for the rest of it, and its deaths wouldn't.
 pub fn Study.age_groups(self, area: Area, years: Period) -> List<Tally> {
   claim succeeds == @is_covered()
+
+  if @uncovered_year is some(year) {
+    fail BadRequest {
+      message: "no entry is dated in December {year}, so the file may not cover that year. Give --to, with the last year that it covers in full",
+    }
+  }
 
   by_group(@sheet(area, years))
 }
@@ -108,6 +122,28 @@ fn choose_period(register: Register, request: Request) -> Period {
   }
 
   Period { first, last }
+}
+
+fn first_without_december(entries: [Entry], period: Period) -> Year? {
+  claim match result {
+    some(found) => period.first <= found <= period.last
+      and not has_december(entries, found)
+      and every year in period.first..found { has_december(entries, year) }
+    none => every year in period.first..=period.last { has_december(entries, year) }
+  }
+
+  var decembers = Set<Year>()
+  for at, entry in entries {
+    invariant every year: Year { decembers.has(year) == has_december(entries[..at], year) }
+
+    if entry.date.month == 12 { decembers.add(entry.date.year) }
+  }
+
+  for year in period.first..=period.last {
+    if not decembers.has(year) { return year }
+  }
+
+  none
 }
 
 fn choose_areas(regions: Regions, everywhere: Area, wanted: [Text]) -> List<Area> {
