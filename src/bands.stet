@@ -1,4 +1,5 @@
 // Sorts ages into the standard groups, and joins groups that have too little data into wider bands.
+import ./figures { Ages }
 import ./ledger { Sheet, Tally }
 
 // The groups are 0, 1 to 4, 5 to 9, and so on up to 95+.
@@ -16,7 +17,26 @@ fn group_of(age: Int) -> Int {
   if age == 0 { 0 } else { min(age / 5 + 1, group_count - 1) }
 }
 
+// The ages in a group, as README.md gives them.
+pub spec fn ages_in(group: Int) -> Ages {
+  match group {
+    0 => Ages { first: 0, end: 1 }
+    1 => Ages { first: 1, end: 5 }
+    20 => Ages { first: 95, end: none }
+    else => Ages { first: 5 * group - 5, end: 5 * group }
+  }
+}
+
 pub fn by_group(sheet: Sheet) -> List<Tally> {
+  claim result.size == group_count
+  claim every group, tally in result {
+    tally.days == sheet.days_at(ages_in(group)) and tally.deaths == sheet.deaths_at(ages_in(group))
+  }
+
+  // So no day or death is lost.
+  claim result.sum(group => group.days) == sheet.by_age.values().sum(tally => tally.days)
+  claim result.sum(group => group.deaths) == sheet.by_age.values().sum(tally => tally.deaths)
+
   var groups = List.filled(group_count, Tally {})
   for age, tally in sheet.by_age {
     edit group = groups[group_of(age)]

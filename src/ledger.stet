@@ -1,6 +1,7 @@
 // Adds up stays into days lived, deaths and population changes, for each region and year.
 import time { Year }
 import ./balance { Balance }
+import ./figures { Ages, Figure }
 import ./stays { Piece, Stay, age_on }
 
 // Whole calendar years, including both ends.
@@ -35,7 +36,38 @@ pub data Sheet { balance: Balance = Balance.new(), by_age: Map<Int, Tally> = Map
 
 pub fn Sheet.at_age(self, age: Int) -> Tally { @by_age.get(age) else Tally {} }
 
+pub spec fn Sheet.days_at(self, ages: Ages) -> Int {
+  @by_age.entry_list().sum(entry => if ages.has(entry.key) { entry.value.days } else { 0 })
+}
+
+pub spec fn Sheet.deaths_at(self, ages: Ages) -> Int {
+  @by_age.entry_list().sum(entry => if ages.has(entry.key) { entry.value.deaths } else { 0 })
+}
+
+pub spec fn Sheet.figure(self, figure: Figure) -> Int {
+  match figure {
+    :days_at(ages) => @days_at(ages)
+    :deaths_at(ages) => @deaths_at(ages)
+    :opening => @balance.opening
+    :births => @balance.births
+    :moves_in => @balance.moves_in
+    :immigrations => @balance.immigrations
+    :deaths => @balance.deaths
+    :moves_out => @balance.moves_out
+    :emigrations => @balance.emigrations
+    :closing => @balance.closing
+  }
+}
+
 fn Sheet.add_tally(edit self, age: Int, tally: Tally) {
+  claim every ages: Ages {
+    @days_at(ages) == (old self).days_at(ages) + if ages.has(age) { tally.days } else { 0 }
+  }
+
+  claim every ages: Ages {
+    @deaths_at(ages) == (old self).deaths_at(ages) + if ages.has(age) { tally.deaths } else { 0 }
+  }
+
   edit total = @by_age.get_or_insert(age, Tally {})
   total = total.plus(tally)
 }
@@ -80,6 +112,10 @@ fn Sheet.add_stay(edit self, stay: Stay, year: Year) {
 }
 
 fn Sheet.add_sheet(edit self, other: Sheet) {
+  claim every figure: Figure {
+    @figure(figure) == (old self).figure(figure) + other.figure(figure)
+  }
+
   @balance = @balance.plus(other.balance)
   for age, tally in other.by_age { @add_tally(age, tally) }
 }
@@ -142,11 +178,31 @@ pub fn Ledger.add(edit self, stay: Stay) {
   }
 }
 
+spec fn Ledger.over_years(self, region: Int, first: Int, end: Int, figure: Figure) -> Int {
+  range_list(first, end).sum(year => sheet_in(@sheets, region, year).figure(figure))
+}
+
 // Returns the sum of these regions' sheets for these years.
 pub fn Ledger.total(self, regions: [Size], years: Period) -> Sheet {
+  claim every figure: Figure {
+    result.figure(figure)
+      == regions.sum(region => @over_years(region, years.first, years.last + 1, figure))
+  }
+
   var total = Sheet {}
-  for region in regions {
-    for year in years.first..=years.last {
+  for at, region in regions {
+    invariant every figure: Figure {
+      total.figure(figure)
+        == regions[..at].sum(done => @over_years(done, years.first, years.last + 1, figure))
+    }
+
+    spec before = total
+    for year in years.first..years.last + 1 {
+      invariant every figure: Figure {
+        total.figure(figure)
+          == before.figure(figure) + @over_years(region, years.first, year, figure)
+      }
+
       if @sheets.get((region, year)) is some(sheet) { total.add_sheet(sheet) }
     }
   }
