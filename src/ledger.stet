@@ -1,7 +1,7 @@
 // Adds up stays into days lived, deaths and population changes, for each region and year.
 import time { Year }
 import ./balance { Balance }
-import ./figures { Ages, Figure }
+import ./figures { Ages, Figure, counted, days_lived, pieces_hold_the_days, share }
 import ./stays { Piece, Stay, age_on }
 
 // Whole calendar years, including both ends.
@@ -60,6 +60,9 @@ pub spec fn Sheet.figure(self, figure: Figure) -> Int {
 }
 
 fn Sheet.add_tally(edit self, age: Int, tally: Tally) {
+  claim @at_age(age).days == (old self).at_age(age).days + tally.days
+  claim @at_age(age).deaths == (old self).at_age(age).deaths + tally.deaths
+  claim every other: Int { other == age or @at_age(other) == (old self).at_age(other) }
   claim every ages: Ages {
     @days_at(ages) == (old self).days_at(ages) + if ages.has(age) { tally.days } else { 0 }
   }
@@ -82,6 +85,25 @@ spec fn days_at_age(stay: Stay, year: Year, age: Int) -> Int {
     + if after.age == age { after.days() } else { 0 }
 }
 
+fn Sheet.add_days(edit self, stay: Stay, year: Year) {
+  claim every age: Int {
+    @at_age(age).days == (old self).at_age(age).days + days_at_age(stay, year, age)
+      and @at_age(age).deaths == (old self).at_age(age).deaths
+  }
+
+  claim every ages: Ages {
+    @days_at(ages) == (old self).days_at(ages) + days_lived(stay, year, ages)
+  } by {
+    pieces_hold_the_days(stay, year, ages)
+  }
+
+  claim every ages: Ages { @deaths_at(ages) == (old self).deaths_at(ages) }
+
+  (before_birthday, after_birthday) = stay.cut(year)
+  @add_piece(before_birthday)
+  @add_piece(after_birthday)
+}
+
 spec fn dies_at_age(stay: Stay, year: Year, age: Int) -> Bool {
   stay.ending is some(end)
     and end.exit == :death
@@ -99,12 +121,13 @@ spec fn gains(before: Sheet, after: Sheet, stay: Stay, year: Year) -> Bool {
 
 fn Sheet.add_stay(edit self, stay: Stay, year: Year) {
   claim gains(old self, self, stay, year)
+  claim every figure: Figure {
+    @figure(figure) == (old self).figure(figure) + share(stay, year, figure)
+  }
 
   @balance = @balance.plus(Balance.of_stay(stay, year))
 
-  (before_birthday, after_birthday) = stay.cut(year)
-  @add_piece(before_birthday)
-  @add_piece(after_birthday)
+  @add_days(stay, year)
 
   if stay.ending is some(end) and end.exit == :death and end.date.year == year {
     @add_tally(age_on(end.date, stay.born), Tally { deaths: 1 })
@@ -122,8 +145,15 @@ fn Sheet.add_sheet(edit self, other: Sheet) {
 
 pub type Ledger {
   pub readonly period: Period,
-  sheets: Map<(Int, Int), Sheet>,  // The key is a region and a year.
+  sheets: Map<(Int, Int), Sheet>,                              // The key is a region and a year.
+  pub readonly stays: ProofOnly<List<Stay>> = proof_only([]),  // All that have been added.
 }
+  claim every region: Size, figure: Figure {
+    every year in @period.first..=@period.last {
+      sheet_in(@sheets, region, year).figure(figure) == counted(@stays, region, year, figure)
+    }
+  }
+
   // Each year opens as the one before it closed.
   claim every region: Size {
     every year in @period.first..@period.last {
@@ -141,6 +171,7 @@ pub fn Ledger.new(period: Period) -> Ledger { Ledger { period, sheets: Map() } }
 pub fn Ledger.add(edit self, stay: Stay) {
   // The stay is counted in every year of the period, in its own region and no other.
   claim @period == old @period
+  claim @stays == old @stays + [stay]
   claim every year in @period.first..=@period.last {
     gains(
       sheet_in(old @sheets, stay.region, year),
@@ -168,6 +199,13 @@ pub fn Ledger.add(edit self, stay: Stay) {
       )
     }
 
+    invariant every figure: Figure {
+      every done in first..year {
+        sheet_in(@sheets, stay.region, done).figure(figure)
+          == sheet_in(old @sheets, stay.region, done).figure(figure) + share(stay, done, figure)
+      }
+    }
+
     invariant every region: Size, other: Year {
       if region != stay.region or not (first <= other < year) {
         identical(sheet_in(@sheets, region, other), sheet_in(old @sheets, region, other))
@@ -176,6 +214,8 @@ pub fn Ledger.add(edit self, stay: Stay) {
 
     @sheets.get_or_insert_by((stay.region, year), () => Sheet {}).add_stay(stay, year)
   }
+
+  @stays = proof_only(@stays + [stay])
 }
 
 spec fn Ledger.over_years(self, region: Int, first: Int, end: Int, figure: Figure) -> Int {
