@@ -1,5 +1,9 @@
 // Turns one person's register entries into stays, and refuses entries that can't all be true.
 import time { Date }
+import ./histories {
+  arrival, arrivals, date_of_birth, date_of_death, departure, departures, ends_of, first_day,
+  home_after, home_on, latest_home, starts_of, times_counted,
+}
 import ./stays { Ending, Entrance, Exit, Stay }
 
 // A region is its position in the register's list of regions.
@@ -49,11 +53,82 @@ table rank(event: Event) -> Int {
   :death(_)                                     => 3
 }
 
+pub fn in_order(entries: [Entry]) -> List<Entry> {
+  claim is_permutation(result, entries)
+  claim every later in 0..result.size {
+    every earlier in 0..later { may_precede(result[earlier], result[later]) }
+  }
+
+  // The other entries of one day keep their order.
+  claim every later in 0..result.size {
+    every earlier in 0..later {
+      if are_migrations_on_one_day(result[earlier], result[later]) {
+        appears_before(entries, result[earlier], result[later])
+      }
+    }
+  }
+
+  entries.sorted_by(entry => (entry.date.day_number(), rank(entry.event)))
+}
+
+spec fn are_migrations_on_one_day(a: Entry, b: Entry) -> Bool {
+  a.date == b.date
+    and a.event is :immigration(_) | :move(_) | :emigration(_)
+    and b.event is :immigration(_) | :move(_) | :emigration(_)
+}
+
+spec fn may_precede(a: Entry, b: Entry) -> Bool {
+  if a.date.day_number() != b.date.day_number() { return a.date.day_number() < b.date.day_number() }
+  (b.event is not :resident(_) or a.event is :resident(_))
+    and (b.event is not :birth(_) or a.event is :resident(_) | :birth(_))
+    and (a.event is not :death(_) or b.event is :death(_))
+}
+
+// Says whether this is the life that the entries describe.
+pub spec fn Life.follows(self, entries: [Entry]) -> Bool {
+  starts_of(@stays) == arrivals(entries)
+    and ends_of(@stays) == departures(entries)
+    and (every stay in @stays { entries.size > 0 and date_of_birth(entries[0]) == stay.born })
+    and @death == date_of_death(entries)
+}
+
+spec fn Life.home(self) -> Size? {
+  if @stays.last() is some(stay) and stay.ending is none { stay.region } else { none }
+}
+
+// No stay starts or ends after this day.
+spec fn Life.is_known_by(self, day: Int) -> Bool {
+  every stay in @stays {
+    stay.start.day_number() <= day
+      and (stay.ending is not some(end) or end.date.day_number() <= day)
+  }
+}
+
 // Takes all of one person's entries, in any order of dates.
 pub fn Life.of(entries: [Entry]) -> Life {
-  in_order = entries.sorted_by(entry => (entry.date.day_number(), rank(entry.event)))
+  claim if succeeds { result.follows(in_order(entries)) }
+
+  // On each day, the person is counted once where they lived, and nowhere else.
+  claim if succeeds {
+    every day: Date, region: Size {
+      times_counted(result.stays, day, region) == Int(home_on(in_order(entries), day) == region)
+    }
+  }
+
+  history = in_order(entries)
   var life = Life {}, previous_line: Size? = none
-  for entry in in_order {
+  for at, entry in history {
+    invariant starts_of(life.stays) == arrivals(history[..at])
+    invariant ends_of(life.stays) == departures(history[..at])
+    invariant every stay in life.stays { date_of_birth(history[0]) == stay.born }
+    invariant life.death == date_of_death(history[..at])
+    invariant life.home() == latest_home(history[..at])
+    invariant life.stays.is_empty() == (at == 0)
+    invariant at == 0 or life.is_known_by(history[at - 1].date.day_number())
+    invariant every day: Date, region: Size {
+      times_counted(life.stays, day, region) == Int(home_on(history[..at], day) == region)
+    }
+
     life.apply(entry) catch conflict {
       fail Contradiction { line: entry.line, conflict, previous_line }
     }
@@ -69,6 +144,42 @@ pub fn Life.died_abroad(self) -> Bool {
 }
 
 fn Life.apply(edit self, entry: Entry) {
+  claim if succeeds {
+    starts_of(@stays) == starts_of(old @stays) + arrival((old self).home(), entry)
+      and ends_of(@stays) == ends_of(old @stays) + departure((old self).home(), entry)
+  }
+
+  claim if succeeds {
+    not @stays.is_empty()
+      and @home() == home_after(entry.event)
+      and @death == date_of_death([entry])
+  }
+
+  claim if succeeds {
+    every stay in @stays {
+      if (old @stays).is_empty() {
+        date_of_birth(entry) == stay.born
+      } else {
+        (old @stays).any(had => had.born == stay.born)
+      }
+    }
+  }
+
+  claim if succeeds and (old self).is_known_by(entry.date.day_number()) {
+    @is_known_by(entry.date.day_number())
+  }
+
+  claim if succeeds and (old self).is_known_by(entry.date.day_number()) {
+    every day: Date, region: Size {
+      times_counted(@stays, day, region)
+        == if first_day(entry) <= day.day_number() {
+          Int(home_after(entry.event) == region)
+        } else {
+          times_counted(old @stays, day, region)
+        }
+    }
+  }
+
   if @death is not none { fail Conflict.dead }
   latest = @stays.last() else {
     @begin(first_stay(entry))
