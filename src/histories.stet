@@ -91,3 +91,36 @@ pub spec fn ends_of(stays: [Stay]) -> [Departure] { stays.flat_map(stay => end_o
 pub spec fn times_counted(stays: [Stay], day: Date, region: Size) -> Int {
   stays.count(stay => stay.region == region and stay.includes(day))
 }
+
+pub spec fn can_be_first(entry: Entry) -> Bool {
+  born = date_of_birth(entry) else return false
+  entry.event is :resident(_) | :birth(_) | :immigration(_)
+    and born.day_number() <= first_day(entry)
+    and (entry.born is none or entry.born == born)
+}
+
+// Says whether this can happen to a living person, whose home is none if they're abroad.
+pub spec fn can_happen(home: Size?, event: Event) -> Bool {
+  match event {
+    :resident(_) | :birth(_) => false
+    :immigration(_) => home is none
+    :move(_) => home is not none
+    :emigration(given) => home is not none and (given is none or given == home)
+    :death(given) => given is none or given == home
+  }
+}
+
+// Says whether the entry at `at` can be true, given those before it.
+pub spec fn is_possible(entries: [Entry], at: Int) -> Bool {
+  if not (0 <= at < entries.size) { return false }
+  entry = entries[at]
+  if at == 0 { return can_be_first(entry) }
+  previous = entries[at - 1].event
+  previous is not :death(_)
+    and can_happen(home_after(previous), entry.event)
+    and (entry.born is none or entry.born == date_of_birth(entries[0]))
+}
+
+pub spec fn are_possible(entries: [Entry], count: Int) -> Bool {
+  every at in 0..count { is_possible(entries, at) }
+}

@@ -1,8 +1,9 @@
 // Turns one person's register entries into stays, and refuses entries that can't all be true.
 import time { Date }
 import ./histories {
-  arrival, arrivals, date_of_birth, date_of_death, departure, departures, ends_of, first_day,
-  home_after, home_on, latest_home, starts_of, times_counted,
+  are_possible, arrival, arrivals, can_be_first, can_happen, is_possible, date_of_birth,
+  date_of_death, departure, departures, ends_of, first_day, home_after, home_on, latest_home,
+  starts_of, times_counted,
 }
 import ./stays { Ending, Entrance, Exit, Stay }
 
@@ -92,6 +93,23 @@ pub spec fn Life.follows(self, entries: [Entry]) -> Bool {
     and @death == date_of_death(entries)
 }
 
+// Says whether this names the first entry that can't be true, and the one before it.
+spec fn Contradiction.is_the_first_in(self, entries: [Entry]) -> Bool {
+  any at in 0..entries.size {
+    are_possible(entries, at)
+      and not is_possible(entries, at)
+      and @line == entries[at].line
+      and if at == 0 { @previous_line is none } else { @previous_line == entries[at - 1].line }
+  }
+}
+
+spec fn Life.accepts(self, entry: Entry) -> Bool {
+  latest = @stays.last() else return @death is none and can_be_first(entry)
+  @death is none
+    and can_happen(@home(), entry.event)
+    and (entry.born is none or entry.born == latest.born)
+}
+
 spec fn Life.home(self) -> Size? {
   if @stays.last() is some(stay) and stay.ending is none { stay.region } else { none }
 }
@@ -106,6 +124,8 @@ spec fn Life.is_known_by(self, day: Int) -> Bool {
 
 // Takes all of one person's entries, in any order of dates.
 pub fn Life.of(entries: [Entry]) -> Life {
+  claim succeeds == are_possible(in_order(entries), entries.size)
+  claim if fails contradiction { contradiction.is_the_first_in(in_order(entries)) }
   claim if succeeds { result.follows(in_order(entries)) }
 
   // On each day, the person is counted once where they lived, and nowhere else.
@@ -118,6 +138,8 @@ pub fn Life.of(entries: [Entry]) -> Life {
   history = in_order(entries)
   var life = Life {}, previous_line: Size? = none
   for at, entry in history {
+    invariant are_possible(history, at)
+    invariant if at == 0 { previous_line is none } else { previous_line == history[at - 1].line }
     invariant starts_of(life.stays) == arrivals(history[..at])
     invariant ends_of(life.stays) == departures(history[..at])
     invariant every stay in life.stays { date_of_birth(history[0]) == stay.born }
@@ -129,6 +151,7 @@ pub fn Life.of(entries: [Entry]) -> Life {
       times_counted(life.stays, day, region) == Int(home_on(history[..at], day) == region)
     }
 
+    prove life.accepts(entry) == is_possible(history, at)
     life.apply(entry) catch conflict {
       fail Contradiction { line: entry.line, conflict, previous_line }
     }
@@ -144,6 +167,7 @@ pub fn Life.died_abroad(self) -> Bool {
 }
 
 fn Life.apply(edit self, entry: Entry) {
+  claim succeeds == (old self).accepts(entry)
   claim if succeeds {
     starts_of(@stays) == starts_of(old @stays) + arrival((old self).home(), entry)
       and ends_of(@stays) == ends_of(old @stays) + departure((old self).home(), entry)
