@@ -85,12 +85,26 @@ spec fn may_precede(a: Entry, b: Entry) -> Bool {
     and (a.event is not :death(_) or b.event is :death(_))
 }
 
-// Says whether this is the life that the entries describe.
-pub spec fn Life.follows(self, entries: [Entry]) -> Bool {
-  starts_of(@stays) == arrivals(entries)
-    and ends_of(@stays) == departures(entries)
-    and (every stay in @stays { entries.size > 0 and date_of_birth(entries[0]) == stay.born })
-    and @death == date_of_death(entries)
+pub spec fn are_consistent(entries: [Entry]) -> Bool {
+  opaque
+
+  // No list in the code is longer than this.
+  entries.size <= Size.max_items() and are_possible(in_order(entries), entries.size)
+}
+
+// Says whether the entries can all be true, and this is the life that they describe.
+pub spec fn Life.is_described_by(self, entries: [Entry]) -> Bool {
+  opaque
+  if not are_consistent(entries) { return false }
+  history = in_order(entries)
+  starts_of(@stays) == arrivals(history)
+    and ends_of(@stays) == departures(history)
+    and (every stay in @stays { history.size > 0 and date_of_birth(history[0]) == stay.born })
+    and @death == date_of_death(history)
+    // On each day, the person is counted once where they lived, and nowhere else.
+    and every day: Date, region: Size {
+      times_counted(@stays, day, region) == Int(home_on(history, day) == region)
+    }
 }
 
 // Says whether this names the first entry that can't be true, and the one before it.
@@ -124,16 +138,9 @@ spec fn Life.is_known_by(self, day: Int) -> Bool {
 
 // Takes all of one person's entries, in any order of dates.
 pub fn Life.of(entries: [Entry]) -> Life {
-  claim succeeds == are_possible(in_order(entries), entries.size)
+  claim succeeds == are_consistent(entries)
   claim if fails contradiction { contradiction.is_the_first_in(in_order(entries)) }
-  claim if succeeds { result.follows(in_order(entries)) }
-
-  // On each day, the person is counted once where they lived, and nowhere else.
-  claim if succeeds {
-    every day: Date, region: Size {
-      times_counted(result.stays, day, region) == Int(home_on(in_order(entries), day) == region)
-    }
-  }
+  claim if succeeds { result.is_described_by(entries) }
 
   history = in_order(entries)
   var life = Life {}, previous_line: Size? = none

@@ -172,19 +172,37 @@ pub fn Reader.finish(take self) -> Register {
 
   if @problems.count > 0 { fail @problems }
 
-  var entries = take @parser.entries
-  entries.sort_by_int(entry => entry.person)
-  Register { regions: take @parser.regions, entries }
+  Register.of(take @parser.regions, take @parser.entries)
 }
 
 // A person's entries are next to each other, in the order of their lines. There's at least one.
 pub type Register { pub readonly regions: Regions, pub readonly entries: List<Entry> }
+  claim every i in 1..@entries.size { @entries[i - 1].person <= @entries[i].person }
 
-// Visits every life that makes sense, and then fails if any didn't.
+fn Register.of(take regions: Regions, take entries: List<Entry>) -> Register {
+  claim is_permutation(result.entries, old entries)
+
+  entries.sort_by_int(entry => entry.person)
+  Register { regions, entries }
+}
+
+pub spec fn people_in(entries: [Entry]) -> List<List<Entry>> {
+  entries.chunks_by(entry => entry.person)
+}
+
+// Visits each person's life, and fails if any makes no sense.
 pub fn Register.each_life(self, visit: fn(Life)) {
+  people = @entries.chunks_by(entry => entry.person)
+  for at, entries in people {
+    life = Life.of(entries) catch _ { fail contradictions_in(people[at..]) }
+    visit(life)
+  }
+}
+
+fn contradictions_in(people: [[Entry]]) -> Problems {
   var problems = Problems {}
-  for entries in @entries.chunks_by(entry => entry.person) {
-    life = Life.of(entries) catch e {
+  for entries in people {
+    _ = Life.of(entries) catch e {
       context = if e.previous_line is some(line) {
         " (the entry before is on line {line})"
       } else {
@@ -192,11 +210,8 @@ pub fn Register.each_life(self, visit: fn(Life)) {
       }
 
       problems.add(e.line, "{e.conflict.message}{context}")
-      continue
     }
-
-    visit(life)
   }
 
-  if problems.count > 0 { fail problems }
+  problems
 }

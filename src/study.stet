@@ -2,8 +2,8 @@
 import time { Year }
 import ./bands { by_group }
 import ./ledger { Ledger, Period, Sheet, Tally }
-import ./lives { Entry }
-import ./register { Regions, Register, all_regions }
+import ./lives { Entry, Life, are_consistent }
+import ./register { Regions, Register, all_regions, people_in }
 import ./warnings { about_ages, about_coverage, about_deaths_abroad, doubtful_age }
 
 // An empty list of regions means all of them.
@@ -22,8 +22,18 @@ pub type Study {
   uncovered_year: Year?,  // The earliest year that the file may not cover in full.
   entries: ProofOnly<List<Entry>>,
   is_vouched_for: ProofOnly<Bool>,  // The user gave --to.
+  lives: ProofOnly<List<Life>>,
 }
+  // Every person's life is counted once, and nothing else is.
+  claim are_lives_of(@lives, people_in(@entries), people_in(@entries).size)
+  claim @ledger.stays == @lives.flat_map(life => life.stays)
   claim (@uncovered_year is none) == @is_covered()
+
+spec fn are_lives_of(lives: [Life], people: [List<Entry>], count: Int) -> Bool {
+  lives.size == count
+    and count <= people.size
+    and every i in 0..count { lives[i].is_described_by(people[i]) }
+}
 
 spec fn has_december(entries: [Entry], year: Int) -> Bool {
   any entry in entries { entry.date.year == year and entry.date.month == 12 }
@@ -32,6 +42,49 @@ spec fn has_december(entries: [Entry], year: Int) -> Bool {
 pub spec fn Study.is_covered(self) -> Bool {
   @is_vouched_for
     or every year in @ledger.period.first..=@ledger.period.last { has_december(@entries, year) }
+}
+
+// The lives that have been counted so far.
+type Census {
+  ledger: Ledger,
+  deaths_abroad: Int = 0,
+  lives: ProofOnly<List<Life>> = proof_only([]),
+}
+  claim @ledger.stays == @lives.flat_map(life => life.stays)
+
+fn Census.add(edit self, life: Life) {
+  claim @lives == old @lives + [life] and @ledger.period == old @ledger.period
+
+  for at, stay in life.stays {
+    invariant @ledger.stays == old @ledger.stays + life.stays[..at]
+
+    @ledger.add(stay)
+  }
+
+  if life.died_abroad()
+      and life.death is some(date)
+      and @ledger.period.first <= date.year <= @ledger.period.last {
+    @deaths_abroad += 1
+  }
+
+  @lives = proof_only(@lives + [life])
+}
+
+fn Census.of(register: Register, period: Period) -> Census {
+  claim succeeds == every entries in people_in(register.entries) { are_consistent(entries) }
+  claim if succeeds {
+    result.ledger.period == period
+      and are_lives_of(result.lives, people_in(register.entries), people_in(register.entries).size)
+  }
+
+  var census = Census { ledger: Ledger.new(period) }
+  register.each_life(life => {
+    invariant are_lives_of(census.lives, people_in(register.entries), census.lives.size)
+
+    census.add(life)
+  })
+
+  census
 }
 
 pub fn Study.of(register: Register, request: Request) -> Study {
@@ -43,16 +96,7 @@ pub fn Study.of(register: Register, request: Request) -> Study {
   areas = choose_areas(register.regions, everywhere, request.regions)
   period = choose_period(register, request)
 
-  var ledger = Ledger.new(period), deaths_abroad = 0
-  register.each_life(life => {
-    for stay in life.stays { ledger.add(stay) }
-    if life.died_abroad()
-        and life.death is some(date)
-        and period.first <= date.year <= period.last {
-      deaths_abroad += 1
-    }
-  })
-
+  Census { ledger, deaths_abroad, lives } = Census.of(register, period)
   warnings = about_coverage(register.entries, period)
     + about_ages(ledger.total(everywhere.regions, period))
     + about_deaths_abroad(deaths_abroad)
@@ -68,6 +112,7 @@ pub fn Study.of(register: Register, request: Request) -> Study {
     },
     entries: proof_only(register.entries),
     is_vouched_for: proof_only(request.to is not none),
+    lives,
   }
 }
 
