@@ -1,6 +1,7 @@
 // Names the whole numbers that the tables print, so that one claim can cover all of them. Only
 // claims use this module.
 import time { Date, DayNumber, Year }
+import ./ledger { Period }
 import ./stays { Entrance, Exit, Piece, Stay, age_on }
 
 // The ages from `first` up to but not including `end`, or with no upper limit if that's none.
@@ -76,6 +77,15 @@ pub spec fn counted(stays: [Stay], region: Int, year: Int, figure: Figure) -> In
   } else {
     0
   })
+}
+
+pub spec fn counted_over(stays: [Stay], region: Int, first: Int, end: Int, figure: Figure) -> Int {
+  range_list(first, end).sum(year => counted(stays, region, year, figure))
+}
+
+// Returns the figure that these stays give several regions and years together.
+pub spec fn counted_in(stays: [Stay], regions: [Size], years: Period, figure: Figure) -> Int {
+  regions.sum(region => counted_over(stays, region, years.first, years.last + 1, figure))
 }
 
 pub spec fn piece_days(piece: Piece, ages: Ages) -> Int {

@@ -1,7 +1,9 @@
 // Adds up stays into days lived, deaths and population changes, for each region and year.
 import time { Year }
 import ./balance { Balance }
-import ./figures { Ages, Figure, counted, days_lived, pieces_hold_the_days, share }
+import ./figures {
+  Ages, Figure, counted, counted_in, counted_over, days_lived, pieces_hold_the_days, share,
+}
 import ./stays { Piece, Stay, age_on }
 
 // Whole calendar years, including both ends.
@@ -13,7 +15,12 @@ pub Period is Shown {
   }
 }
 
+pub fn Period.covers(self, years: Period) -> Bool { @first <= years.first and years.last <= @last }
+
 pub fn Period.each_year(self) -> List<Period> {
+  claim result.size == @last - @first + 1
+  claim every i, year in result { year.first == @first + i and year.last == year.first }
+
   List.filled_by(@last - @first + 1, i => Period { first: @first + i, last: @first + i })
 }
 
@@ -218,29 +225,29 @@ pub fn Ledger.add(edit self, stay: Stay) {
   @stays = proof_only(@stays + [stay])
 }
 
-spec fn Ledger.over_years(self, region: Int, first: Int, end: Int, figure: Figure) -> Int {
-  range_list(first, end).sum(year => sheet_in(@sheets, region, year).figure(figure))
-}
-
 // Returns the sum of these regions' sheets for these years.
 pub fn Ledger.total(self, regions: [Size], years: Period) -> Sheet {
-  claim every figure: Figure {
-    result.figure(figure)
-      == regions.sum(region => @over_years(region, years.first, years.last + 1, figure))
+  claim if @period.covers(years) {
+    every figure: Figure {
+      result.figure(figure) == counted_in(@stays, regions, years, figure)
+    }
   }
 
   var total = Sheet {}
   for at, region in regions {
-    invariant every figure: Figure {
-      total.figure(figure)
-        == regions[..at].sum(done => @over_years(done, years.first, years.last + 1, figure))
+    invariant if @period.covers(years) {
+      every figure: Figure {
+        total.figure(figure) == counted_in(@stays, regions[..at], years, figure)
+      }
     }
 
     spec before = total
     for year in years.first..years.last + 1 {
-      invariant every figure: Figure {
-        total.figure(figure)
-          == before.figure(figure) + @over_years(region, years.first, year, figure)
+      invariant if @period.covers(years) {
+        every figure: Figure {
+          total.figure(figure)
+            == before.figure(figure) + counted_over(@stays, region, years.first, year, figure)
+        }
       }
 
       if @sheets.get((region, year)) is some(sheet) { total.add_sheet(sheet) }

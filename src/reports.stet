@@ -1,8 +1,8 @@
 // The tables that the commands print.
-import ./bands { Band, Minimum, total, widen }
+import ./bands { Band, Minimum, ages_in, group_count, total, widen }
 import ./ledger { Period, Tally }
 import ./mortality { Estimate, Gap, Mortality, european_standard }
-import ./study { Study }
+import ./study { Area, Study }
 import ./tables { Column, Table }
 
 const region_column = Column { heading: "Region", name: "region", kind: :label }
@@ -107,7 +107,24 @@ fn Method.footnotes(self) -> List<Text> {
 // One area in one period. `reference` is all regions together in that period.
 type Subject { name: Text, period: Period, groups: List<Tally>, reference: List<Tally> }
 
+spec fn Subject.is_of(self, study: Study, area: Area, period: Period) -> Bool {
+  opaque
+  @name == area.name
+    and @period == period
+    and study.has_groups(area, period, @groups)
+    and study.has_groups(study.everywhere, period, @reference)
+}
+
 fn subjects(study: Study, method: Method) -> List<Subject> {
+  claim succeeds == study.is_covered()
+  claim if succeeds { result.size == study.areas.size * method.periods(study).size }
+  claim if succeeds {
+    every subject in result {
+      method.periods(study).has(subject.period)
+        and any area in study.areas { subject.is_of(study, area, subject.period) }
+    }
+  }
+
   periods = method.periods(study)
   references = periods.map(period => study.age_groups(study.everywhere, period))
   var found = List<Subject>()
@@ -186,6 +203,20 @@ pub table AgeMix | description: Str {
   register       | "the age mix of all regions together"
 }
 
+// Even a yearly table has one mix for all its years, so that they can be compared too.
+fn AgeMix.group_sizes(self, study: Study) -> List<Int> {
+  claim if succeeds and self == :register {
+    result.size == group_count and every group, days in result {
+      days == study.figure(study.everywhere, study.period(), :days_at(ages_in(group)))
+    }
+  }
+
+  match self {
+    :europe => copy european_standard[..]
+    :register => study.age_groups(study.everywhere, study.period()).map(group => group.days)
+  }
+}
+
 pub fn comparison(study: Study, method: Method, age_mix: AgeMix) -> Table {
   claim succeeds == study.is_covered()
 
@@ -202,12 +233,7 @@ pub fn comparison(study: Study, method: Method, age_mix: AgeMix) -> Table {
     note_column,
   ]
 
-  // Even a yearly table has one mix for all its years, so that they can be compared too.
-  group_sizes: List<Int> = match age_mix {
-    :europe => copy european_standard[..]
-    :register => study.age_groups(study.everywhere, study.period()).map(group => group.days)
-  }
-
+  group_sizes = age_mix.group_sizes(study)
   rows = subjects(study, method).map(subject => {
     [subject.name, "{subject.period}"]
       + tally_cells(total(subject.groups))

@@ -1,6 +1,7 @@
 // Settles which years and regions the user asked about, and counts the register for them.
 import time { Year }
-import ./bands { by_group }
+import ./bands { ages_in, by_group, group_count }
+import ./figures { Figure, counted_in }
 import ./ledger { Ledger, Period, Sheet, Tally }
 import ./lives { Entry, Life, are_consistent }
 import ./register { Regions, Register, all_regions, people_in }
@@ -118,12 +119,32 @@ pub fn Study.of(register: Register, request: Request) -> Study {
 
 pub fn Study.period(self) -> Period { @ledger.period }
 
-pub fn Study.sheet(self, area: Area, years: Period) -> Sheet { @ledger.total(area.regions, years) }
+// Returns what the stays of all the register's people come to.
+pub spec fn Study.figure(self, area: Area, years: Period, figure: Figure) -> Int {
+  opaque
+  counted_in(@ledger.stays, area.regions, years, figure)
+}
+
+pub fn Study.sheet(self, area: Area, years: Period) -> Sheet {
+  proved require @period().covers(years)
+  claim every figure: Figure { result.figure(figure) == @figure(area, years, figure) }
+
+  @ledger.total(area.regions, years)
+}
+
+pub spec fn Study.has_groups(self, area: Area, years: Period, groups: [Tally]) -> Bool {
+  groups.size == group_count and every group, tally in groups {
+    tally.days == @figure(area, years, :days_at(ages_in(group)))
+      and tally.deaths == @figure(area, years, :deaths_at(ages_in(group)))
+  }
+}
 
 // Every life expectancy and adjusted rate is worked out from these, so they're refused if the file
 // may not cover a year. Its residents would be counted for the rest of it, and its deaths wouldn't.
 pub fn Study.age_groups(self, area: Area, years: Period) -> List<Tally> {
+  proved require @period().covers(years)
   claim succeeds == @is_covered()
+  claim if succeeds { @has_groups(area, years, result) }
 
   if @uncovered_year is some(year) {
     fail BadRequest {
