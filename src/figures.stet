@@ -51,7 +51,8 @@ spec fn ends(stay: Stay, year: Year, exit: Exit) -> Bool {
 }
 
 // Returns what the stay adds to its region's figure for that year.
-pub spec fn share(stay: Stay, year: Year, figure: Figure) -> Int {
+pub spec fn share(stay: Stay, year: Int, figure: Figure) -> Int {
+  if not (0 <= year <= 9999) { return 0 }
   match figure {
     :days_at(ages) => days_lived(stay, year, ages)
     :deaths_at(ages) => Int(
@@ -72,11 +73,7 @@ pub spec fn share(stay: Stay, year: Year, figure: Figure) -> Int {
 
 // Returns the figure that these stays give one region in one year.
 pub spec fn counted(stays: [Stay], region: Int, year: Int, figure: Figure) -> Int {
-  stays.sum(stay => if stay.region == region and 0 <= year <= 9999 {
-    share(stay, year, figure)
-  } else {
-    0
-  })
+  stays.sum(stay => if stay.region == region { share(stay, year, figure) } else { 0 })
 }
 
 pub spec fn counted_over(stays: [Stay], region: Int, first: Int, end: Int, figure: Figure) -> Int {
@@ -86,6 +83,57 @@ pub spec fn counted_over(stays: [Stay], region: Int, first: Int, end: Int, figur
 // Returns the figure that these stays give several regions and years together.
 pub spec fn counted_in(stays: [Stay], regions: [Size], years: Period, figure: Figure) -> Int {
   regions.sum(region => counted_over(stays, region, years.first, years.last + 1, figure))
+}
+
+pub spec fn counted_anywhere(stays: [Stay], year: Int, figure: Figure) -> Int {
+  stays.sum(stay => share(stay, year, figure))
+}
+
+proof fn regions_add_up(stays: [Stay], regions: [Size], year: Int, figure: Figure) {
+  require every stay in stays { regions.count_of(stay.region) == 1 }
+  claim regions.sum(region => counted(stays, region, year, figure))
+    == counted_anywhere(stays, year, figure)
+
+  prove every stay in stays {
+    regions.sum(region => if stay.region == region { share(stay, year, figure) } else { 0 })
+      == share(stay, year, figure)
+  } by {
+    one_region(regions, stay.region, share(stay, year, figure))
+  }
+
+  sum_by_rows_or_columns(
+    regions,
+    stays,
+    (region, stay) => if stay.region == region { share(stay, year, figure) } else { 0 },
+    region => counted(stays, region, year, figure),
+    stay => share(stay, year, figure),
+  )
+}
+
+proof fn one_region(regions: [Size], wanted: Size, amount: Int) {
+  claim regions.sum(region => if wanted == region { amount } else { 0 })
+    == regions.count_of(wanted) * amount
+}
+
+pub proof fn regions_add_up_over(stays: [Stay], regions: [Size], years: Period, figure: Figure) {
+  require every stay in stays { regions.count_of(stay.region) == 1 }
+  claim counted_in(stays, regions, years, figure)
+    == range_list(years.first, years.last + 1).sum(year => counted_anywhere(stays, year, figure))
+
+  prove every year in years.first..=years.last {
+    regions.sum(region => counted(stays, region, year, figure))
+      == counted_anywhere(stays, year, figure)
+  } by {
+    regions_add_up(stays, regions, year, figure)
+  }
+
+  sum_by_rows_or_columns(
+    regions,
+    range_list(years.first, years.last + 1),
+    (region, year) => counted(stays, region, year, figure),
+    region => counted_over(stays, region, years.first, years.last + 1, figure),
+    year => counted_anywhere(stays, year, figure),
+  )
 }
 
 pub spec fn piece_days(piece: Piece, ages: Ages) -> Int {

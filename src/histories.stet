@@ -124,3 +124,10 @@ pub spec fn is_possible(entries: [Entry], at: Int) -> Bool {
 pub spec fn are_possible(entries: [Entry], count: Int) -> Bool {
   every at in 0..count { is_possible(entries, at) }
 }
+
+// Says whether the entries only put people in the first `region_count` regions.
+pub spec fn are_within(entries: [Entry], region_count: Int) -> Bool {
+  every entry in entries {
+    home_after(entry.event) is not some(region) or region < region_count
+  }
+}

@@ -141,6 +141,11 @@ pub fn Life.of(entries: [Entry]) -> Life {
   claim succeeds == are_consistent(entries)
   claim if fails contradiction { contradiction.is_the_first_in(in_order(entries)) }
   claim if succeeds { result.is_described_by(entries) }
+  claim if succeeds {
+    every stay in result.stays {
+      any entry in entries { home_after(entry.event) == stay.region }
+    }
+  }
 
   history = in_order(entries)
   var life = Life {}, previous_line: Size? = none
@@ -150,6 +155,10 @@ pub fn Life.of(entries: [Entry]) -> Life {
     invariant starts_of(life.stays) == arrivals(history[..at])
     invariant ends_of(life.stays) == departures(history[..at])
     invariant every stay in life.stays { date_of_birth(history[0]) == stay.born }
+    invariant every stay in life.stays {
+      any done in history { home_after(done.event) == stay.region }
+    }
+
     invariant life.death == date_of_death(history[..at])
     invariant life.home() == latest_home(history[..at])
     invariant life.stays.is_empty() == (at == 0)

@@ -2,6 +2,7 @@
 import csv
 import time { Date }
 import unicode
+import ./histories { are_within }
 import ./lives { Entry, Event, Life }
 
 pub const all_regions = "All regions"  // The name of the totals, which no region may have.
@@ -55,11 +56,16 @@ pub type Regions {
   by_key: Map<Text, Size> = Map(),
   by_spelling: Map<Text, Size> = Map(),  // This saves working out a key for every row.
 }
+  claim every _, region in @by_key { region < @names.size }
+  claim every _, region in @by_spelling { region < @names.size }
 
 pub fn Regions.find(self, name: Str) -> Size? { @by_key.get(unicode.name_key(name)) }
 
 // Returns none for a blank cell.
 fn Regions.find_or_add(edit self, cell: Str) -> Size? {
+  claim @names.size >= old @names.size
+  claim if succeeds and result is some(region) { region < @names.size }
+
   if @by_spelling.get(cell) is some(region) { return region }
   key = unicode.name_key(cell)
   if key.is_empty() { return none }
@@ -74,6 +80,8 @@ fn Regions.find_or_add(edit self, cell: Str) -> Size? {
 }
 
 pub fn Regions.sorted_by_name(self) -> List<Size> {
+  claim every region: Size { result.count_of(region) == Int(region < @names.size) }
+
   List
     .filled_by(@names.size, region => Size(region))
     .sorted_by(region => unicode.name_key(@names[region]))
@@ -109,6 +117,7 @@ type Parser {
   regions: Regions = Regions {},
   entries: List<Entry> = [],
 }
+  claim are_within(@entries, @regions.names.size)
 
 fn Parser.add_row(edit self, row: [Text], line: Size) {
   columns = @columns else {
@@ -177,9 +186,11 @@ pub fn Reader.finish(take self) -> Register {
 
 // A person's entries are next to each other, in the order of their lines. There's at least one.
 pub type Register { pub readonly regions: Regions, pub readonly entries: List<Entry> }
+  claim are_within(@entries, @regions.names.size)
   claim every i in 1..@entries.size { @entries[i - 1].person <= @entries[i].person }
 
 fn Register.of(take regions: Regions, take entries: List<Entry>) -> Register {
+  proved require are_within(entries, regions.names.size)
   claim is_permutation(result.entries, old entries)
 
   entries.sort_by_int(entry => entry.person)

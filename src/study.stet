@@ -1,7 +1,7 @@
 // Settles which years and regions the user asked about, and counts the register for them.
 import time { Year }
 import ./bands { ages_in, by_group, group_count }
-import ./figures { Figure, counted_in }
+import ./figures { Figure, counted_anywhere, counted_in, regions_add_up_over }
 import ./ledger { Ledger, Period, Sheet, Tally }
 import ./lives { Entry, Life, are_consistent }
 import ./register { Regions, Register, all_regions, people_in }
@@ -28,6 +28,9 @@ pub type Study {
   // Every person's life is counted once, and nothing else is.
   claim are_lives_of(@lives, people_in(@entries), people_in(@entries).size)
   claim @ledger.stays == @lives.flat_map(life => life.stays)
+
+  // "All regions" has each stay's region exactly once.
+  claim every stay in @ledger.stays { @everywhere.regions.count_of(stay.region) == 1 }
   claim (@uncovered_year is none) == @is_covered()
 
 spec fn are_lives_of(lives: [Life], people: [List<Entry>], count: Int) -> Bool {
@@ -55,6 +58,7 @@ type Census {
 
 fn Census.add(edit self, life: Life) {
   claim @lives == old @lives + [life] and @ledger.period == old @ledger.period
+  claim @ledger.stays == old @ledger.stays + life.stays
 
   for at, stay in life.stays {
     invariant @ledger.stays == old @ledger.stays + life.stays[..at]
@@ -78,9 +82,14 @@ fn Census.of(register: Register, period: Period) -> Census {
       and are_lives_of(result.lives, people_in(register.entries), people_in(register.entries).size)
   }
 
+  claim if succeeds {
+    every stay in result.ledger.stays { stay.region < register.regions.names.size }
+  }
+
   var census = Census { ledger: Ledger.new(period) }
   register.each_life(life => {
     invariant are_lives_of(census.lives, people_in(register.entries), census.lives.size)
+    invariant every stay in census.ledger.stays { stay.region < register.regions.names.size }
 
     census.add(life)
   })
@@ -153,6 +162,15 @@ pub fn Study.age_groups(self, area: Area, years: Period) -> List<Tally> {
   }
 
   by_group(@sheet(area, years))
+}
+
+// "All regions" counts every stay once, whichever region it's in.
+pub proof fn everywhere_misses_no_stay(study: Study, years: Period, figure: Figure) {
+  claim study.figure(study.everywhere, years, figure)
+    == range_list(years.first, years.last + 1)
+      .sum(year => counted_anywhere(study.ledger.stays, year, figure))
+
+  regions_add_up_over(study.ledger.stays, study.everywhere.regions, years, figure)
 }
 
 fn choose_period(register: Register, request: Request) -> Period {
