@@ -11,6 +11,8 @@ pub spec fn Ages.has(self, age: Int) -> Bool {
   @first <= age and (@end is not some(end) or age < end)
 }
 
+pub spec fn only(age: Int) -> Ages { Ages { first: age, end: age + 1 } }
+
 pub spec type Figure =
   | days_at(Ages)
   | deaths_at(Ages)

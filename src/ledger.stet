@@ -2,7 +2,7 @@
 import time { Year }
 import ./balance { Balance }
 import ./figures {
-  Ages, Figure, counted, counted_in, counted_over, days_lived, pieces_hold_the_days, share,
+  Ages, Figure, counted, counted_in, counted_over, days_lived, only, pieces_hold_the_days, share,
 }
 import ./stays { Piece, Stay, age_on }
 
@@ -41,7 +41,21 @@ pub fn Tally.plus(self, other: Tally) -> Tally {
 // All that happened in one region in one year, or the sum of several of those.
 pub data Sheet { balance: Balance = Balance.new(), by_age: Map<Int, Tally> = Map() }
 
-pub fn Sheet.at_age(self, age: Int) -> Tally { @by_age.get(age) else Tally {} }
+pub fn Sheet.at_age(self, age: Int) -> Tally {
+  claim result.days == @days_at(only(age)) and result.deaths == @deaths_at(only(age))
+
+  @by_age.get(age) else Tally {}
+}
+
+// Returns the ages that have a tally, from the youngest.
+pub fn Sheet.ages(self) -> List<Int> {
+  claim every i in 1..result.size { result[i - 1] < result[i] }
+  claim every age: Int {
+    result.has(age) or (@days_at(only(age)) == 0 and @deaths_at(only(age)) == 0)
+  }
+
+  @by_age.keys().sorted()
+}
 
 pub spec fn Sheet.days_at(self, ages: Ages) -> Int {
   @by_age.entry_list().sum(entry => if ages.has(entry.key) { entry.value.days } else { 0 })

@@ -1,5 +1,6 @@
 // The tables that the commands print.
 import ./bands { Band, Minimum, ages_in, group_count, total, widen }
+import ./figures { Figure, only }
 import ./ledger { Period, Tally }
 import ./mortality { Estimate, Gap, Mortality, european_standard }
 import ./study { Area, Study }
@@ -21,7 +22,54 @@ const margin_footnote = "± gives a 95% confidence interval."
 // A figure that can't be worked out is left blank.
 fn format_rate(rate: F64?) -> Text { rate.map(value => (value * 100_000.0).to_fixed(1)) else "" }
 
+// Says whether the cell has this figure, written in decimal.
+spec fn shows(cell: Str, study: Study, area: Area, years: Period, figure: Figure) -> Bool {
+  cell.bytes == signed_decimal(study.figure(area, years, figure))
+}
+
+spec fn is_changes_row(row: [Text], study: Study, area: Area, year: Period) -> Bool {
+  opaque
+  row.size == 10
+    and row[0] == area.name
+    and row[1].bytes == signed_decimal(year.first)
+    and shows(row[2], study, area, year, :opening)
+    and shows(row[3], study, area, year, :births)
+    and shows(row[4], study, area, year, :moves_in)
+    and shows(row[5], study, area, year, :immigrations)
+    and shows(row[6], study, area, year, :deaths)
+    and shows(row[7], study, area, year, :moves_out)
+    and shows(row[8], study, area, year, :emigrations)
+    and shows(row[9], study, area, year, :closing)
+    and study.balances(area, year)
+}
+
+fn changes_row(study: Study, area: Area, year: Period) -> List<Text> {
+  proved require study.period().covers(year) and year.first == year.last
+  claim is_changes_row(result, study, area, year)
+
+  balance = study.sheet(area, year).balance
+  [
+    area.name,
+    "{year.first}",
+    "{balance.opening}",
+    "{balance.births}",
+    "{balance.moves_in}",
+    "{balance.immigrations}",
+    "{balance.deaths}",
+    "{balance.moves_out}",
+    "{balance.emigrations}",
+    "{balance.closing}",
+  ]
+}
+
 pub fn changes(study: Study) -> Table {
+  // There's a row for each area and year, in that order.
+  spec years = study.period().each_year()
+  claim result.rows.size == study.areas.size * years.size
+  claim every i, row in result.rows {
+    is_changes_row(row, study, study.areas[i / years.size], years[i % years.size])
+  }
+
   columns: List<Column> = [
     region_column,
     year_column,
@@ -36,24 +84,62 @@ pub fn changes(study: Study) -> Table {
   ]
 
   var rows = List<List<Text>>()
-  for area in study.areas {
-    for year in study.period().each_year() {
-      balance = study.sheet(area, year).balance
-      counts = [
-        balance.opening,
-        balance.births,
-        balance.moves_in,
-        balance.immigrations,
-        balance.deaths,
-        balance.moves_out,
-        balance.emigrations,
-        balance.closing,
-      ]
-      rows.push([area.name, "{year}"] + counts.map(count => "{count}"))
+  for at, area in study.areas {
+    invariant rows.size == at * years.size
+    invariant every i, row in rows {
+      is_changes_row(row, study, study.areas[i / years.size], years[i % years.size])
+    }
+
+    for done, year in study.period().each_year() {
+      invariant rows.size == at * years.size + done
+      invariant every i, row in rows {
+        is_changes_row(row, study, study.areas[i / years.size], years[i % years.size])
+      }
+
+      prove rows.size / years.size == at and rows.size % years.size == done
+      rows.push(changes_row(study, area, year))
     }
   }
 
   Table { title: "Population changes, {study.period()}", columns, rows }
+}
+
+spec fn is_lived_row(row: [Text], study: Study, area: Area, year: Period, age: Int) -> Bool {
+  opaque
+  row.size == 7
+    and row[0] == area.name
+    and row[1].bytes == signed_decimal(year.first)
+    and row[2].bytes == signed_decimal(age)
+    and shows(row[3], study, area, year, :days_at(only(age)))
+    and shows(row[5], study, area, year, :deaths_at(only(age)))
+}
+
+fn lived_rows(study: Study, area: Area, year: Period) -> List<List<Text>> {
+  proved require study.period().covers(year) and year.first == year.last
+
+  // Each age has at most one row, and one that's left out has no days and no deaths.
+  spec ages = study.sheet(area, year).ages()
+  claim result.size == ages.size
+  claim every i, row in result { is_lived_row(row, study, area, year, ages[i]) }
+  claim every age: Int {
+    ages.has(age)
+      or (study.figure(area, year, :days_at(only(age))) == 0
+        and study.figure(area, year, :deaths_at(only(age))) == 0)
+  }
+
+  sheet = study.sheet(area, year)
+  sheet.ages().map(age => {
+    tally = sheet.at_age(age)
+    [
+      area.name,
+      "{year.first}",
+      "{age}",
+      "{tally.days}",
+      tally.years().to_fixed(3),
+      "{tally.deaths}",
+      format_rate(tally.rate()),
+    ]
+  })
 }
 
 pub fn lived(study: Study) -> Table {
@@ -67,25 +153,9 @@ pub fn lived(study: Study) -> Table {
     rate_column,
   ]
 
-  var rows = List<List<Text>>()
-  for area in study.areas {
-    for year in study.period().each_year() {
-      sheet = study.sheet(area, year)
-      for age in sheet.by_age.keys().sorted() {
-        tally = sheet.at_age(age)
-        rows.push([
-          area.name,
-          "{year}",
-          "{age}",
-          "{tally.days}",
-          tally.years().to_fixed(3),
-          "{tally.deaths}",
-          format_rate(tally.rate()),
-        ])
-      }
-    }
-  }
-
+  rows = study.areas.flat_map(
+    area => study.period().each_year().flat_map(year => lived_rows(study, area, year))
+  )
   Table { title: "Time lived, {study.period()}", columns, rows, footnotes: [rate_footnote] }
 }
 

@@ -1,7 +1,7 @@
 // Settles which years and regions the user asked about, and counts the register for them.
 import time { Year }
 import ./bands { ages_in, by_group, group_count }
-import ./figures { Figure, counted_anywhere, counted_in, regions_add_up_over }
+import ./figures { Figure, counted, counted_anywhere, counted_in, regions_add_up_over }
 import ./ledger { Ledger, Period, Sheet, Tally }
 import ./lives { Entry, Life, are_consistent }
 import ./register { Regions, Register, all_regions, people_in }
@@ -134,9 +134,20 @@ pub spec fn Study.figure(self, area: Area, years: Period, figure: Figure) -> Int
   counted_in(@ledger.stays, area.regions, years, figure)
 }
 
+pub spec fn Study.balances(self, area: Area, years: Period) -> Bool {
+  gained = @figure(area, years, :births)
+    + @figure(area, years, :moves_in)
+    + @figure(area, years, :immigrations)
+  lost = @figure(area, years, :deaths)
+    + @figure(area, years, :moves_out)
+    + @figure(area, years, :emigrations)
+  @figure(area, years, :opening) + gained - lost == @figure(area, years, :closing)
+}
+
 pub fn Study.sheet(self, area: Area, years: Period) -> Sheet {
   proved require @period().covers(years)
   claim every figure: Figure { result.figure(figure) == @figure(area, years, figure) }
+  claim @balances(area, years)
 
   @ledger.total(area.regions, years)
 }
@@ -162,6 +173,16 @@ pub fn Study.age_groups(self, area: Area, years: Period) -> List<Tally> {
   }
 
   by_group(@sheet(area, years))
+}
+
+pub proof fn a_year_opens_as_the_last_closed(study: Study, area: Area, year: Period, next: Period) {
+  require year.first == year.last and next.first == year.last + 1 and next.last == next.first
+  claim study.figure(area, next, :opening) == study.figure(area, year, :closing)
+
+  prove every region: Size {
+    counted(study.ledger.stays, region, next.first, :opening)
+      == counted(study.ledger.stays, region, year.first, :closing)
+  }
 }
 
 // "All regions" counts every stay once, whichever region it's in.
