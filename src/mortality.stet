@@ -1,7 +1,7 @@
 // Works out life expectancy and adjusted death rates from an area's deaths and time lived.
 //
 // The variances treat each band's deaths as a Poisson count, and all else as exact.
-import ./bands { Band, Minimum, first_age, group_count, total, widen }
+import ./bands { Band, Minimum, ages_in, first_age, group_count, has_enough, total, widen }
 import ./ledger { Tally }
 
 // Most deaths come after this age, so a last band that starts before it would leave life expectancy
@@ -31,6 +31,20 @@ data FittedBand { band: Band, deaths: F64, rates: List<F64> }
 
 pub type Mortality { bands: List<FittedBand> }
 
+pub spec fn Mortality.has_bands(self, bands: [Band]) -> Bool {
+  @bands.size == bands.size and every i, fitted in @bands { fitted.band == bands[i] }
+}
+
+pub spec fn Mortality.band_count(self) -> Int { @bands.size }
+
+// Says whether there's enough data from age 70 up, and somebody lived in each group below the last
+// band, which starts at `last`.
+pub spec fn supports_figures(groups: [Tally], last: Band, minimum: Minimum) -> Bool {
+  has_enough(groups, minimum)
+    and ages_in(last.first).first >= 70
+    and every i, group in groups { i >= last.first or group.days != 0 }
+}
+
 // Fails with a Gap if the area's data can't support a life table. `reference` is all regions
 // together, so it includes `groups`.
 //
@@ -39,6 +53,15 @@ pub type Mortality { bands: List<FittedBand> }
 // each group, scaled until it gives the band's own number of deaths.
 pub fn Mortality.of(groups: [Tally], reference: [Tally], minimum: Minimum) -> Mortality {
   require groups.size == group_count and reference.size == group_count
+
+  spec bands = widen(groups, minimum)
+  claim succeeds == supports_figures(groups, bands[bands.size - 1], minimum)
+  claim if succeeds { result.has_bands(bands) }
+
+  // Nobody's life expectancy is made up from the young alone.
+  claim if succeeds {
+    any group in 15..group_count { has_enough(groups[group..], minimum) }
+  }
 
   if find_gap(groups, minimum) is some(gap) { fail gap }
   pattern = rates_by_group(reference, minimum)
@@ -64,6 +87,8 @@ fn rates_by_group(groups: [Tally], minimum: Minimum) -> List<F64> {
 }
 
 fn fit(band: Band, groups: [Tally], pattern: [F64]) -> FittedBand {
+  claim result.band == band
+
   var expected = 0.0
   for group in band.first..band.end { expected += pattern[group] * groups[group].years() }
 
@@ -78,6 +103,8 @@ pub data LifeRow { survival: F64, expectancy: Estimate }
 
 // Returns a row for each band, from the youngest. The death rate is constant within each group.
 pub fn Mortality.life_table(self) -> List<LifeRow> {
+  claim result.size == @band_count()
+
   var rows = List<LifeRow>(), older = Estimate { value: 0.0, variance: 0.0 }
   for fitted in reverse @bands {
     row = life_row(fitted, older)

@@ -2,7 +2,7 @@
 import ./bands { Band, Minimum, ages_in, group_count, total, widen }
 import ./figures { Figure, only }
 import ./ledger { Period, Tally }
-import ./mortality { Estimate, Gap, Mortality, european_standard }
+import ./mortality { Estimate, Gap, Mortality, european_standard, supports_figures }
 import ./study { Area, Study }
 import ./tables { Column, Table }
 
@@ -162,6 +162,8 @@ pub fn lived(study: Study) -> Table {
 pub data Method { minimum: Minimum, is_yearly: Bool }
 
 fn Method.periods(self, study: Study) -> List<Period> {
+  claim result.size > 0 and every period in result { study.period().covers(period) }
+
   if @is_yearly { study.period().each_year() } else { [study.period()] }
 }
 
@@ -187,19 +189,32 @@ spec fn Subject.is_of(self, study: Study, area: Area, period: Period) -> Bool {
 
 fn subjects(study: Study, method: Method) -> List<Subject> {
   claim succeeds == study.is_covered()
-  claim if succeeds { result.size == study.areas.size * method.periods(study).size }
+
+  // There's one for each area and period, in that order.
+  spec wanted = method.periods(study)
+  claim if succeeds { result.size == study.areas.size * wanted.size }
   claim if succeeds {
-    every subject in result {
-      method.periods(study).has(subject.period)
-        and any area in study.areas { subject.is_of(study, area, subject.period) }
+    every i, subject in result {
+      subject.is_of(study, study.areas[i / wanted.size], wanted[i % wanted.size])
     }
   }
 
   periods = method.periods(study)
   references = periods.map(period => study.age_groups(study.everywhere, period))
   var found = List<Subject>()
-  for area in study.areas {
+  for at, area in study.areas {
+    invariant found.size == at * periods.size
+    invariant every k, subject in found {
+      subject.is_of(study, study.areas[k / periods.size], periods[k % periods.size])
+    }
+
     for i, period in periods {
+      invariant found.size == at * periods.size + i
+      invariant every k, subject in found {
+        subject.is_of(study, study.areas[k / periods.size], periods[k % periods.size])
+      }
+
+      prove found.size / periods.size == at and found.size % periods.size == i
       groups = study.age_groups(area, period)
       found.push(Subject { name: area.name, period, groups, reference: references[i] })
     }
@@ -240,7 +255,27 @@ pub fn life_tables(study: Study, method: Method) -> Table {
   Table { title: "Life tables, {study.period()}", columns, rows, footnotes }
 }
 
+spec fn is_band_row(row: [Text], subject: Subject, band: Band) -> Bool {
+  row.size == 11
+    and band.end <= subject.groups.size
+    and row[0] == subject.name
+    and row[4].bytes
+      == signed_decimal(subject.groups[band.first..band.end].sum(group => group.deaths))
+    and row[10].starts_with("widened") == (band.end > band.first + 1)
+}
+
 fn life_table_rows(subject: Subject, minimum: Minimum) -> List<List<Text>> {
+  spec widened = widen(subject.groups, minimum)
+  claim result.size == widened.size
+  claim every i, row in result { is_band_row(row, subject, widened[i]) }
+
+  // The figures are blank where the data can't support them.
+  claim if not supports_figures(subject.groups, widened[widened.size - 1], minimum) {
+    every row in result {
+      every at in 6..10 { row[at].is_empty() }
+    }
+  }
+
   bands = widen(subject.groups, minimum)
   mortality = Mortality.of(subject.groups, subject.reference, minimum) catch gap {
     return bands.map(band => life_table_row(subject, band, ["", "", "", ""], gap))
@@ -258,6 +293,9 @@ fn life_table_rows(subject: Subject, minimum: Minimum) -> List<List<Text>> {
 }
 
 fn life_table_row(subject: Subject, band: Band, figures: [Text], gap: Gap?) -> List<Text> {
+  require figures.size == 4
+  claim is_band_row(result, subject, band) and result[6..10] == figures
+
   var notes = List<Text>()
   if band.is_widened() { notes.push("widened") }
   if gap is some(reason) { notes.push("no life table: {reason}") }
@@ -316,6 +354,14 @@ pub fn comparison(study: Study, method: Method, age_mix: AgeMix) -> Table {
 }
 
 fn comparable_cells(subject: Subject, minimum: Minimum, group_sizes: [Int]) -> List<Text> {
+  spec bands = widen(subject.groups, minimum)
+  claim result.size == 5
+  claim if supports_figures(subject.groups, bands[bands.size - 1], minimum) {
+    result[4].starts_with("widened: ") == any band in bands { band.end > band.first + 1 }
+  } else {
+    (every at in 0..4 { result[at].is_empty() }) and result[4].starts_with("no life table: ")
+  }
+
   mortality = Mortality.of(subject.groups, subject.reference, minimum) catch gap {
     return ["", "", "", "", "no life table: {gap}"]
   }
