@@ -1,3 +1,7 @@
+import ./bands { by_group }
+import ./eurostat { standard_groups }
+import ./ledger { Sheet }
+
 const usual = Minimum { deaths: 10, years: 20 }
 
 fn is_close(a: F64, b: F64, within: F64 = 1e-9) -> Bool { (a - b).abs() <= within * b.abs() }
@@ -20,6 +24,23 @@ test "with one rate at every age, life expectancy is its inverse" {
   for row in mortality.life_table() { expect is_close(row.expectancy.value, 80.0) }
   expect is_close(mortality.adjusted_rate(european_standard).value, 0.0125)
   expect european_standard.sum() == 100_000
+}
+
+test "each age has its European weight" {
+  for standard in standard_groups {
+    group = by_group(Sheet { by_age: Map.of_pairs([(standard.first_age, Tally { days: 1 })]) })
+        .find_where(tally => tally.days == 1)
+      else panic("an age is in a group")
+    band = Band { first: group, end: group + 1 }
+    expect ("{band}", european_standard[group]) == ("{standard.ages}", standard.people)
+
+    // One more death for each year lived at these ages raises the rate by their share of people.
+    var groups = population(_ => 10)
+    before = alone(groups).adjusted_rate(european_standard).value
+    groups[group].deaths += 40_000
+    after = alone(groups).adjusted_rate(european_standard).value
+    expect is_close(after - before, F64(standard.people) / 100_000.0)
+  }
 }
 
 test "life expectancy is the area under the survival curve" {
