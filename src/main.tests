@@ -1,5 +1,7 @@
 // These tests run the real main on a simulated machine.
+import csv
 import server/scenarios { CommandResult, run_command }
+import ./model { Cell, Choices, World }
 
 const small = """
   person,date,event,region,born
@@ -433,5 +435,92 @@ test "without --to, the tables are those of --to if every year has a December, a
       expect run_command("{command} - {options}", input: extract(rows))
         == run_command("{command} - {options} --to {last}", input: extract(rows))
     }
+  })
+}
+
+// Checks every cell of `table` and `compare` against the model, and returns compare's rows.
+fn check_against_model(world: World, choices: Choices) -> List<List<Text>> {
+  var options = "--csv --from {choices.years[0]} --to {choices.years[choices.years.size - 1]}"
+  options.add(" --min-deaths {choices.min_deaths} --min-years {choices.min_years}")
+  if choices.is_yearly { options.add(" --each-year") }
+  for area in choices.areas { options.add(" --region '{area}'") }
+  mix = if choices.is_own_mix { "--age-mix register" } else { "" }
+
+  _ = check_rows(run_command("table - {options}", input: world.file), world.life_tables(choices))
+  check_rows(run_command("compare - {options} {mix}", input: world.file), world.comparison(choices))
+}
+
+fn check_rows(result: CommandResult, expected: [List<Cell>]) -> List<List<Text>> {
+  expect result.exit_code == 0
+  rows = (csv.rows(result.stdout, ',') catch _ { panic("the output isn't CSV") })[1..]
+  expect rows.map(row => row.size) == expected.map(row => row.size)
+  for i, row in rows {
+    for j, cell in row { expect expected[i][j].is_printed_as(cell) }
+  }
+
+  copy rows
+}
+
+test "each year's figures rest on that year's age pattern, and on the age mix of all the years"
+    with scenarios {
+  choices = Choices {
+    years: [2020, 2021, 2022],
+    is_yearly: true,
+    is_own_mix: each(false, true),
+    min_deaths: 3,
+    min_years: 5,
+  }
+
+  with_tool(() => {
+    rows = check_against_model(World.new(1500, 1), choices)
+
+    // Blank figures, or bands that borrow nothing, would show little.
+    expect rows.filter(row => row[0] is "Alby" | "Berga" and not row[9].starts_with("widened: "))
+      == []
+  })
+}
+
+test "compare has no note where no band was widened" with scenarios {
+  choices = Choices {
+    years: [2020, 2021, 2022],
+    areas: ["All regions"],
+    is_yearly: false,
+    is_own_mix: false,
+    min_deaths: 1,
+    min_years: 1,
+  }
+
+  with_tool(() => {
+    expect check_against_model(World.new(1500, 1), choices).map(row => row[9].size) == [0]
+  })
+}
+
+type Crowd = Int where 3 <= it <= 500
+type Few = Int where 1 <= it <= 12
+type Pick = Int where 0 <= it <= 3
+
+test "table and compare agree with a plain model, whatever the options" (
+  seed: u8,
+  crowd: Crowd,
+  ends: (NearYear, NearYear),
+  picks: (Pick?, Pick?),
+  is_yearly: Bool,
+  is_own_mix: Bool,
+  min_deaths: Few,
+  min_years: Few,
+) with scenarios {
+  names: List<Text> = ["Alby", "Berga", "Holm", "All regions"]
+  choices = Choices {
+    years: model.years.filter(year => min(ends.0, ends.1) <= year <= max(ends.0, ends.1)),
+    areas: [picks.0, picks.1].filter_map(pick => pick.map(at => names[at])),
+    is_yearly,
+    is_own_mix,
+    min_deaths,
+    min_years,
+  }
+
+  // Drawn numbers lean toward small ones, and a small crowd seldom gets any figures.
+  with_tool(() => {
+    _ = check_against_model(World.new(503 - crowd, seed), choices)
   })
 }

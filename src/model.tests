@@ -1,0 +1,281 @@
+// Makes up a small register, and works out what `table` and `compare` should print for it, by the
+// method in README.md. It calls none of the program's code, and has to stay that way.
+//
+// Everything happens on the first of a month, so that it can count a month at a time.
+import random
+import ./eurostat { standard_groups }
+
+// The regions differ in age, and the years in mortality, so that a figure changes if it rests on
+// the wrong ones. Few people live in Holm.
+const regions = ["Alby", "Berga", "Holm"]
+const region_shares = [0.5, 0.42, 0.08]
+const youthfulness = [1.0, 0.7, 1.2]
+pub const years = [2020, 2021, 2022]
+const monthly_risks = [0.002, 0.005, 0.003]
+
+// These have an item for each age group.
+data Counts { days: List<Int> = List.filled(21, 0), deaths: List<Int> = List.filled(21, 0) }
+
+pub type World {
+  pub readonly file: Text = "person,date,event,region,born\n",
+  counts: Map<(Int, Int), Counts> = Map(),  // The key is a region and a year.
+}
+
+// Month 0 is January of the year 0.
+fn first_of(month: Int) -> Text { "{month / 12}-{(month % 12 + 1).zero_pad(2)}-01" }
+
+fn days_in(month: Int) -> Int {
+  [31, if month / 12 == 2020 { 29 } else { 28 }, 31, 30, 31, 30, 31, 31, 30, 31, 30, 31][month % 12]
+}
+
+pub fn World.new(people: Int, seed: Int) -> World {
+  var world = World {}, rng = random.new(seed)
+  for id in 0..people {
+    // The first three make sure that each region is in the file.
+    region = if id < 3 {
+      id
+    } else {
+      rng.weighted(region_shares) else panic("shares are positive")
+    }
+
+    age = (1230.0 * rng.float().pow(youthfulness[region])).to_int_clamped(0, 1230)
+    born = if id % 8 == 7 { 2020 * 12 + rng.below(36) } else { 2020 * 12 - 1 - age }
+    world.follow(id, born, region, edit rng)
+  }
+
+  world
+}
+
+fn World.follow(edit self, id: Int, born: Int, first_region: Int, edit rng: random.Rng) {
+  start = max(born, 2020 * 12)
+  event = if born == start { "birth" } else { "resident" }
+  @file.add("{id},{first_of(start)},{event},{regions[first_region]},{first_of(born)}\n")
+
+  var region = first_region
+  for month in start..2023 * 12 {
+    if rng.chance(0.004) {
+      region = rng.below(3)
+      @file.add("{id},{first_of(month)},move,{regions[region]},\n")
+    }
+
+    age = (month - born) / 12
+    group = standard_groups.count(standard => standard.first_age <= age) - 1
+    edit counts = @counts.get_or_insert_by((region, month / 12), () => Counts {})
+    if rng.chance(monthly_risks[month / 12 - 2020] * (1.0 + F64(age) / 40.0)) {
+      counts.deaths[group] += 1
+      @file.add("{id},{first_of(month)},death,,\n")
+      return
+    }
+
+    counts.days[group] += days_in(month)
+  }
+}
+
+fn World.counts_of(self, area: Str, period: [Int]) -> Counts {
+  var total = Counts {}
+  for (region, year), counts in @counts {
+    if not period.has(year) or (area != "All regions" and area != regions[region]) { continue }
+    for group in 0..21 {
+      total.days[group] += counts.days[group]
+      total.deaths[group] += counts.deaths[group]
+    }
+  }
+
+  total
+}
+
+// What the command line asks for. With no `areas`, it asks for all of them.
+pub data Choices {
+  years: List<Int>,
+  areas: List<Text> = [],
+  is_yearly: Bool,
+  is_own_mix: Bool,
+  min_deaths: Int,
+  min_years: Int,
+}
+
+// A band is the list of its groups.
+type Band = List<Int>
+
+fn all_groups() -> Band { List.filled_by(21, group => group) }
+fn Counts.years_in(self, band: [Int]) -> F64 { F64(band.sum(group => @days[group])) / 365.25 }
+fn Counts.deaths_in(self, band: [Int]) -> Int { band.sum(group => @deaths[group]) }
+fn Counts.rate_in(self, band: [Int]) -> F64 { F64(@deaths_in(band)) / @years_in(band) }
+
+fn Counts.is_enough(self, band: [Int], choices: Choices) -> Bool {
+  @deaths_in(band) >= choices.min_deaths and @years_in(band) >= F64(choices.min_years)
+}
+
+fn Counts.bands(self, choices: Choices) -> List<Band> {
+  var bands = List<Band>(), open = List<Int>()
+  for group in 0..21 {
+    open.push(group)
+    if @is_enough(open, choices) { bands.push(replace(edit open, [])) }
+  }
+
+  below = bands.pop() else []
+  bands + [below + open]
+}
+
+fn label(band: [Int]) -> Text {
+  youngest = standard_groups[band[0]]
+  if band.size == 1 { return youngest.ages }
+  if band.has(20) { return "{youngest.first_age}+" }
+  "{youngest.first_age} to {standard_groups[band[0] + band.size].first_age - 1}"
+}
+
+// Returns the chance of living from the start of the group `from` to that of `to`, and the years
+// lived on the way. Unlike the program, it goes from young to old.
+fn live_through(rates: [F64], from: Int, to: Int) -> (F64, F64) {
+  var alive = 1.0, lived = 0.0
+  for group in from..to {
+    left = if group == 20 {
+      0.0
+    } else {
+      width = standard_groups[group + 1].first_age - standard_groups[group].first_age
+      alive * (-rates[group] * F64(width)).exp()
+    }
+
+    lived += (alive - left) / rates[group]
+    alive = left
+  }
+
+  (alive, lived)
+}
+
+pub type Cell = words(Text) | number(value: F64, places: Int)
+
+// A number may be off by what rounding it takes, and by the error of the model's slopes.
+pub fn Cell.is_printed_as(self, printed: Str) -> Bool {
+  match self {
+    :words(text) => printed == text
+    :number(value, places) => printed.to_float() is some(number)
+      and (printed.cut('.').1 else "").size == places
+      and (number - value).abs() <= 0.5 * 0.1.powi(places) + 1e-6 * value.abs()
+  }
+}
+
+// One area in one period.
+type Case {
+  area: Text,
+  period: List<Int>,
+  counts: Counts,
+  everywhere: Counts,
+  bands: List<Band>,
+  choices: Choices,
+}
+
+fn World.cases(self, choices: Choices) -> List<Case> {
+  areas: List<Text> = if choices.areas.is_empty() {
+    ["Alby", "Berga", "Holm", "All regions"]
+  } else {
+    choices.areas
+  }
+
+  periods: List<List<Int>> = if choices.is_yearly {
+    choices.years.map(year => List.filled(1, year))
+  } else {
+    [choices.years]
+  }
+
+  areas.flat_map(area => periods.map(period => {
+    counts = @counts_of(area, period)
+    everywhere = @counts_of("All regions", period)
+    Case { area, period, counts, everywhere, bands: counts.bands(choices), choices }
+  }))
+}
+
+fn Case.gap(self) -> Text? {
+  if not @counts.is_enough(all_groups(), @choices) { return "too little data" }
+  last = @bands[@bands.size - 1][0]
+  if standard_groups[last].first_age < 70 { return "too little data in old age" }
+  empty = try @counts.days[..last].find(0)
+  "nobody aged {standard_groups[empty].ages}"
+}
+
+// Returns each group's rate: that of all regions, times the band's deaths over those expected.
+fn Case.rates(self) -> List<F64> {
+  pattern = @everywhere.bands(@choices).flat_map(band => band.map(_ => @everywhere.rate_in(band)))
+  @bands.flat_map(band => {
+    var expected = 0.0
+    for group in band { expected += pattern[group] * @counts.years_in([group]) }
+    band.map(group => pattern[group] * F64(@counts.deaths_in(band)) / expected)
+  })
+}
+
+// Returns a figure and its margin, which it finds by nudging each band's rates both ways.
+fn Case.estimate(self, places: Int, figure: fn([F64]) -> F64) -> List<Cell> {
+  rates = @rates()
+  var variance = 0.0
+  for band in @bands {
+    var higher = copy rates, lower = copy rates
+    for group in band {
+      higher[group] *= 1.00001
+      lower[group] *= 0.99999
+    }
+
+    slope = (figure(higher) - figure(lower)) / 0.00002
+    variance += slope * slope / F64(@counts.deaths_in(band))
+  }
+
+  [:number(figure(rates), places), :number(1.96 * variance.sqrt(), places)]
+}
+
+fn Case.expectancy(self, group: Int) -> List<Cell> {
+  @estimate(2, rates => live_through(rates, group, 21).1)
+}
+
+fn Case.heading(self) -> List<Cell> {
+  last = @period[@period.size - 1]
+  [:words(@area), :words(if @period.size == 1 { "{last}" } else { "{@period[0]} to {last}" })]
+}
+
+fn Case.tally(self, band: [Int]) -> List<Cell> {
+  years_lived = @counts.years_in(band)
+  [
+    :number(years_lived, 1),
+    :words("{@counts.deaths_in(band)}"),
+    if years_lived == 0.0 { :words("") } else { :number(100_000.0 * @counts.rate_in(band), 1) },
+  ]
+}
+
+fn blanks(note: Str) -> List<Cell> { List.filled(4, Cell.words("")) + [Cell.words(note)] }
+
+pub fn World.comparison(self, choices: Choices) -> List<List<Cell>> {
+  mix = if choices.is_own_mix {
+    @counts_of("All regions", choices.years).days
+  } else {
+    standard_groups.map(standard => standard.people)
+  }
+
+  @cases(choices).map(case => {
+    start = case.heading() + case.tally(all_groups())
+    if case.gap() is some(gap) { return start + blanks("no life table: {gap}") }
+
+    adjusted = case.estimate(1, rates => {
+      var deaths = 0.0
+      for group, rate in rates { deaths += rate * F64(mix[group]) }
+      100_000.0 * deaths / F64(mix.sum())
+    })
+
+    widened = case.bands.filter(band => band.size > 1).map(band => label(band)).join(", ")
+    note = if widened.is_empty() { "" } else { "widened: {widened}" }
+    start + adjusted + case.expectancy(0) + [Cell.words(note)]
+  })
+}
+
+pub fn World.life_tables(self, choices: Choices) -> List<List<Cell>> {
+  @cases(choices).flat_map(case => case.bands.map(band => {
+    start = case.heading() + [Cell.words(label(band))] + case.tally(band)
+    if case.gap() is some(gap) {
+      return start
+        + blanks("{if band.size > 1 { "widened, and " } else { "" }}no life table: {gap}")
+    }
+
+    rates = case.rates()
+    risk = Cell.number(1.0 - live_through(rates, band[0], band[0] + band.size).0, 5)
+    survivors = Cell.number(100_000.0 * live_through(rates, 0, band[0]).0, 0)
+    note = Cell.words(if band.size > 1 { "widened" } else { "" })
+    start + [risk, survivors] + case.expectancy(band[0]) + [note]
+  }))
+}
