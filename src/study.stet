@@ -102,6 +102,8 @@ pub fn Study.of(register: Register, request: Request) -> Study {
     result.entries == register.entries and result.is_vouched_for == (request.to is not none)
   }
 
+  claim if succeeds { fits(result.period(), register.entries, request) }
+
   everywhere = Area { name: all_regions, regions: register.regions.sorted_by_name() }
   areas = choose_areas(register.regions, everywhere, request.regions)
   period = choose_period(register, request)
@@ -194,10 +196,27 @@ pub proof fn everywhere_misses_no_stay(study: Study, years: Period, figure: Figu
   regions_add_up_over(study.ledger.stays, study.everywhere.regions, years, figure)
 }
 
+spec fn fits(period: Period, entries: [Entry], request: Request) -> Bool {
+  (request.from is none or request.from == period.first)
+    and (request.to is none or request.to == period.last)
+    // The day on which a resident is taken to have arrived is never reported.
+    and (every entry in entries {
+      entry.event is not :resident(_) or entry.date.year <= period.first
+    })
+    // Unless the user ends it sooner, it reaches the last entry, and goes no further.
+    and (request.to is not none
+      or ((every entry in entries { entry.date.year <= period.last })
+        and any entry in entries { entry.date.year == period.last }))
+}
+
 fn choose_period(register: Register, request: Request) -> Period {
-  var example_lines = Map<Year, Size>()
-  for entry in register.entries { _ = example_lines.get_or_insert(entry.date.year, entry.line) }
+  claim if succeeds { fits(result, register.entries, request) }
+
+  example_lines = line_for_each_year(register.entries)
   years = example_lines.keys().sorted()
+  prove every year: Year { years.has(year) == example_lines.has(year) }
+  prove every entry in register.entries { years.has(entry.date.year) }
+  prove every year in years { year <= years[years.size - 1] }
 
   // Before the residents were listed, the file knows only part of the population.
   opening_year = register.entries
@@ -227,6 +246,17 @@ fn choose_period(register: Register, request: Request) -> Period {
   }
 
   Period { first, last }
+}
+
+fn line_for_each_year(entries: [Entry]) -> Map<Year, Size> {
+  claim every entry in entries { result.has(entry.date.year) }
+  claim every year, _ in result {
+    any entry in entries { entry.date.year == year }
+  }
+
+  var lines = Map<Year, Size>()
+  for entry in entries { _ = lines.get_or_insert(entry.date.year, entry.line) }
+  lines
 }
 
 fn first_without_december(entries: [Entry], period: Period) -> Year? {
