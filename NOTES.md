@@ -28,6 +28,7 @@ SPEC.md is a short brief, so these were decided here. The owner may want them ot
 ## Other rules
 - Of one person's entries on one day, a birth comes first and a death last. The others keep the
   file's order.
+- People's ids are compared exactly, apart from surrounding spaces.
 - A move within a region changes nothing.
 - A death with no region, of somebody who has emigrated, is left out with a warning. With a region,
   it's refused.

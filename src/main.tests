@@ -247,6 +247,57 @@ test "the years aren't guessed from a stray date" with scenarios {
   })
 }
 
+test "the years are guessed across 115 years, and no more" with scenarios {
+  with_tool(() => {
+    start = "person,date,event,region\na,1900-01-01,birth,X\n"
+    expect run_command("changes -", input: "{start}b,2015-12-31,birth,X").exit_code == 0
+    expect run_command("changes -", input: "{start}b,2016-01-01,birth,X") == refused(
+      2,
+      "the dates jump from 1900 (line 2) to 2016 (line 3). Correct them, or give --from and --to",
+    )
+  })
+}
+
+test "the years start with the latest resident entry" with scenarios {
+  with_tool(() => {
+    input = "{small}\neva,2021-01-01,resident,Norr,1980-05-05"
+    expect run_command("changes - --region Norr --csv", input: input) == printed("""
+      region,year,opening,births,moved_in,immigrated,deaths,moved_out,emigrated,closing
+      Norr,2021,2,0,0,1,0,0,0,3
+      """)
+    expect run_command("changes - --from 2020", input: input)
+      == refused(2, "--from can't be before 2021, when the residents were listed")
+  })
+}
+
+test "warnings are about the chosen years, in every region" with scenarios {
+  with_tool(() => {
+    input = """
+      person,date,event,region,born
+      a,2020-01-01,resident,Söder,1906-06-01
+      b,2020-01-01,resident,Norr,1950-01-01
+      b,2020-02-01,emigration,,
+      b,2020-12-31,death,,
+      c,2021-12-31,birth,Norr,
+      """
+    expect run_command("changes - --region Norr --to 2020", input: input).stderr
+      == "lifetables: warning: left out 1 death of people who had emigrated\n"
+    expect run_command("changes - --region Norr --from 2021", input: input).stderr
+      == "lifetables: warning: somebody is counted at age 115 or more, so a death or an emigration may be missing\n"
+  })
+}
+
+test "a region's name can't run as a spreadsheet's formula" with scenarios {
+  with_tool(() => {
+    input = "person,date,event,region\na,2020-12-01,birth,=1+1"
+    rows = csv.rows(run_command("changes - --csv", input: input).stdout, ',') catch _ {
+      panic("the output isn't CSV")
+    }
+
+    expect rows[1].join(",") == "'=1+1,2020,0,1,0,0,0,0,0,1"
+  })
+}
+
 test "a damaged file is reported on or refused, and never crashes the program" (
   position: u16,
   new_byte: u8?,

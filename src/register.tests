@@ -76,6 +76,29 @@ test "every bad row is reported" {
   ]
 }
 
+test "a resident entry on the first of another month is refused" {
+  expect problems_in("{header}a,2020-07-01,resident,X,1950-01-01")
+    == ["2: a resident entry has to be dated 1 January"]
+}
+
+test "a second born column is refused" {
+  expect problems_in("person,date,event,region,born,born")
+    == ["1: the header has more than one born column"]
+}
+
+test "ids that differ in case are different people" {
+  register = read("{header}a,2020-01-01,birth,X,\nA,2020-01-01,birth,X,")
+  expect register.entries.map(entry => entry.person) == [0, 1]
+}
+
+test "a contradiction is reported once, wherever the person is in the file" {
+  rows = "a,2020-01-01,birth,X,\nb,2020-01-01,move,X,\nc,2020-01-01,birth,X,\nd,0000-01-01,resident,X,0000-01-01"
+  expect problems_in(header + rows) == [
+    "3: no birth, immigration or resident entry comes before this one",
+    "5: the person wasn't born yet",
+  ]
+}
+
 test "each person's first contradiction is reported" {
   rows = "a,2022-01-01,move,Y,\nb,2020-01-01,death,,\na,2020-01-01,birth,X,\na,2021-01-01,death,X,"
   expect problems_in(header + rows) == [
