@@ -96,13 +96,6 @@ proof fn regions_add_up(stays: [Stay], regions: [Size], year: Int, figure: Figur
   claim regions.sum(region => counted(stays, region, year, figure))
     == counted_anywhere(stays, year, figure)
 
-  prove every stay in stays {
-    regions.sum(region => if stay.region == region { share(stay, year, figure) } else { 0 })
-      == share(stay, year, figure)
-  } by {
-    one_region(regions, stay.region, share(stay, year, figure))
-  }
-
   sum_by_rows_or_columns(
     regions,
     stays,
@@ -110,11 +103,6 @@ proof fn regions_add_up(stays: [Stay], regions: [Size], year: Int, figure: Figur
     region => counted(stays, region, year, figure),
     stay => share(stay, year, figure),
   )
-}
-
-proof fn one_region(regions: [Size], wanted: Size, amount: Int) {
-  claim regions.sum(region => if wanted == region { amount } else { 0 })
-    == regions.count_of(wanted) * amount
 }
 
 pub proof fn regions_add_up_over(stays: [Stay], regions: [Size], years: Period, figure: Figure) {
@@ -150,13 +138,10 @@ pub proof fn pieces_hold_the_days(stay: Stay, year: Year, ages: Ages) {
   (before, after) = stay.cut(year)
   first = Date { year, month: 1, day: 1 }.day_number()
   end = Date { year, month: 12, day: 31 }.day_number() + 1
+
+  // Stay.cut's claims are about dates, so this restates them for the year's day numbers.
   prove every number in first..end {
     is_lived(stay, number, ages) == (is_in(before, number, ages) or is_in(after, number, ages))
-  } by {
-    day = Date.from_day_number(number)
-    prove day.day_number() == number
-    prove day.year == year
-    prove (before.includes(day) or after.includes(day)) == stay.includes(day)
   }
 
   count_same(

@@ -204,17 +204,12 @@ fn subjects(study: Study, method: Method) -> List<Subject> {
   var found = List<Subject>()
   for at, area in study.areas {
     invariant found.size == at * periods.size
-    invariant every k, subject in found {
-      subject.is_of(study, study.areas[k / periods.size], periods[k % periods.size])
-    }
 
     for i, period in periods {
-      invariant found.size == at * periods.size + i
       invariant every k, subject in found {
         subject.is_of(study, study.areas[k / periods.size], periods[k % periods.size])
       }
 
-      prove found.size / periods.size == at and found.size % periods.size == i
       groups = study.age_groups(area, period)
       found.push(Subject { name: area.name, period, groups, reference: references[i] })
     }

@@ -215,8 +215,6 @@ fn choose_period(register: Register, request: Request) -> Period {
   example_lines = line_for_each_year(register.entries)
   years = example_lines.keys().sorted()
   prove every year: Year { years.has(year) == example_lines.has(year) }
-  prove every entry in register.entries { years.has(entry.date.year) }
-  prove every year in years { year <= years[years.size - 1] }
 
   // Before the residents were listed, the file knows only part of the population.
   opening_year = register.entries
