@@ -147,6 +147,17 @@ pub fn Life.of(entries: [Entry]) -> Life {
     }
   }
 
+  // Whatever the order of the rows, nobody who has died is counted as living.
+  claim if succeeds {
+    every entry in entries {
+      if entry.event is :death(_) {
+        every stay in result.stays {
+          stay.ending is some(end) and end.date.day_number() <= entry.date.day_number()
+        }
+      }
+    }
+  }
+
   history = in_order(entries)
   var life = Life {}, previous_line: Size? = none
   for at, entry in history {
