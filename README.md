@@ -89,24 +89,55 @@ so does a stray date in the December after the last real year.
 
 ## What's proved and what's tested
 
-Proved, for every input:
-- One person's stays never overlap, and none follows their death.
-- Each day of a stay in the chosen years is counted once, under that day's age and year and the
-  stay's region, and no other day is. So is the death that ends a stay.
-- Opening population plus births and arrivals, less deaths and departures, equals closing
-  population, which is counted by itself. Each region's year opens as the one before it closed.
-- Widening puts each age group in exactly one band, and loses no day or death. Each band has enough
-  data unless all ages together have too little, and none could have ended sooner.
-- Without `--to`, a life table or a comparison is made only if each of its years has an entry in
-  December, among those that were read. With those entries, or with `--to`, this rule refuses none.
+The proofs start from the entries that were read from the file, and end at the whole numbers in a
+table's rows. They cover every input on which the program doesn't crash. src/histories.stet says
+what entries mean, and src/figures.stet what each count means.
 
-Checked on every run: no stay starts before the person's birth, or ends before it starts.
+Proved:
+- **Stays.** A person's stays start and end just as their entries say, with the right regions, dates
+  and date of birth. On each day they're counted once, where their latest entry puts them, or
+  nowhere if they haven't arrived, have left or have died. Entries are taken by date, and on one day
+  a birth comes first, a death last and migrations in the order given.
+- **Contradictions.** A person's entries are refused exactly if one can't be true after those before
+  it, and the line of the first such entry is found. Then no table is made.
+- **Counts.** For any regions and any of the chosen years, the days and deaths at each age and in
+  each age group, and each column of `changes`, are what the stays of all the people add up to.
+  Every day and death counts once, under its own age, year and region. "All regions" has every stay
+  once.
+- **The rows of `changes`.** There's one for each region and year, and it has those counts. Opening
+  population plus births and arrivals, less deaths and departures, equals closing population, which
+  is counted by itself. Each year opens as the one before it closed. That holds for "All regions" too.
+- **The rows of `lived`** for a region and year have those days and deaths. No age has two rows, and
+  none that has days or deaths is left out.
+- **What `table` and `compare` start from.** Each region and period has its own counts by age group,
+  and those of all regions in the same period for the age pattern. The register's age mix is the
+  days lived in all regions in all the chosen years.
+- **Widening** puts each age group in exactly one band, and loses no day or death. Each band has
+  enough data unless all ages together have too little, and none could have ended sooner. A life
+  table has a row for each band, with its deaths, which says "widened" exactly if it was. A
+  comparison that gives figures says "widened" exactly if some band was.
+- **Blank figures.** Life expectancy and the adjusted rate are worked out unless one of the three
+  reasons under Method applies, and then they're blank.
+- **The years** follow `--from` and `--to`, and never start before a `resident` entry's year. Without
+  `--to`, they end with the last entry's, and a life table or a comparison is made only if each has
+  an entry in December. With those entries, or with `--to`, this rule refuses none.
+
+Checked on every run: no stay starts before the person's birth, or ends before it starts, and no age
+is negative.
 
 Only tested:
-- Reading the file, finding the right stays in it, and refusing contradictions. Adding up regions,
-  years and age groups, and printing the tables and their notes. `changes` and `lived` are compared
-  with a model that follows each person a day at a time.
-- The message and the exit code for a year with no entry in December, and that other refusals come
-  first.
-- Rates, life expectancy and margins. They're compared with figures worked out in other ways, and
-  life expectancy with the known truth of a made-up register as large as Sweden's.
+- Reading the file: its cells, its bad rows, and which rows are the same person or region.
+- Which regions and periods the options choose, the first year if there's no `--from`, and the rule
+  about stray dates.
+- Joining the rows of `lived`, `table` and `compare` into their tables, the cells that aren't named
+  above, and the headings and layout. `changes` and `lived` are compared with a model that follows
+  each person a day at a time.
+- Years lived, rates, life expectancy and margins, which are floating-point numbers. That includes
+  how a band borrows its age pattern, and so that a region's age mix doesn't bias its figures. Every
+  cell of `table` and `compare` is compared with a separate model (src/model.tests), with and without
+  `--each-year` and for both age mixes. Life expectancy is also compared with the known truth of a
+  made-up register as large as Sweden's.
+- The European weights. Each is compared with a second copy that names its ages
+  (src/eurostat.tests). That copy was written from memory, and not checked against Eurostat's report.
+- Messages, warnings and exit codes, the list of contradictions that's printed, and which refusal
+  comes first.
