@@ -122,8 +122,7 @@ Proved:
   `--to`, they end with the last entry's, and a life table or a comparison is made only if each has
   an entry in December. With those entries, or with `--to`, this rule refuses none.
 
-Checked on every run: no stay starts before the person's birth, or ends before it starts, and no age
-is negative.
+Checked on every run: no stay starts before the person's birth, or ends before it starts.
 
 Only tested:
 - Reading the file: its cells, its bad rows, and which rows are the same person or region.
