@@ -211,6 +211,26 @@ test "compare leaves figures blank where nobody lived" with scenarios {
   })
 }
 
+// Norr has 100 residents of each age up to 74, and two of each age from 65 die.
+fn without_the_old() -> Text {
+  var text = "person,date,event,region,born\n"
+  for age in 0..75 {
+    for i in 0..100 {
+      text.add("{age}-{i},2020-01-01,resident,Norr,{2019 - age}-12-31\n")
+      if age >= 65 and i < 2 { text.add("{age}-{i},2020-12-15,death,,\n") }
+    }
+  }
+
+  text
+}
+
+test "a file that leaves out the old gets no life expectancy or adjusted rate" with scenarios {
+  with_tool(() => {
+    expect run_command("compare - --region Norr --csv", input: without_the_old()).stdout.lines()[1]
+      == "Norr,2020,7514.5,20,266.2,,,,,no life table: too few aged 90+ in all regions"
+  })
+}
+
 test "a file that may not cover the years gets warnings, and still gets its table" with scenarios {
   with_tool(() => {
     input = """
