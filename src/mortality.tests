@@ -111,6 +111,27 @@ test "no figures are given where the data can't support them" {
   })
 }
 
+// A few stray residents may be left at the ages that the register leaves out.
+test "cutting a register off at any age gives no life expectancy, or one within a year" (
+  sizes: [u8; group_count],
+  stray_days: [u8; group_count],
+) {
+  kept = each(1..=group_count)
+  whole = population(group => Int(sizes[group]) + 10)
+  cut = List.filled_by(group_count, group => if group < kept {
+    whole[group]
+  } else {
+    Tally { days: Int(stray_days[group]) }
+  })
+
+  mortality = alone(cut) catch _ {
+    expect kept < group_count
+    return
+  }
+
+  expect (mortality.life_expectancy().value - alone(whole).life_expectancy().value).abs() < 1.0
+}
+
 test "extreme data gives a gap or finite figures" (
   days: [u32; group_count],
   deaths: [u32; group_count],
