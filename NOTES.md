@@ -6,6 +6,9 @@ SPEC.md is a short brief, so these were decided here. The owner may want them ot
   With those alone, nobody could be born abroad or come back, and a file would have to reach back to
   every birth. So there are two more events, `immigration` and `resident`.
 - **Too little data** is taken to mean fewer than 10 deaths or 20 years lived. Both are options.
+- **No figures without the very old.** All regions together need 20 years lived from age 90 up. The
+  age is a choice: a file that stops in the early 90s still gets figures, and the sample's life
+  expectancy is then up to 1.5 years too high. Asking for 95 would blank more small but whole files.
 - **A widened band borrows its age pattern from all regions together** (see README.md), so a small
   region's figures depend a little on which other regions are in the file.
 - **The common age mix** is the European Standard Population of 2013, unless the user asks for the

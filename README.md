@@ -83,7 +83,9 @@ so does a stray date in the December after the last real year.
 - The life table takes the rate to be constant within a group. The adjusted rate weights the same
   rates by the European Standard Population of 2013, or by the register's own ages.
 - Both are left blank, with the reason, if all ages together have too little data, if the last band
-  starts below 70, or if nobody lived in one of the groups below it.
+  starts below 70, or if nobody lived in one of the groups below it. They're also blank if all regions
+  together have under 20 years lived (`--min-years`) from age 90 up, as in a file that leaves out the
+  old.
 - The 95% margins are approximate. They take each band's deaths as a Poisson count, and the pattern
   of all regions as exact, so they're too narrow for a region with few old people.
 
@@ -116,7 +118,7 @@ Proved:
   enough data unless all ages together have too little, and none could have ended sooner. A life
   table has a row for each band, with its deaths, which says "widened" exactly if it was. A
   comparison that gives figures says "widened" exactly if some band was.
-- **Blank figures.** Life expectancy and the adjusted rate are worked out unless one of the three
+- **Blank figures.** Life expectancy and the adjusted rate are worked out unless one of the four
   reasons under Method applies, and then they're blank.
 - **The years** follow `--from` and `--to`, and never start before a `resident` entry's year. Without
   `--to`, they end with the last entry's, and a life table or a comparison is made only if each has

@@ -67,7 +67,11 @@ pub fn Minimum.is_met_by(self, groups: [Tally]) -> Bool {
   claim result == has_enough(groups, self)
 
   tally = total(groups)
-  tally.deaths >= @deaths and tally.days * 4 / 1461 >= @years  // Four years have 1,461 days.
+  tally.deaths >= @deaths and @has_enough_time(tally)
+}
+
+pub fn Minimum.has_enough_time(self, tally: Tally) -> Bool {
+  tally.days * 4 / 1461 >= @years  // Four years have 1,461 days.
 }
 
 // The groups from `first` up to but not including `end`.

@@ -189,8 +189,13 @@ fn Case.gap(self) -> Text? {
   if not @counts.is_enough(all_groups(), @choices) { return "too little data" }
   last = @bands[@bands.size - 1][0]
   if standard_groups[last].first_age < 70 { return "too little data in old age" }
-  empty = try @counts.days[..last].find(0)
-  "nobody aged {standard_groups[empty].ages}"
+  if @counts.days[..last].find(0) is some(empty) {
+    return "nobody aged {standard_groups[empty].ages}"
+  }
+
+  very_old = all_groups().filter(group => standard_groups[group].first_age >= 90)
+  if @everywhere.years_in(very_old) >= F64(@choices.min_years) { return none }
+  "too few aged 90+ in all regions"
 }
 
 // Returns each group's rate: that of all regions, times the band's deaths over those expected.

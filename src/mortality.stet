@@ -8,8 +8,12 @@ import ./ledger { Tally }
 // to guesswork. A region of students would seem to live for centuries.
 const earliest_last_band = 70
 
+// An area's last band borrows the way that rates rise with age, so somewhere people have to reach
+// these ages, which are 90 and over. Otherwise a younger group's rate would last for ever.
+const very_old = Band { first: 19, end: group_count }
+
 // Why an area gets no life expectancy or adjusted rate.
-pub type Gap = too_little_data | too_little_in_old_age | nobody_aged(Band)
+pub type Gap = too_little_data | too_little_in_old_age | nobody_aged(Band) | too_few_very_old
 
 pub Gap is Shown {
   fn text(self) -> Text {
@@ -17,6 +21,7 @@ pub Gap is Shown {
       :too_little_data => "too little data"
       :too_little_in_old_age => "too little data in old age"
       :nobody_aged(band) => "nobody aged {band}"
+      :too_few_very_old => "too few aged {very_old} in all regions"
     }
   }
 }
@@ -37,12 +42,20 @@ pub spec fn Mortality.has_bands(self, bands: [Band]) -> Bool {
 
 pub spec fn Mortality.band_count(self) -> Int { @bands.size }
 
-// Says whether there's enough data from age 70 up, and somebody lived in each group below the last
-// band, which starts at `last`.
-pub spec fn supports_figures(groups: [Tally], last: Band, minimum: Minimum) -> Bool {
+// Says whether there's enough data from age 70 up, somebody lived in each group below the last
+// band, which starts at `last`, and all regions together have enough time lived from age 90 up.
+pub spec fn supports_figures(
+  groups: [Tally],
+  reference: [Tally],
+  last: Band,
+  minimum: Minimum,
+) -> Bool {
   has_enough(groups, minimum)
     and ages_in(last.first).first >= 70
-    and every i, group in groups { i >= last.first or group.days != 0 }
+    and (every i, group in groups { i >= last.first or group.days != 0 })
+    and reference.size == group_count
+    // The last two groups are 90 to 94 and 95+.
+    and 100 * (reference[19].days + reference[20].days) >= 36_525 * minimum.years
 }
 
 // Fails with a Gap if the area's data can't support a life table. `reference` is all regions
@@ -55,7 +68,7 @@ pub fn Mortality.of(groups: [Tally], reference: [Tally], minimum: Minimum) -> Mo
   require groups.size == group_count and reference.size == group_count
 
   spec bands = widen(groups, minimum)
-  claim succeeds == supports_figures(groups, bands[bands.size - 1], minimum)
+  claim succeeds == supports_figures(groups, reference, bands[bands.size - 1], minimum)
   claim if succeeds { result.has_bands(bands) }
 
   // Nobody's life expectancy is made up from the young alone.
@@ -64,6 +77,8 @@ pub fn Mortality.of(groups: [Tally], reference: [Tally], minimum: Minimum) -> Mo
   }
 
   if find_gap(groups, minimum) is some(gap) { fail gap }
+  if not minimum.has_enough_time(total(reference[very_old.first..])) { fail Gap.too_few_very_old }
+
   pattern = rates_by_group(reference, minimum)
   fitted = widen(groups, minimum).map(band => fit(band, groups, pattern))
   Mortality { bands: fitted }

@@ -103,12 +103,23 @@ test "the variance of life expectancy agrees with nudging each band's rates" {
 test "no figures are given where the data can't support them" {
   expect alone(population(_ => 0)) fails :too_little_data
   expect alone(population(group => Int(first_age(group) < 70))) fails :too_little_in_old_age
-  expect alone(population(group => Int(first_age(group) < 75))).bands.last()?.band
+  under_75 = population(group => Int(first_age(group) < 75))
+  expect Mortality.of(under_75, population(_ => 1), usual).bands.last()?.band
     == Band { first: 15, end: 21 }
+  expect alone(under_75) fails :too_few_very_old
   expect alone(population(group => Int(first_age(group) >= 65))) fails :nobody_aged(Band {
     first: 0,
     end: 1,
   })
+}
+
+test "20 years lived from age 90 are enough, and a day less isn't" {
+  var groups = population(group => Int(first_age(group) < 90))
+  (groups[19].days, groups[20].days) = (7000, 305)
+  expect alone(groups).bands.last()?.band == Band { first: 18, end: 21 }
+
+  groups[20].days -= 1
+  expect alone(groups) fails :too_few_very_old
 }
 
 // A few stray residents may be left at the ages that the register leaves out.

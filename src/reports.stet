@@ -265,7 +265,12 @@ fn life_table_rows(subject: Subject, minimum: Minimum) -> List<List<Text>> {
   claim every i, row in result { is_band_row(row, subject, widened[i]) }
 
   // The figures are blank where the data can't support them.
-  claim if not supports_figures(subject.groups, widened[widened.size - 1], minimum) {
+  claim if not supports_figures(
+    subject.groups,
+    subject.reference,
+    widened[widened.size - 1],
+    minimum,
+  ) {
     every row in result {
       every at in 6..10 { row[at].is_empty() }
     }
@@ -351,7 +356,7 @@ pub fn comparison(study: Study, method: Method, age_mix: AgeMix) -> Table {
 fn comparable_cells(subject: Subject, minimum: Minimum, group_sizes: [Int]) -> List<Text> {
   spec bands = widen(subject.groups, minimum)
   claim result.size == 5
-  claim if supports_figures(subject.groups, bands[bands.size - 1], minimum) {
+  claim if supports_figures(subject.groups, subject.reference, bands[bands.size - 1], minimum) {
     result[4].starts_with("widened: ") == any band in bands { band.end > band.first + 1 }
   } else {
     (every at in 0..4 { result[at].is_empty() }) and result[4].starts_with("no life table: ")
