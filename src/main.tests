@@ -267,6 +267,16 @@ test "the years aren't guessed from a stray date" with scenarios {
   })
 }
 
+test "the years aren't guessed from a stray date in a resident entry" with scenarios {
+  with_tool(() => {
+    input = "{small}\neva,2202-01-01,resident,Norr,1980-05-05"
+    expect run_command("changes -", input: input) == refused(
+      2,
+      "the dates jump from 2021 (line 8) to 2202 (line 9). Correct them, or give --from and --to",
+    )
+  })
+}
+
 test "the years are guessed across 115 years, and no more" with scenarios {
   with_tool(() => {
     start = "person,date,event,region\na,1900-01-01,birth,X\n"
