@@ -209,8 +209,21 @@ spec fn fits(period: Period, entries: [Entry], request: Request) -> Bool {
         and any entry in entries { entry.date.year == period.last }))
 }
 
+// Says whether no more than 115 years pass from one entry to the next, between these years.
+spec fn has_no_jump(entries: [Entry], from: Int, to: Int) -> Bool {
+  every early in entries, late in entries {
+    if early.date.year < to and from < late.date.year and late.date.year - early.date.year > 115 {
+      any entry in entries { early.date.year < entry.date.year < late.date.year }
+    }
+  }
+}
+
 fn choose_period(register: Register, request: Request) -> Period {
   claim if succeeds { fits(result, register.entries, request) }
+
+  // An end that the user didn't give is never taken from a file with a stray date on that side.
+  claim if succeeds and request.from is none { has_no_jump(register.entries, 0, result.last) }
+  claim if succeeds and request.to is none { has_no_jump(register.entries, result.first, 9999) }
 
   example_lines = line_for_each_year(register.entries)
   years = example_lines.keys().sorted()
