@@ -49,5 +49,5 @@ SPEC.md is a short brief, so these were decided here. The owner may want them ot
 - A year with no entry in December is refused only if nothing else is wrong with the file or the
   request. A refused run prints no warnings.
 - The years aren't guessed across a gap of more than 115 years between entries, which is probably a
-  stray date. `--from` and `--to` then have to be given.
+  stray date. That goes for `resident` entries too. `--from` and `--to` then have to be given.
 - In CSV output, a region name that a spreadsheet would run as a formula gets a ' before it.

@@ -122,14 +122,15 @@ Proved:
   reasons under Method applies, and then they're blank.
 - **The years** follow `--from` and `--to`, and never start before a `resident` entry's year. Without
   `--to`, they end with the last entry's, and a life table or a comparison is made only if each has
-  an entry in December. With those entries, or with `--to`, this rule refuses none.
+  an entry in December. With those entries, or with `--to`, this rule refuses none. A first or last year
+  is never guessed across a jump of more than 115 years between entries.
 
 Checked on every run: no stay starts before the person's birth, or ends before it starts.
 
 Only tested:
 - Reading the file: its cells, its bad rows, and which rows are the same person or region.
-- Which regions and periods the options choose, the first year if there's no `--from`, and the rule
-  about stray dates.
+- Which regions and periods the options choose, the first year if there's no `--from`, and that
+  a jump of 115 years or less is accepted.
 - Joining the rows of `lived`, `table` and `compare` into their tables, the cells that aren't named
   above, and the headings and layout. `changes` and `lived` are compared with a model that follows
   each person a day at a time.

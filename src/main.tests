@@ -274,6 +274,11 @@ test "the years aren't guessed from a stray date in a resident entry" with scena
       2,
       "the dates jump from 2021 (line 8) to 2202 (line 9). Correct them, or give --from and --to",
     )
+
+    // The dates alone don't say which side of the jump is the mistake.
+    early = "{small}\neva,0202-01-01,resident,Norr,0180-05-05"
+    expect run_command("changes -", input: early).exit_code == 2
+    expect run_command("changes - --from 2020", input: early).exit_code == 0
   })
 }
 

@@ -211,10 +211,45 @@ spec fn fits(period: Period, entries: [Entry], request: Request) -> Bool {
 
 // Says whether no more than 115 years pass from one entry to the next, between these years.
 spec fn has_no_jump(entries: [Entry], from: Int, to: Int) -> Bool {
+  opaque
   every early in entries, late in entries {
     if early.date.year < to and from < late.date.year and late.date.year - early.date.year > 115 {
       any entry in entries { early.date.year < entry.date.year < late.date.year }
     }
+  }
+}
+
+spec fn are_close(years: [Year], count: Int, from: Int, to: Int) -> Bool {
+  count <= years.size and every i in 1..count {
+    if years[i - 1] < to and from < years[i] { years[i] - years[i - 1] <= 115 }
+  }
+}
+
+proof fn a_year_is_between(years: [Year], early: Int, late: Int, from: Int, to: Int) {
+  require years.is_sorted() and are_close(years, years.size, from, to)
+  require 0 <= early < late < years.size
+  require years[early] < to and from < years[late] and years[late] - years[early] > 115
+  decreases late - early
+  claim any year in years { years[early] < year < years[late] }
+
+  if years[early + 1] == years[early] { a_year_is_between(years, early + 1, late, from, to) }
+}
+
+proof fn close_years_leave_no_jump(entries: [Entry], years: [Year], from: Int, to: Int) {
+  require years.is_sorted() and are_close(years, years.size, from, to)
+  require every entry in entries { years.has(entry.date.year) }
+  require every year in years {
+    any entry in entries { entry.date.year == year }
+  }
+
+  claim has_no_jump(entries, from, to)
+
+  prove every early in 0..years.size, late in 0..years.size {
+    if years[early] < to and from < years[late] and years[late] - years[early] > 115 {
+      any year in years { years[early] < year < years[late] }
+    }
+  } by {
+    a_year_is_between(years, early, late, from, to)
   }
 }
 
@@ -246,14 +281,24 @@ fn choose_period(register: Register, request: Request) -> Period {
 
   // A stray date such as 9999-12-31 would have everyone counted for thousands of years.
   for i in 1..years.size {
+    invariant request.from is not none or are_close(years, i, 0, last)
+    invariant request.to is not none or are_close(years, i, first, 9999)
+
     (before, after) = (years[i - 1], years[i])
-    is_guessed =
-      (request.from is none and first <= before < last) or (request.to is none and first < after)
+    is_guessed = (request.from is none and before < last) or (request.to is none and first < after)
     if is_guessed and after - before > doubtful_age {
       fail BadRequest {
         message: "the dates jump from {before} (line {example_lines[before]}) to {after} (line {example_lines[after]}). Correct them, or give --from and --to",
       }
     }
+  }
+
+  prove if request.from is none { has_no_jump(register.entries, 0, last) } by {
+    close_years_leave_no_jump(register.entries, years, 0, last)
+  }
+
+  prove if request.to is none { has_no_jump(register.entries, first, 9999) } by {
+    close_years_leave_no_jump(register.entries, years, first, 9999)
   }
 
   Period { first, last }
