@@ -107,6 +107,11 @@ test "each person's first contradiction is reported" {
   ]
 }
 
+test "an unclosed quote is one mistake, however much of the file follows it" {
+  rows = "b,2020-01-01,birth,X,\n".repeat(each(1, 50_000))
+  expect problems_in("{header}a,2020-01-01,birth,\"X,\n{rows}") == ["2: a quote isn't closed"]
+}
+
 test "problems past the twentieth are only counted" {
   _ = read(header + "x\n".repeat(25)) catch e {
     expect (e.listed.size, e.count) == (20, 25)
