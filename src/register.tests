@@ -112,6 +112,32 @@ test "an unclosed quote is one mistake, however much of the file follows it" {
   expect problems_in("{header}a,2020-01-01,birth,\"X,\n{rows}") == ["2: a quote isn't closed"]
 }
 
+// Each but the first is one mistake.
+table Piece  | text: Str {
+  good_row   | "a,2020-01-01,birth,X,"
+  bad_date   | "a,2020-13-01,birth,X,"
+  short_row  | "a"
+  bare_quote | "a,2020-01-01,birth,X\"Y,"
+  long_line  | "a,2020-01-01,birth,The name of a region that goes on and on for far too long,"
+  long_quote | "a,2020-01-01,birth,\"X,\nb,2020-01-01,birth,X,\nc,2020-01-01,birth,X,\nd,2020-01-01,birth,X,\ne\","
+}
+
+test "each mistake is counted once, at its own line" (pieces: List<Piece>) {
+  var reader = Reader.new(), line: Size = 2, mistakes = List<Size>()
+  reader.rows.max_row_bytes = 60
+  reader.add_line(header)
+  for piece in pieces {
+    if piece != :good_row { mistakes.push(line) }
+    for text in piece.text.lines() {
+      reader.add_line(text)
+      line += 1
+    }
+  }
+
+  expect reader.problems.count == mistakes.size
+  expect reader.problems.listed.map(problem => problem.line) == mistakes.first_items(20)
+}
+
 test "problems past the twentieth are only counted" {
   _ = read(header + "x\n".repeat(25)) catch e {
     expect (e.listed.size, e.count) == (20, 25)
