@@ -154,6 +154,7 @@ pub type Reader {
   rows: csv.LineReader,
   parser: Parser = Parser {},
   problems: Problems = Problems {},
+  last_invalid_line: Int? = none,
 }
 
 pub fn Reader.new() -> Reader { Reader { rows: csv.line_reader(',') } }
@@ -168,9 +169,19 @@ pub fn Reader.add_line(edit self, line: [u8]) {
 fn Reader.handle(edit self, result: csv.LineResult) {
   match result {
     :need_input => {}
-    :invalid(kind) => @problems.add(@rows.error_line(), "{kind.message()}")
+    :invalid(kind) => @report_invalid(kind)
     :row => @parser.add_row(@rows.row, @rows.line) catch e { @problems.add(@rows.line, e.message) }
   }
+}
+
+// A quote that's left open makes its row too long, and that's reported again for each later line.
+fn Reader.report_invalid(edit self, kind: csv.ErrorKind) {
+  line = @rows.error_line()
+  if @last_invalid_line == line { return }
+  @last_invalid_line = line
+
+  cause: csv.ErrorKind = if @rows.is_mid_row() { :unclosed_quote } else { kind }
+  @problems.add(line, "{cause.message()}")
 }
 
 pub fn Reader.finish(take self) -> Register {
