@@ -77,6 +77,15 @@ test "years and regions can be chosen, and the table can be CSV" with scenarios 
   })
 }
 
+test "spaces around a name don't matter, even for the totals" with scenarios {
+  name = each("Söder", "All regions")
+  space = each(" ", "\u{a0}")
+  with_tool(() => {
+    expect run_command("changes small.csv --region '{space}{name}{space}'")
+      == run_command("changes small.csv --region '{name}'")
+  })
+}
+
 test "a request that can't be met ends with 2" with scenarios {
   with_tool(() => {
     expect run_command("changes x") == refused(2, "\"x\": no such file or folder")

@@ -91,6 +91,12 @@ test "ids that differ in case are different people" {
   expect register.entries.map(entry => entry.person) == [0, 1]
 }
 
+test "a no-break space around an id is ignored, like any other" {
+  expect problems_in("{header}a,2020-01-01,birth,X,\na\u{a0},2020-01-01,birth,X,")
+    == ["3: this has to be the person's first entry (the entry before is on line 2)"]
+  expect problems_in("{header}\u{a0},2020-01-01,birth,X,") == ["2: the person column is blank"]
+}
+
 test "a contradiction is reported once, wherever the person is in the file" {
   rows = "a,2020-01-01,birth,X,\nb,2020-01-01,move,X,\nc,2020-01-01,birth,X,\nd,0000-01-01,resident,X,0000-01-01"
   expect problems_in(header + rows) == [
