@@ -7,6 +7,10 @@ import ./lives { Entry, Event, Life }
 
 pub const all_regions = "All regions"  // The name of the totals, which no region may have.
 
+pub fn means_all_regions(name: Str) -> Bool {
+  unicode.name_key(name) == unicode.name_key(all_regions)
+}
+
 // One mistake in an export can spoil millions of lines, so the rest are only counted.
 const max_listed_problems = 20
 
@@ -69,7 +73,7 @@ fn Regions.find_or_add(edit self, cell: Str) -> Size? {
   if @by_spelling.get(cell) is some(region) { return region }
   key = unicode.name_key(cell)
   if key.is_empty() { return none }
-  if key == unicode.name_key(all_regions) {
+  if means_all_regions(cell) {
     fail BadRow { message: "the name \"{all_regions}\" is kept for the totals" }
   }
 
@@ -131,7 +135,7 @@ fn Parser.add_row(edit self, row: [Text], line: Size) {
     }
   }
 
-  id = row[columns.person].trim()
+  id = unicode.trim(row[columns.person])
   if id.is_empty() { fail BadRow { message: "the person column is blank" } }
 
   date = parse_date(row[columns.date], "date")

@@ -4,7 +4,7 @@ import ./bands { ages_in, by_group, group_count }
 import ./figures { Figure, counted, counted_anywhere, counted_in, regions_add_up_over }
 import ./ledger { Ledger, Period, Sheet, Tally }
 import ./lives { Entry, Life, are_consistent }
-import ./register { Regions, Register, all_regions, people_in }
+import ./register { Regions, Register, all_regions, means_all_regions, people_in }
 import ./warnings { about_ages, about_coverage, about_deaths_abroad, doubtful_age }
 
 // An empty list of regions means all of them.
@@ -343,7 +343,7 @@ fn choose_areas(regions: Regions, everywhere: Area, wanted: [Text]) -> List<Area
   }
 
   wanted.map(name => {
-    if name.equals_no_case_ascii(everywhere.name) { return everywhere }
+    if means_all_regions(name) { return everywhere }
     region = regions.find(name)
       else fail BadRequest { message: "the file has no region called {name}" }
     area_of(regions, region)
