@@ -208,6 +208,9 @@ fn Register.of(take regions: Regions, take entries: List<Entry>) -> Register {
   proved require are_within(entries, regions.names.size)
   claim is_permutation(result.entries, old entries)
 
+  // The order of a person's lines settles that of their migrations on one day.
+  claim keeps_ties(result.entries, old entries, (a, b) => a.person < b.person)
+
   entries.sort_by_int(entry => entry.person)
   Register { regions, entries }
 }
