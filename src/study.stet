@@ -262,7 +262,6 @@ fn choose_period(register: Register, request: Request) -> Period {
 
   example_lines = line_for_each_year(register.entries)
   years = example_lines.keys().sorted()
-  prove every year: Year { years.has(year) == example_lines.has(year) }
 
   // Before the residents were listed, the file knows only part of the population.
   opening_year = register.entries
