@@ -15,6 +15,20 @@ SPEC.md is a short brief, so these were decided here. The owner may want them ot
   register's own.
 - **Somebody born on 29 February** turns a year older on 1 March in a common year.
 
+Each of these can give a wrong figure with no warning, and is left for the owner to decide.
+- **Should a small file get figures at all?** Rule 5 fails where the bands of all regions together
+  are widened, since there's no pattern to borrow. About 1,000 of Solkusten's people, alone in a file,
+  get a life expectancy 7 years too low, and the margin covers the truth in 29% of runs. With 4,000
+  it's 2.3 years and 49%. The figures could be left blank, or borrow a national table's pattern.
+- **Should the December entry have to be a death?** If deaths arrive later than other entries, the
+  year passes without them. Without 2024's deaths, the sample's 83.62 years become 85.98.
+- **Should one late `resident` entry move the first year?** One dated 2023 among the sample's drops
+  2020 to 2022, which only the period shows. Entries of more than one year could be refused.
+- **Should a day's migrations depend on the order of the rows?** The sample is refused if its rows are
+  reversed, and two moves on one day swap unnoticed. A column for the time would settle it.
+- **May a quoted cell span lines?** CSV allows it, so two stray quotes in one column, such as ditto
+  marks, hide the rows between them. Refusing it would also refuse real notes of several lines.
+
 ## Rules that must always hold
 1. Every day that a person is resident counts once, under the age, year and region of that day. No
    other day counts.

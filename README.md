@@ -39,7 +39,9 @@ is 1 if the file has mistakes, which are listed by line, and 2 for any other fai
 
 ## The register file
 
-It's UTF-8 with commas. Rows and columns may be in any order, and other columns are ignored.
+It's UTF-8 with commas. Columns may be in any order, and other columns are ignored. Rows may be in
+any order too, except that one person's moves, immigrations and emigrations on the same day have to
+be listed as they happened. Otherwise the file may be refused, or the person put in the wrong region.
 
 ```csv
 person,date,event,region,born
@@ -79,7 +81,9 @@ so does a stray date in the December after the last real year.
   into wider bands until each has 10 deaths and 20 years lived (`--min-deaths`, `--min-years`). What's
   left over at the top joins the band below. The Note column says which bands were widened.
 - Within a widened band, each group gets the rate of all regions together, scaled to give the band's
-  own number of deaths. One flat rate would let the region's age mix back in.
+  own number of deaths. One flat rate would let the region's age mix back in. But where the bands of
+  all regions together are widened too, their rate is flat, and the age mix does get back in. That
+  matters in a file of a few thousand people. So give the whole register, and choose with `--region`.
 - The life table takes the rate to be constant within a group. The adjusted rate weights the same
   rates by the European Standard Population of 2013, or by the register's own ages.
 - Both are left blank, with the reason, if all ages together have too little data, if the last band
@@ -118,8 +122,8 @@ Proved:
   enough data unless all ages together have too little, and none could have ended sooner. A life
   table has a row for each band, with its deaths, which says "widened" exactly if it was. A
   comparison that gives figures says "widened" exactly if some band was.
-- **Blank figures.** Life expectancy and the adjusted rate are worked out unless one of the four
-  reasons under Method applies, and then they're blank.
+- **Blank figures.** Life expectancy and the adjusted rate are blank if one of the four reasons under
+  Method applies. Otherwise the rates behind them are worked out. Printing them is only tested.
 - **The years** follow `--from` and `--to`, and never start before a `resident` entry's year. Without
   `--to`, they end with the last entry's, and a life table or a comparison is made only if each has
   an entry in December. With those entries, or with `--to`, this rule refuses none. A first or last year
@@ -135,7 +139,7 @@ Only tested:
   above, and the headings and layout. `changes` and `lived` are compared with a model that follows
   each person a day at a time.
 - Years lived, rates, life expectancy and margins, which are floating-point numbers. That includes
-  how a band borrows its age pattern, and so that a region's age mix doesn't bias its figures. Every
+  how a band borrows its age pattern, and so how far a region's age mix biases its figures. Every
   cell of `table` and `compare` is compared with a separate model (src/model.tests), with and without
   `--each-year` and for both age mixes. Life expectancy is also compared with the known truth of a
   made-up register as large as Sweden's.
