@@ -240,6 +240,80 @@ test "a file that leaves out the old gets no life expectancy or adjusted rate" w
   })
 }
 
+const header = "person,date,event,region,born\n"
+
+// Returns the rows of 21 residents, whose ids are the prefix and their age as 2020 begins.
+fn one_in_each_group(prefix: Str, region: Str) -> Text {
+  var text = "{prefix}0,2020-01-01,resident,{region},2019-12-01\n"
+  for age in 2..100 by 5 {
+    text.add("{prefix}{age},2020-01-01,resident,{region},{2019 - age}-12-01\n")
+  }
+
+  text
+}
+
+const any_data = "--csv --min-deaths 1 --min-years 1"
+
+test "nobody gets figures if a band of all regions together is 0 to 54" with scenarios {
+  input = header + one_in_each_group("n", "Norr") + """
+    n52,2020-06-01,death,,
+    n72,2020-09-01,death,,
+    n87,2020-12-10,death,,
+    """
+  with_tool(() => {
+    expect run_command("compare - {any_data}", input: input) == printed("""
+      region,period,years_lived,deaths,crude_rate,adjusted_rate,adjusted_rate_margin,life_expectancy,life_expectancy_margin,note
+      Norr,2020,20.1,3,14952.9,,,,,no life table: too little data in the whole file
+      All regions,2020,20.1,3,14952.9,,,,,no life table: too little data in the whole file
+      """)
+  })
+}
+
+test "a band of 0 to 49 passes, and a region's own bands may be wider" with scenarios {
+  input = header + one_in_each_group("n", "Norr") + one_in_each_group("s", "Söder") + """
+    n72,2020-09-01,death,,
+    n87,2020-12-10,death,,
+    s47,2020-06-01,death,,
+    s82,2020-10-05,death,,
+    """
+  with_tool(() => {
+    expect run_command("compare - --region Norr --region 'All regions' {any_data}", input: input)
+      == printed("""
+        region,period,years_lived,deaths,crude_rate,adjusted_rate,adjusted_rate_margin,life_expectancy,life_expectancy_margin,note
+        Norr,2020,20.6,2,9685.8,8050.3,12380.5,20.21,33.97,"widened: 0 to 74, 75+"
+        All regions,2020,40.9,4,9788.3,8085.1,8944.5,20.27,32.58,"widened: 0 to 49, 50 to 74, 75 to 84, 85+"
+        """)
+  })
+}
+
+test "each year's bands are judged by themselves, and 1 to 54 is too wide" with scenarios {
+  input = header + one_in_each_group("n", "Norr") + """
+    n48,2020-01-01,resident,Norr,1971-12-01
+    n73,2020-01-01,resident,Norr,1946-12-01
+    n47,2020-06-01,death,,
+    n72,2020-09-01,death,,
+    n87,2020-12-10,death,,
+    a,2021-01-01,birth,Norr,
+    b,2021-03-01,birth,Norr,
+    b,2021-03-20,death,,
+    n52,2021-04-01,death,,
+    n73,2021-08-01,death,,
+    n82,2021-12-03,death,,
+    """
+  with_tool(() => {
+    expect run_command("table - --each-year --region Norr {any_data}", input: input) == printed("""
+      region,period,ages,years_lived,deaths,death_rate,risk_of_dying,survivors,life_expectancy,life_expectancy_margin,note
+      Norr,2020,0 to 49,11.4,1,8742.2,0.98736,100000,11.37,21.51,widened
+      Norr,2020,50 to 74,5.7,1,17610.9,0.98776,1264,5.67,10.92,widened
+      Norr,2020,75+,5.0,1,20201.9,1.00000,15,4.95,9.70,widened
+      Norr,2021,0,1.1,1,95117.2,,,,,no life table: too little data in the whole file
+      Norr,2021,1 to 54,11.2,1,8897.7,,,,,"widened, and no life table: too little data in the whole file"
+      Norr,2021,55 to 74,3.6,1,27945.7,,,,,"widened, and no life table: too little data in the whole file"
+      Norr,2021,75+,3.9,1,25524.1,,,,,"widened, and no life table: too little data in the whole file"
+      """)
+  })
+}
+
 test "a file that may not cover the years gets warnings, and still gets its table" with scenarios {
   with_tool(() => {
     input = """
@@ -359,12 +433,10 @@ test "a damaged file is reported on or refused, and never crashes the program" (
 // Norr has a resident in each age group, all born in December, and two of them die in 2020. No
 // entry is dated in a December, unless it's in `rows`.
 fn extract(rows: [Text]) -> Text {
-  var text = "person,date,event,region,born\np0,2020-01-01,resident,Norr,2019-12-01\n"
-  for age in 2..100 by 5 {
-    text.add("p{age},2020-01-01,resident,Norr,{2019 - age}-12-01\n")
-  }
-
-  text + "p72,2020-06-01,death,,\np87,2020-09-01,death,Norr,\n" + rows.join("\n")
+  header
+    + one_in_each_group("p", "Norr")
+    + "p72,2020-06-01,death,,\np87,2020-09-01,death,Norr,\n"
+    + rows.join("\n")
 }
 
 const december_2020 = "s,2020-12-01,immigration,Söder,1990-05-05"
