@@ -662,6 +662,28 @@ test "compare has no note where no band was widened" with scenarios {
   })
 }
 
+test "as the bands of all regions widen, the figures go blank when the model's do" with scenarios {
+  world = World.new(500, 1, young_risk: 0.25)
+  is_yearly = each(false, true)
+  with_tool(() => {
+    var notes = List<Text>()
+    for min_deaths in 1..=12 {
+      choices = Choices {
+        years: [2020, 2021, 2022],
+        is_yearly,
+        is_own_mix: false,
+        min_deaths,
+        min_years: 1,
+      }
+
+      notes.append(check_against_model(world, choices).map(row => row[9]))
+    }
+
+    expect notes.any(note => note.starts_with("widened: "))
+    expect notes.has("no life table: too little data in the whole file")
+  })
+}
+
 type Crowd = Int where 3 <= it <= 500
 type Few = Int where 1 <= it <= 12
 type Pick = Int where 0 <= it <= 3
@@ -675,6 +697,7 @@ test "table and compare agree with a plain model, whatever the options" (
   is_own_mix: Bool,
   min_deaths: Few,
   min_years: Few,
+  do_few_die_young: Bool,
 ) with scenarios {
   names: List<Text> = ["Alby", "Berga", "Holm", "All regions"]
   choices = Choices {
@@ -687,7 +710,6 @@ test "table and compare agree with a plain model, whatever the options" (
   }
 
   // Drawn numbers lean toward small ones, and a small crowd seldom gets any figures.
-  with_tool(() => {
-    _ = check_against_model(World.new(503 - crowd, seed), choices)
-  })
+  world = World.new(503 - crowd, seed, young_risk: if do_few_die_young { 0.25 } else { 1.0 })
+  with_tool(() => { _ = check_against_model(world, choices) })
 }

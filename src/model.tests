@@ -17,6 +17,7 @@ const monthly_risks = [0.002, 0.005, 0.003]
 data Counts { days: List<Int> = List.filled(21, 0), deaths: List<Int> = List.filled(21, 0) }
 
 pub type World {
+  young_risk: F64,  // This scales the risk of dying before 50.
   pub readonly file: Text = "person,date,event,region,born\n",
   counts: Map<(Int, Int), Counts> = Map(),  // The key is a region and a year.
 }
@@ -28,8 +29,8 @@ fn days_in(month: Int) -> Int {
   [31, if month / 12 == 2020 { 29 } else { 28 }, 31, 30, 31, 30, 31, 31, 30, 31, 30, 31][month % 12]
 }
 
-pub fn World.new(people: Int, seed: Int) -> World {
-  var world = World {}, rng = random.new(seed)
+pub fn World.new(people: Int, seed: Int, young_risk: F64 = 1.0) -> World {
+  var world = World { young_risk }, rng = random.new(seed)
   for id in 0..people {
     // The first three make sure that each region is in the file.
     region = if id < 3 {
@@ -59,9 +60,10 @@ fn World.follow(edit self, id: Int, born: Int, first_region: Int, edit rng: rand
     }
 
     age = (month - born) / 12
-    group = standard_groups.count(standard => standard.first_age <= age) - 1
+    group = group_at(age)
     edit counts = @counts.get_or_insert_by((region, month / 12), () => Counts {})
-    if rng.chance(monthly_risks[month / 12 - 2020] * (1.0 + F64(age) / 40.0)) {
+    risk = monthly_risks[month / 12 - 2020] * (1.0 + F64(age) / 40.0)
+    if rng.chance(if age < 50 { risk * @young_risk } else { risk }) {
       counts.deaths[group] += 1
       @file.add("{id},{first_of(month)},death,,\n")
       return
@@ -122,6 +124,15 @@ fn label(band: [Int]) -> Text {
   if band.size == 1 { return youngest.ages }
   if band.has(20) { return "{youngest.first_age}+" }
   "{youngest.first_age} to {standard_groups[band[0] + band.size].first_age - 1}"
+}
+
+fn group_at(age: Int) -> Int {
+  standard_groups.count(standard => standard.first_age <= age) - 1
+}
+
+// Counts the ages from 0 to 99 that are in the band.
+fn ages_spanned(band: [Int]) -> Int {
+  List.filled_by(100, age => age).count(age => band.has(group_at(age)))
 }
 
 // Returns the chance of living from the start of the group `from` to that of `to`, and the years
@@ -194,8 +205,12 @@ fn Case.gap(self) -> Text? {
   }
 
   very_old = all_groups().filter(group => standard_groups[group].first_age >= 90)
-  if @everywhere.years_in(very_old) >= F64(@choices.min_years) { return none }
-  "too few aged 90+ in all regions"
+  if @everywhere.years_in(very_old) < F64(@choices.min_years) {
+    return "too few aged 90+ in all regions"
+  }
+
+  if @everywhere.bands(@choices).all(band => ages_spanned(band) <= 50) { return none }
+  "too little data in the whole file"
 }
 
 // Returns each group's rate: that of all regions, times the band's deaths over those expected.

@@ -42,8 +42,16 @@ pub spec fn Mortality.has_bands(self, bands: [Band]) -> Bool {
 
 pub spec fn Mortality.band_count(self) -> Int { @bands.size }
 
+// Says whether no band spans more than 50 years of age. The last counts as ending at 99.
+spec fn are_narrow(bands: [Band]) -> Bool {
+  every band in bands {
+    (ages_in(band.end - 1).end else 100) - ages_in(band.first).first <= 50
+  }
+}
+
 // Says whether there's enough data from age 70 up, somebody lived in each group below the last
-// band, which starts at `last`, and all regions together have enough time lived from age 90 up.
+// band, which starts at `last`, and all regions together have enough time lived from age 90 up, and
+// narrow bands.
 pub spec fn supports_figures(
   groups: [Tally],
   reference: [Tally],
@@ -56,6 +64,7 @@ pub spec fn supports_figures(
     and reference.size == group_count
     // The last two groups are 90 to 94 and 95+.
     and 100 * (reference[19].days + reference[20].days) >= 36_525 * minimum.years
+    and are_narrow(widen(reference, minimum))
 }
 
 // Fails with a Gap if the area's data can't support a life table. `reference` is all regions
@@ -74,6 +83,11 @@ pub fn Mortality.of(groups: [Tally], reference: [Tally], minimum: Minimum) -> Mo
   // Nobody's life expectancy is made up from the young alone.
   claim if succeeds {
     any group in 15..group_count { has_enough(groups[group..], minimum) }
+  }
+
+  // Nor are the death rates of the young made up from the old: the file has enough data under 50.
+  claim if succeeds {
+    any end in 1..=11 { has_enough(reference[..end], minimum) }
   }
 
   if find_gap(groups, minimum) is some(gap) { fail gap }
