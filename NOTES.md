@@ -16,10 +16,6 @@ SPEC.md is a short brief, so these were decided here. The owner may want them ot
 - **Somebody born on 29 February** turns a year older on 1 March in a common year.
 
 Each of these can give a wrong figure with no warning, and is left for the owner to decide.
-- **Should a small file get figures at all?** Rule 5 fails where the bands of all regions together
-  are widened, since there's no pattern to borrow. About 1,000 of Solkusten's people, alone in a file,
-  get a life expectancy 7 years too low, and the margin covers the truth in 29% of runs. With 4,000
-  it's 2.3 years and 49%. The figures could be left blank, or borrow a national table's pattern.
 - **Should the December entry have to be a death?** If deaths arrive later than other entries, the
   year passes without them. Without 2024's deaths, the sample's 83.62 years become 85.98.
 - **Should one late `resident` entry move the first year?** One dated 2023 among the sample's drops
@@ -41,6 +37,8 @@ Each of these can give a wrong figure with no warning, and is left for the owner
 6. Records that can't all be true are refused, with their line numbers. No table is made from them.
 7. Unless `--to` is given, no life expectancy or adjusted rate rests on a year that has no entry in
    December.
+8. No life expectancy or adjusted rate rests on a band of all regions together that spans more than
+   50 years of age.
 
 ## Other rules
 - Of one person's entries on one day, a birth comes first and a death last. The others keep the

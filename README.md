@@ -82,14 +82,19 @@ so does a stray date in the December after the last real year.
   left over at the top joins the band below. The Note column says which bands were widened.
 - Within a widened band, each group gets the rate of all regions together, scaled to give the band's
   own number of deaths. One flat rate would let the region's age mix back in. But where the bands of
-  all regions together are widened too, their rate is flat, and the age mix does get back in. That
-  matters in a file of a few thousand people. So give the whole register, and choose with `--region`.
+  all regions together are widened too, their rate is flat, and the age mix does get back in. So give
+  the whole register, and choose with `--region`.
 - The life table takes the rate to be constant within a group. The adjusted rate weights the same
   rates by the European Standard Population of 2013, or by the register's own ages.
 - Both are left blank, with the reason, if all ages together have too little data, if the last band
   starts below 70, or if nobody lived in one of the groups below it. They're also blank if all regions
   together have under 20 years lived (`--min-years`) from age 90 up, as in a file that leaves out the
   old.
+- If none of those reasons applies, but a band of all regions together spans more than 50 years of
+  age, they're blank with "too little data in the whole file". That goes for every region in that
+  period, and for "All regions". "0 to 49" passes and "1 to 54" doesn't, and the last band counts as
+  ending at 99. A region's own bands may be wider. With `--each-year`, each year is judged by itself.
+  A file that only just passes can still be off by half a year or more.
 - The 95% margins are approximate. They take each band's deaths as a Poisson count, and the pattern
   of all regions as exact, so they're too narrow for a region with few old people.
 
@@ -122,7 +127,7 @@ Proved:
   enough data unless all ages together have too little, and none could have ended sooner. A life
   table has a row for each band, with its deaths, which says "widened" exactly if it was. A
   comparison that gives figures says "widened" exactly if some band was.
-- **Blank figures.** Life expectancy and the adjusted rate are blank if one of the four reasons under
+- **Blank figures.** Life expectancy and the adjusted rate are blank if one of the five reasons under
   Method applies. Otherwise the rates behind them are worked out. Printing them is only tested.
 - **The years** follow `--from` and `--to`, and never start before a `resident` entry's year. Without
   `--to`, they end with the last entry's, and a life table or a comparison is made only if each has

@@ -79,6 +79,9 @@ pub data Band { first: Size, end: Size } where first < end
 
 pub fn Band.is_widened(self) -> Bool { @end - @first > 1 }
 
+// Returns how many years of age the band has. The last counts as ending at 99.
+pub fn Band.span(self) -> Int { first_age(@end) - first_age(@first) }
+
 pub Band is Shown {
   fn text(self) -> Text {
     youngest = first_age(@first)
@@ -103,8 +106,8 @@ pub fn widen(groups: [Tally], minimum: Minimum) -> List<Band> {
   claim result.sum(band => groups[band.first..band.end].sum(group => group.deaths))
     == groups.sum(group => group.deaths)
 
-  // Every band has enough data, unless all ages together have too little.
-  claim if has_enough(groups, minimum) {
+  // Every band has enough data, unless all ages together have too little and are one band.
+  claim if result.size > 1 or has_enough(groups, minimum) {
     every band in result { has_enough(groups[band.first..band.end], minimum) }
   }
 

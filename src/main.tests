@@ -441,6 +441,7 @@ fn extract(rows: [Text]) -> Text {
 
 const december_2020 = "s,2020-12-01,immigration,Söder,1990-05-05"
 const february_2021 = "p82,2021-02-15,death,,"
+const death_before_50 = "p47,2020-06-01,death,,"  // Without one, an extract's figures are blank.
 
 fn run_on_extract(command: Str, rows: [Text]) -> CommandResult {
   run_command("{command} - --min-deaths 1 --min-years 1", input: extract(rows))
@@ -469,7 +470,7 @@ test "a December entry counts in a region that isn't printed" with scenarios {
   with_tool(() => {
     expect run_on_extract("compare --region Norr --csv", [december_2020]) == printed("""
       region,period,years_lived,deaths,crude_rate,adjusted_rate,adjusted_rate_margin,life_expectancy,life_expectancy_margin,note
-      Norr,2020,20.1,2,9938.8,7815.7,12147.2,15.36,29.24,"widened: 0 to 74, 75+"
+      Norr,2020,20.1,2,9938.8,,,,,no life table: too little data in the whole file
       """)
   })
 }
@@ -495,10 +496,14 @@ test "with --to, a year that has no entry in December only gets a warning" with 
       == printed(
         """
           region,period,years_lived,deaths,crude_rate,adjusted_rate,adjusted_rate_margin,life_expectancy,life_expectancy_margin,note
-          Norr,2020 to 2021,38.2,3,7846.4,5604.0,7214.1,28.12,43.39,"widened: 0 to 74, 75 to 84, 85+"
+          Norr,2020 to 2021,38.2,3,7846.4,,,,,no life table: too little data in the whole file
           """,
         stderr: ends_in_february,
       )
+
+    rows: List<Text> = [death_before_50, december_2020, february_2021]
+    expect run_on_extract("compare --to 2021 --region Norr --csv", rows).stdout.lines()[1]
+      == `Norr,2020 to 2021,36.6,4,10914.4,9162.2,10035.0,19.37,31.51,"widened: 0 to 49, 50 to 74, 75 to 84, 85+"`
   })
 }
 
@@ -573,7 +578,7 @@ test "without --to, the tables are those of --to if every year has a December, a
   is_yearly: Bool,
   is_one_region: Bool,
 ) with scenarios {
-  var rows = List<Text>(), decembers = Set<Int>(), last = 2020
+  var rows: List<Text> = [death_before_50], decembers = Set<Int>(), last = 2020
   for i, (year, day, happening) in happenings {
     rows.append(happening.rows("h{i}", "{year}-{day.text}"))
     if day.text.starts_with("12-") { decembers.add(year) }

@@ -12,8 +12,17 @@ const earliest_last_band = 70
 // these ages, which are 90 and over. Otherwise a younger group's rate would last for ever.
 const very_old = Band { first: 19, end: group_count }
 
+// A band of all regions together has no pattern to borrow, so it has one rate for all its ages.
+// Over more years of age than this, that rate says too much about how old the residents are.
+const widest_flat_band = 50
+
 // Why an area gets no life expectancy or adjusted rate.
-pub type Gap = too_little_data | too_little_in_old_age | nobody_aged(Band) | too_few_very_old
+pub type Gap =
+  | too_little_data
+  | too_little_in_old_age
+  | nobody_aged(Band)
+  | too_few_very_old
+  | too_little_in_whole_file
 
 pub Gap is Shown {
   fn text(self) -> Text {
@@ -22,6 +31,7 @@ pub Gap is Shown {
       :too_little_in_old_age => "too little data in old age"
       :nobody_aged(band) => "nobody aged {band}"
       :too_few_very_old => "too few aged {very_old} in all regions"
+      :too_little_in_whole_file => "too little data in the whole file"
     }
   }
 }
@@ -92,6 +102,9 @@ pub fn Mortality.of(groups: [Tally], reference: [Tally], minimum: Minimum) -> Mo
 
   if find_gap(groups, minimum) is some(gap) { fail gap }
   if not minimum.has_enough_time(total(reference[very_old.first..])) { fail Gap.too_few_very_old }
+  if widen(reference, minimum).any(band => band.span() > widest_flat_band) {
+    fail Gap.too_little_in_whole_file
+  }
 
   pattern = rates_by_group(reference, minimum)
   fitted = widen(groups, minimum).map(band => fit(band, groups, pattern))

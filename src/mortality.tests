@@ -122,6 +122,23 @@ test "20 years lived from age 90 are enough, and a day less isn't" {
   expect alone(groups) fails :too_few_very_old
 }
 
+test "a last band of all regions together may be 50+, and not 45+" {
+  // The region's own bands are 0 to 69 and 70+, since hardly anybody there is under 65.
+  var groups = List.filled(group_count, Tally { days: 1 })
+  groups[14] = Tally { days: unit_days }
+  groups[15] = Tally { days: unit_days, deaths: 10 }
+  var reference = groups.map(group => group.plus(Tally { days: unit_days }))
+
+  (groups[10].deaths, reference[10].deaths) = (10, 10)
+  expect widen(reference, usual).map(band => "{band}") == ["0 to 49", "50+"]
+  expect Mortality.of(groups, reference, usual).bands.size == 2
+
+  groups.swap(9, 10)
+  reference.swap(9, 10)
+  expect widen(reference, usual).map(band => "{band}") == ["0 to 44", "45+"]
+  expect Mortality.of(groups, reference, usual) fails :too_little_in_whole_file
+}
+
 // A few stray residents may be left at the ages that the register leaves out.
 test "cutting a register off at any age gives no life expectancy, or one within a year" (
   sizes: [u8; group_count],
