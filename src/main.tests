@@ -108,6 +108,42 @@ test "a file with mistakes ends with 1, and prints no table" with scenarios {
   })
 }
 
+test "two ditto marks are both mistakes, and don't hide the rows between them" with scenarios {
+  input = """
+    person,date,event,region,born,note
+    a,2020-01-01,resident,Norr,1940-03-01,checked
+    b,2020-01-01,resident,Norr,1950-03-01,"
+    a,2020-05-01,death,,,
+    c,2020-12-01,birth,Norr,,"
+    """
+  with_tool(() => {
+    expect run_command("changes - --csv", input: input)
+      == refused(1, "line 3: a quote isn't closed\nlifetables: line 5: a quote isn't closed")
+    expect run_command("changes -", input: input.replace("death", "dead")).stderr.lines() == [
+      "lifetables: line 3: a quote isn't closed",
+      "lifetables: line 4: the event has to be resident, birth, immigration, move, emigration or death",
+      "lifetables: line 5: a quote isn't closed",
+    ]
+  })
+}
+
+test "a cell may have quoted commas and doubled quotes" with scenarios {
+  input = [
+    `person,date,event,region,born,note`,
+    `a,2020-01-01,resident,"Norr, inre",1940-03-01,"said ""ditto"", twice"`,
+    `b,2020-01-01,resident,"Norr, inre",1950-03-01,""""`,
+    `a,2020-05-01,death,,,""`,
+    `c,2020-12-01,birth,"Norr, inre",,""""`,
+  ].join("\n")
+  with_tool(() => {
+    expect run_command("changes - --csv", input: input) == printed("""
+      region,year,opening,births,moved_in,immigrated,deaths,moved_out,emigrated,closing
+      "Norr, inre",2020,2,1,0,0,1,0,0,2
+      All regions,2020,2,1,0,0,1,0,0,2
+      """)
+  })
+}
+
 test "lived cuts each life at birthdays, new years and moves" with scenarios {
   with_tool(() => {
     expect run_command("lived small.csv --region Söder") == printed(
