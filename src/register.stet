@@ -160,6 +160,8 @@ pub type Reader {
   problems: Problems = Problems {},
   last_invalid_line: Int? = none,
 }
+  // No row is left open, to swallow the next line.
+  claim not @rows.is_mid_row()
 
 pub fn Reader.new() -> Reader { Reader { rows: csv.line_reader(',') } }
 

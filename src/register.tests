@@ -144,6 +144,38 @@ test "each mistake is counted once, at its own line" (pieces: List<Piece>) {
   expect reader.problems.listed.map(problem => problem.line) == mistakes.first_items(20)
 }
 
+table Mark | text: Str {
+  quote    | "\""
+  comma    | ","
+  space    | " "
+  word     | "ditto"
+}
+
+test "each line is an entry or a mistake, just as it would be alone" (
+  first: List<Mark>,
+  others: List<List<Mark>>,
+) {
+  start = "person,date,event,region,note\n"
+  var file = copy start, problems = Problems {}
+  for at, note in [first] + others {
+    line = "{at},2020-01-01,birth,X,{note.map(mark => mark.text).join("")}\n"
+    file.add(line)
+    _ = read(start + line) catch alone {
+      expect alone.count == 1
+      problems.add(at + 2, alone.listed[0].message)
+    }
+  }
+
+  register = read(file) catch together {
+    expect together == problems
+    return
+  }
+
+  expect problems.count == 0
+  expect register.entries.map(entry => Int(entry.line))
+    == List.filled_by(others.size + 1, at => at + 2)
+}
+
 test "problems past the twentieth are only counted" {
   _ = read(header + "x\n".repeat(25)) catch e {
     expect (e.listed.size, e.count) == (20, 25)
