@@ -22,8 +22,6 @@ Each of these can give a wrong figure with no warning, and is left for the owner
   2020 to 2022, which only the period shows. Entries of more than one year could be refused.
 - **Should a day's migrations depend on the order of the rows?** The sample is refused if its rows are
   reversed, and two moves on one day swap unnoticed. A column for the time would settle it.
-- **May a quoted cell span lines?** CSV allows it, so two stray quotes in one column, such as ditto
-  marks, hide the rows between them. Refusing it would also refuse real notes of several lines.
 
 ## Rules that must always hold
 1. Every day that a person is resident counts once, under the age, year and region of that day. No
@@ -39,10 +37,14 @@ Each of these can give a wrong figure with no warning, and is left for the owner
    December.
 8. No life expectancy or adjusted rate rests on a band of all regions together that spans more than
    50 years of age.
+9. No line of the file is swallowed by another: each is read as its own row, or the file is refused.
 
 ## Other rules
 - Of one person's entries on one day, a birth comes first and a death last. The others keep the
   file's order.
+- A line ends with LF or CR LF, and an empty one is skipped. A lone CR is a mistake, unless it's
+  inside a quoted cell.
+- The line after an unclosed quote is read as a new row, so its own mistake is listed too.
 - People's ids are compared exactly, apart from surrounding spaces.
 - A move within a region changes nothing.
 - A death with no region, of somebody who has emigrated, is left out with a warning. With a region,

@@ -43,6 +43,9 @@ It's UTF-8 with commas. Columns may be in any order, and other columns are ignor
 any order too, except that one person's moves, immigrations and emigrations on the same day have to
 be listed as they happened. Otherwise the file may be refused, or the person put in the wrong region.
 
+A row is one line. A quoted cell may have commas and doubled quotes, but a quote that's still open at
+the end of its line is a mistake. So a note of several lines is refused, and so is a ditto mark (`"`).
+
 ```csv
 person,date,event,region,born
 1,2020-01-01,resident,Skåne,1941-07-01
@@ -137,7 +140,9 @@ Proved:
 Checked on every run: no stay starts before the person's birth, or ends before it starts.
 
 Only tested:
-- Reading the file: its cells, its bad rows, and which rows are the same person or region.
+- Reading the file: its cells, its bad rows, and which rows are the same person or region. It's
+  proved that no quote stays open into the next line, but only tested that each line after the
+  header is then an entry or a mistake, unless it's empty.
 - Which regions and periods the options choose, the first year if there's no `--from`, and that
   a jump of 115 years or less is accepted.
 - Joining the rows of `lived`, `table` and `compare` into their tables, the cells that aren't named

@@ -158,40 +158,36 @@ pub type Reader {
   rows: csv.LineReader,
   parser: Parser = Parser {},
   problems: Problems = Problems {},
-  last_invalid_line: Int? = none,
 }
   // No row is left open, to swallow the next line.
-  claim not @rows.is_mid_row()
+  claim not @rows.is_mid_row() and not @rows.reread_after_error
 
 pub fn Reader.new() -> Reader { Reader { rows: csv.line_reader(',') } }
 
 pub fn Reader.add_line(edit self, line: [u8]) {
-  @handle(@rows.add_line(line))
+  match read_row(edit @rows, line) {
+    :need_input => {}  // The line is blank.
+    :invalid(kind) => @problems.add(@rows.line, "{kind.message()}")
+    :row => @parser.add_row(@rows.row, @rows.line) catch e { @problems.add(@rows.line, e.message) }
+  }
 
   // Without a header, no later row can be understood.
   if @parser.columns is none and @problems.count > 0 { fail @problems }
 }
 
-fn Reader.handle(edit self, result: csv.LineResult) {
-  match result {
-    :need_input => {}
-    :invalid(kind) => @report_invalid(kind)
-    :row => @parser.add_row(@rows.row, @rows.line) catch e { @problems.add(@rows.line, e.message) }
-  }
-}
+// CSV lets a quoted cell go on to the next line, but here a row ends with its line.
+fn read_row(edit rows: csv.LineReader, line: [u8]) -> csv.LineResult {
+  proved require not rows.is_mid_row() and not rows.reread_after_error
+  claim not rows.is_mid_row() and not rows.reread_after_error
 
-// A quote that's left open makes its row too long, and that's reported again for each later line.
-fn Reader.report_invalid(edit self, kind: csv.ErrorKind) {
-  line = @rows.error_line()
-  if @last_invalid_line == line { return }
-  @last_invalid_line = line
+  result = rows.add_line(line)
+  if not rows.is_mid_row() { return result }
 
-  cause: csv.ErrorKind = if @rows.is_mid_row() { :unclosed_quote } else { kind }
-  @problems.add(line, "{cause.message()}")
+  _ = rows.end()  // This doesn't report the quote if the row was also too long.
+  :invalid(:unclosed_quote)
 }
 
 pub fn Reader.finish(take self) -> Register {
-  @handle(@rows.end())
   if @problems.count == 0 and @parser.entries.is_empty() {
     @problems.add(1, "the file has no entries")
   }

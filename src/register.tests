@@ -21,14 +21,13 @@ test "columns are found by name, and entries are gathered by person" {
     Event, Region ,note,date,person
     birth,"Nord, övre",x,2020-01-02,a
 
-    birth,Syd,"two
-    lines",2020-01-03,b
+    birth,Syd,"a note",2020-01-03,b
     Death ,,, 2021-01-02, a
     """)
   expect register.regions.names == ["Nord, övre", "Syd"]
   expect register.entries == [
     Entry { person: 0, line: 2, date: date("2020-01-02"), event: :birth(0) },
-    Entry { person: 0, line: 6, date: date("2021-01-02"), event: :death(none) },
+    Entry { person: 0, line: 5, date: date("2021-01-02"), event: :death(none) },
     Entry { person: 1, line: 4, date: date("2020-01-03"), event: :birth(1) },
   ]
 }
@@ -118,6 +117,13 @@ test "an unclosed quote is one mistake, however much of the file follows it" {
   expect problems_in("{header}a,2020-01-01,birth,\"X,\n{rows}") == ["2: a quote isn't closed"]
 }
 
+test "an unclosed quote is named as such, even in a row that's too long or in the header" {
+  expect problems_in("{header}a,2020-01-01,birth,\"{"X".repeat(1 << 20)},\nb")
+    == ["2: a quote isn't closed", "3: expected 5 cells, as in the header, and found 1"]
+  expect problems_in("person,date,event,region,\"\na,2020-01-01,birth,X,\"")
+    == ["1: a quote isn't closed"]
+}
+
 // Each but the first is one mistake.
 table Piece  | text: Str {
   good_row   | "a,2020-01-01,birth,X,"
@@ -125,19 +131,17 @@ table Piece  | text: Str {
   short_row  | "a"
   bare_quote | "a,2020-01-01,birth,X\"Y,"
   long_line  | "a,2020-01-01,birth,The name of a region that goes on and on for far too long,"
-  long_quote | "a,2020-01-01,birth,\"X,\nb,2020-01-01,birth,X,\nc,2020-01-01,birth,X,\nd,2020-01-01,birth,X,\ne\","
+  open_quote | "a,2020-01-01,birth,\"X,"
+  long_quote | "a,2020-01-01,birth,\"The name of a region that goes on and on for far too long,"
 }
 
 test "each mistake is counted once, at its own line" (pieces: List<Piece>) {
-  var reader = Reader.new(), line: Size = 2, mistakes = List<Size>()
+  var reader = Reader.new(), mistakes = List<Size>()
   reader.rows.max_row_bytes = 60
   reader.add_line(header)
-  for piece in pieces {
-    if piece != :good_row { mistakes.push(line) }
-    for text in piece.text.lines() {
-      reader.add_line(text)
-      line += 1
-    }
+  for at, piece in pieces {
+    if piece != :good_row { mistakes.push(at + 2) }
+    reader.add_line(piece.text)
   }
 
   expect reader.problems.count == mistakes.size
