@@ -412,6 +412,64 @@ test "the years are guessed across 115 years, and no more" with scenarios {
   })
 }
 
+const late_residents = """
+  person,date,event,region,born
+  a,2020-01-01,resident,Norr,1940-03-01
+  b,2020-01-01,resident,Norr,1950-03-01
+  a,2020-12-05,death,,
+  c,2021-12-01,birth,Norr,
+  d,2022-01-01,resident,Söder,1980-05-05
+  e,2022-01-01,resident,Söder,1982-07-07
+  b,2022-12-09,move,Söder,
+  """
+
+fn two_openings(earliest: Str, latest: Str) -> CommandResult {
+  refused(
+    2,
+    "the resident entries are of more than one year, from {earliest} to {latest}. Correct them, or give --from",
+  )
+}
+
+test "resident entries of more than one year are refused, unless there's a --from" with scenarios {
+  with_tool(() => {
+    for command in ["changes", "lived", "table", "compare"] {
+      expect run_command("{command} - --csv", input: late_residents)
+        == two_openings("2020 (line 2)", "2022 (line 6)")
+    }
+
+    expect run_command("changes - --from 2022 --csv", input: late_residents) == printed("""
+      region,year,opening,births,moved_in,immigrated,deaths,moved_out,emigrated,closing
+      Norr,2022,2,0,0,0,0,1,0,1
+      Söder,2022,2,0,1,0,0,0,0,3
+      All regions,2022,4,0,1,0,0,1,0,4
+      """)
+  })
+}
+
+test "only a missing December is refused after resident entries of more than one year"
+    with scenarios {
+  with_tool(() => {
+    twice = """
+      a,2020-01-01,resident,Norr,1940-03-01
+      a,2021-01-01,resident,Norr,1940-03-01
+      b,2021-12-01,birth,Norr,
+      """
+    expect run_command("compare -", input: header + twice) == refused(
+      1,
+      "line 3: this has to be the person's first entry (the entry before is on line 2)",
+    )
+    expect run_command("compare - --region Öst", input: late_residents)
+      == refused(2, "the file has no region called Öst")
+    expect run_command("compare - --to 2021", input: late_residents)
+      == refused(2, "there are no years from 2022 to 2021")
+
+    no_2023 = "{late_residents}\nf,2023-02-01,birth,Norr,"
+    expect run_command("compare -", input: no_2023)
+      == two_openings("2020 (line 2)", "2022 (line 6)")
+    expect run_command("compare - --from 2022", input: no_2023) == no_december(2023)
+  })
+}
+
 test "the years start with the latest resident entry" with scenarios {
   with_tool(() => {
     input = "{small}\neva,2021-01-01,resident,Norr,1980-05-05"
