@@ -704,6 +704,40 @@ test "without --to, the tables are those of --to if every year has a December, a
   })
 }
 
+test "without --from, the tables start with every resident, or the two years are named" (
+  first: (NearYear, Bool),
+  others: List<(NearYear, Bool)>,
+) with scenarios {
+  // The moves come first in the file, so people aren't met in the order of their resident lines.
+  people = [first] + others
+  var rows: List<Text> = ["z,2022-12-01,birth,Norr,"], first_lines = Map<Int, Int>()
+  for id, (_, does_move) in people {
+    if does_move { rows.push("{id},2022-06-01,move,Söder,") }
+  }
+
+  for id, (year, _) in people {
+    rows.push("{id},{year}-01-01,resident,Norr,1950-01-01")
+    _ = first_lines.get_or_insert(year, rows.size + 1)
+  }
+
+  years = first_lines.keys().sorted()
+  (earliest, latest) = (years[0], years[years.size - 1])
+  input = header + rows.join("\n")
+  with_tool(() => {
+    chosen = run_command("changes - --from {latest}", input: input)
+    expect chosen.exit_code == 0
+    expect run_command("changes -", input: input)
+      == if earliest == latest {
+        chosen
+      } else {
+        two_openings(
+          "{earliest} (line {first_lines[earliest]})",
+          "{latest} (line {first_lines[latest]})",
+        )
+      }
+  })
+}
+
 // Checks every cell of `table` and `compare` against the model, and returns compare's rows.
 fn check_against_model(world: World, choices: Choices) -> List<List<Text>> {
   var options = "--csv --from {choices.years[0]} --to {choices.years[choices.years.size - 1]}"

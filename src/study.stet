@@ -104,6 +104,13 @@ pub fn Study.of(register: Register, request: Request) -> Study {
 
   claim if succeeds { fits(result.period(), register.entries, request) }
 
+  // Unless the user says where to start, no year is left out once any resident has been listed.
+  claim if succeeds and request.from is none {
+    every entry in register.entries {
+      entry.event is not :resident(_) or entry.date.year == result.period().first
+    }
+  }
+
   everywhere = Area { name: all_regions, regions: register.regions.sorted_by_name() }
   areas = choose_areas(register.regions, everywhere, request.regions)
   period = choose_period(register, request)
