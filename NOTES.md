@@ -18,8 +18,6 @@ SPEC.md is a short brief, so these were decided here. The owner may want them ot
 Each of these can give a wrong figure with no warning, and is left for the owner to decide.
 - **Should the December entry have to be a death?** If deaths arrive later than other entries, the
   year passes without them. Without 2024's deaths, the sample's 83.62 years become 85.98.
-- **Should one late `resident` entry move the first year?** One dated 2023 among the sample's drops
-  2020 to 2022, which only the period shows. Entries of more than one year could be refused.
 - **Should a day's migrations depend on the order of the rows?** The sample is refused if its rows are
   reversed, and two moves on one day swap unnoticed. A column for the time would settle it.
 
@@ -49,7 +47,7 @@ Each of these can give a wrong figure with no warning, and is left for the owner
 - A move within a region changes nothing.
 - A death with no region, of somebody who has emigrated, is left out with a warning. With a region,
   it's refused.
-- A `resident` entry has to be the person's first. `--from` can't be before the latest one.
+- A `resident` entry has to be the person's first.
 - Region names that differ only in case, surrounding spaces or how an accent was typed are the same
   region. No region may be called "All regions". Regions are sorted by code point, ignoring case.
 - "All regions", the register's own age mix and the borrowed age pattern cover every region in the
@@ -61,7 +59,8 @@ Each of these can give a wrong figure with no warning, and is left for the owner
 - A warning goes to standard error if the first death comes after the first year, if the entries end
   before December of the last year, or if somebody is counted at age 115 or more.
 - A year with no entry in December is refused only if nothing else is wrong with the file or the
-  request. A refused run prints no warnings.
+  request. `resident` entries of more than one year come just before it, after every other refusal.
+  A refused run prints no warnings.
 - The years aren't guessed across a gap of more than 115 years between entries, which is probably a
   stray date. That goes for `resident` entries too. `--from` and `--to` then have to be given.
 - In CSV output, a region name that a spreadsheet would run as a formula gets a ' before it.

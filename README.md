@@ -66,6 +66,10 @@ person,date,event,region,born
 The tables cover whole years, from that of the `resident` entries (or else the first entry) to that
 of the last entry. Use `--from` and `--to` if the file isn't complete for all of those.
 
+Without `--from`, the `resident` entries all have to be of one year. Otherwise `changes`, `lived`,
+`table` and `compare` print no table, name the earliest and the latest of those years, each with its
+first `resident` line, and exit with 2. `--from` can't be before the latest of them.
+
 Time that the file doesn't cover would count as lived, with no deaths. So without `--to`, `table` and
 `compare` need an entry dated in the December of every year that they would cover. Any event counts,
 in any region of the file, but a date in the `born` column doesn't. Otherwise they print no table,
@@ -136,6 +140,8 @@ Proved:
   `--to`, they end with the last entry's, and a life table or a comparison is made only if each has
   an entry in December. With those entries, or with `--to`, this rule refuses none. A first or last year
   is never guessed across a jump of more than 115 years between entries.
+- **A late resident drops no year.** Without `--from`, a table is made only if every `resident` entry
+  is of its first year. This rule refuses no file whose `resident` entries are all of one year.
 
 Checked on every run: no stay starts before the person's birth, or ends before it starts.
 
@@ -143,8 +149,9 @@ Only tested:
 - Reading the file: its cells, its bad rows, and which rows are the same person or region. It's
   proved that no quote stays open into the next line, but only tested that each line after the
   header is then an entry or a mistake, unless it's empty.
-- Which regions and periods the options choose, the first year if there's no `--from`, and that
-  a jump of 115 years or less is accepted.
+- Which regions and periods the options choose, the first year if there's no `--from` and no
+  `resident` entry, and that a jump of 115 years or less is accepted. So is that `--from` lets
+  `resident` entries of several years through.
 - Joining the rows of `lived`, `table` and `compare` into their tables, the cells that aren't named
   above, and the headings and layout. `changes` and `lived` are compared with a model that follows
   each person a day at a time.

@@ -470,10 +470,10 @@ test "only a missing December is refused after resident entries of more than one
   })
 }
 
-test "the years start with the latest resident entry" with scenarios {
+test "--from can't be before the latest resident entry" with scenarios {
   with_tool(() => {
     input = "{small}\neva,2021-01-01,resident,Norr,1980-05-05"
-    expect run_command("changes - --region Norr --csv", input: input) == printed("""
+    expect run_command("changes - --from 2021 --region Norr --csv", input: input) == printed("""
       region,year,opening,births,moved_in,immigrated,deaths,moved_out,emigrated,closing
       Norr,2021,2,0,0,1,0,0,0,3
       """)

@@ -116,6 +116,8 @@ pub fn Study.of(register: Register, request: Request) -> Study {
   period = choose_period(register, request)
 
   Census { ledger, deaths_abroad, lives } = Census.of(register, period)
+  if request.from is none { check_one_opening(register.entries) }
+
   warnings = about_coverage(register.entries, period)
     + about_ages(ledger.total(everywhere.regions, period))
     + about_deaths_abroad(deaths_abroad)
@@ -308,6 +310,43 @@ fn choose_period(register: Register, request: Request) -> Period {
   }
 
   Period { first, last }
+}
+
+// The years start with the latest resident entry, so one that's dated late would drop those before.
+fn check_one_opening(entries: [Entry]) {
+  claim succeeds == every a in entries, b in entries {
+    a.event is not :resident(_) or b.event is not :resident(_) or a.date.year == b.date.year
+  }
+
+  lines = first_resident_lines(entries)
+  earliest = lines.keys().min() else return
+  latest = lines.keys().max() else return
+  if earliest != latest {
+    fail BadRequest {
+      message: "the resident entries are of more than one year, from {earliest} (line {lines[earliest]}) to {latest} (line {lines[latest]}). Correct them, or give --from",
+    }
+  }
+}
+
+fn first_resident_lines(entries: [Entry]) -> Map<Year, Size> {
+  claim every entry in entries {
+    entry.event is not :resident(_) or result.has(entry.date.year)
+  }
+
+  claim every year, _ in result {
+    any entry in entries { entry.event is :resident(_) and entry.date.year == year }
+  }
+
+  var lines = Map<Year, Size>()
+  for entry in entries {
+    if entry.event is not :resident(_) { continue }
+
+    // The entries are in the order of their people, which needn't be that of these lines.
+    edit line = lines.get_or_insert(entry.date.year, entry.line)
+    line = min(line, entry.line)
+  }
+
+  lines
 }
 
 fn line_for_each_year(entries: [Entry]) -> Map<Year, Size> {
