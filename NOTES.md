@@ -1,25 +1,9 @@
 # Notes
 
 ## Open questions
-SPEC.md is a short brief, so these were decided here. The owner may want them otherwise.
-- **Immigration and the opening population.** The brief lists births, moves, emigrations and deaths.
-  With those alone, nobody could be born abroad or come back, and a file would have to reach back to
-  every birth. So there are two more events, `immigration` and `resident`.
-- **Too little data** is taken to mean fewer than 10 deaths or 20 years lived. Both are options.
-- **No figures without the very old.** All regions together need 20 years lived from age 90 up. The
-  age is a choice: a file that stops in the early 90s still gets figures, and the sample's life
-  expectancy is then up to 1.5 years too high. Asking for 95 would blank more small but whole files.
-- **A widened band borrows its age pattern from all regions together** (see README.md), so a small
-  region's figures depend a little on which other regions are in the file.
-- **The common age mix** is the European Standard Population of 2013, unless the user asks for the
-  register's own.
-- **Somebody born on 29 February** turns a year older on 1 March in a common year.
-
-Each of these can give a wrong figure with no warning, and is left for the owner to decide.
-- **Should the December entry have to be a death?** If deaths arrive later than other entries, the
-  year passes without them. Without 2024's deaths, the sample's 83.62 years become 85.98.
-- **Should a day's migrations depend on the order of the rows?** The sample is refused if its rows are
-  reversed, and two moves on one day swap unnoticed. A column for the time would settle it.
+- **Should a lone CR inside a quoted cell be refused?** It doesn't end a line here, so it's kept as
+  part of the cell. But some editors show it as a line break, and in a file with mixed line endings,
+  two ditto marks with only lone CRs between them would still hide what's there.
 
 ## Rules that must always hold
 1. Every day that a person is resident counts once, under the age, year and region of that day. No
@@ -38,12 +22,25 @@ Each of these can give a wrong figure with no warning, and is left for the owner
 9. No line of the file is swallowed by another: each is read as its own row, or the file is refused.
 
 ## Other rules
-- Of one person's entries on one day, a birth comes first and a death last. The others keep the
+- Besides the brief's births, moves, emigrations and deaths, there are two more events: `resident`,
+  for the opening population, and `immigration`.
+- Too little data means fewer than 10 deaths or 20 years lived. Both are options.
+- There are no figures unless all regions together have 20 years lived (`--min-years`) from age 90 up.
+  A file that stops in the early 90s still gets them, and its life expectancy can be 1.5 years too
+  high.
+- A widened band borrows its age pattern from all regions together, so a small region's figures
+  depend a little on which other regions are in the file.
+- The common age mix is the European Standard Population of 2013, unless the user asks for the
+  register's own.
+- Somebody born on 29 February turns a year older on 1 March in a common year.
+- Any event in December satisfies rule 7. It needn't be a death.
+- Of one person's entries on one day, a birth comes first and a death last. Migrations keep the
   file's order.
 - A line ends with LF or CR LF, and an empty one is skipped. A lone CR is a mistake, unless it's
   inside a quoted cell.
 - The line after an unclosed quote is read as a new row, so its own mistake is listed too.
-- People's ids are compared exactly, apart from surrounding spaces.
+- People's ids are compared exactly, apart from surrounding spaces. So ids that differ in case are
+  different people.
 - A move within a region changes nothing.
 - A death with no region, of somebody who has emigrated, is left out with a warning. With a region,
   it's refused.

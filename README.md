@@ -78,7 +78,8 @@ you vouch for the years. `changes` and `lived` don't have this rule, so use them
 ends.
 
 A file can't show for certain where it ends. An extract that ends during December still passes, and
-so does a stray date in the December after the last real year.
+so does a stray date in the December after the last real year. A year whose deaths haven't been
+delivered still passes too, so look at the deaths in `changes` first.
 
 ## Method
 
@@ -135,7 +136,8 @@ Proved:
   table has a row for each band, with its deaths, which says "widened" exactly if it was. A
   comparison that gives figures says "widened" exactly if some band was.
 - **Blank figures.** Life expectancy and the adjusted rate are blank if one of the five reasons under
-  Method applies. Otherwise the rates behind them are worked out. Printing them is only tested.
+  Method applies. Otherwise the rates behind them are worked out. Printing them, and which reason is
+  given for a blank, are only tested.
 - **The years** follow `--from` and `--to`, and never start before a `resident` entry's year. Without
   `--to`, they end with the last entry's, and a life table or a comparison is made only if each has
   an entry in December. With those entries, or with `--to`, this rule refuses none. A first or last year
