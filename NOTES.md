@@ -1,9 +1,7 @@
 # Notes
 
 ## Open questions
-- **Should a lone CR inside a quoted cell be refused?** It doesn't end a line here, so it's kept as
-  part of the cell. But some editors show it as a line break, and in a file with mixed line endings,
-  two ditto marks with only lone CRs between them would still hide what's there.
+None.
 
 ## Rules that must always hold
 1. Every day that a person is resident counts once, under the age, year and region of that day. No
@@ -18,8 +16,12 @@
 7. Unless `--to` is given, no life expectancy or adjusted rate rests on a year that has no entry in
    December.
 8. No life expectancy or adjusted rate rests on a band of all regions together that spans more than
-   50 years of age.
+   50 years of age. For one sex's figures, that's a band of that sex in all regions.
 9. No line of the file is swallowed by another: each is read as its own row, or the file is refused.
+10. With `--by-sex`, every day lived, death and population change counts under exactly one sex. Women
+    plus men equal both, exactly, and each sex's population balances by itself.
+11. Women's and men's adjusted rates in one table always use the same age mix.
+12. Without `--by-sex`, the `sex` column has no effect on any answer, and the sample has no sexes.
 
 ## Other rules
 - Besides the brief's births, moves, emigrations and deaths, there are two more events: `resident`,
@@ -37,7 +39,7 @@
 - Of one person's entries on one day, a birth comes first and a death last. Migrations keep the
   file's order.
 - A line ends with LF or CR LF, and an empty one is skipped. A lone CR is a mistake, unless it's
-  inside a quoted cell.
+  inside a quoted cell, where it's part of that cell.
 - The line after an unclosed quote is read as a new row, so its own mistake is listed too.
 - People's ids are compared exactly, apart from surrounding spaces. So ids that differ in case are
   different people.
@@ -61,3 +63,12 @@
 - The years aren't guessed across a gap of more than 115 years between entries, which is probably a
   stray date. That goes for `resident` entries too. `--from` and `--to` then have to be given.
 - In CSV output, a region name that a spreadsheet would run as a formula gets a ' before it.
+- With `--by-sex`, a person has the sex of their first entry in time, for life. If that entry lacks
+  a sex and has another contradiction too, the other one is reported.
+- The warning about people with a later entry of the other sex counts each person once, whichever
+  years and regions are chosen. It comes after the other warnings.
+- The gap between women and men needs only their two life expectancies. So a `both` row can have it
+  even where its own figures are blank.
+- In `sample --by-sex`, each person is as likely to be a woman as a man, and every row gives the sex.
+  Women have the plain sample's death rates, and men 1.5 times those. The same seed gives other
+  people than it does without the option.
