@@ -5,6 +5,7 @@ import ./histories {
   date_of_death, departure, departures, ends_of, first_day, home_after, home_on, latest_home,
   starts_of, times_counted,
 }
+import ./sexes { SexCell }
 import ./stays { Ending, Entrance, Exit, Stay }
 
 // A region is its position in the register's list of regions.
@@ -16,7 +17,14 @@ pub type Event =
   | emigration(from: Size?)
   | death(region: Size?)
 
-pub data Entry { person: Size, line: Size, date: Date, event: Event, born: Date? = none }
+pub data Entry {
+  person: Size,
+  line: Size,
+  date: Date,
+  event: Event,
+  born: Date? = none,
+  sex: SexCell = :unread,
+}
 
 pub table Conflict   | message: Str {
   no_beginning       | "no birth, immigration or resident entry comes before this one"

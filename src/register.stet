@@ -4,6 +4,7 @@ import time { Date }
 import unicode
 import ./histories { are_within }
 import ./lives { Entry, Event, Life }
+import ./sexes { SexCell }
 
 pub const all_regions = "All regions"  // The name of the totals, which no region may have.
 
@@ -28,9 +29,17 @@ fn Problems.add(edit self, line: Size, message: Str) {
 type BadRow { message: Text }
 
 // Where each column is in a row.
-type Columns { person: Size, date: Size, event: Size, region: Size, born: Size?, count: Size }
+type Columns {
+  person: Size,
+  date: Size,
+  event: Size,
+  region: Size,
+  born: Size?,
+  sex: Size?,
+  count: Size,
+}
 
-fn Columns.of_header(header: [Text]) -> Columns {
+fn Columns.of_header(header: [Text], is_by_sex: Bool) -> Columns {
   names = header.map(name => name.trim().lower_ascii())
   Columns {
     person: required_column(names, "person"),
@@ -38,6 +47,7 @@ fn Columns.of_header(header: [Text]) -> Columns {
     event: required_column(names, "event"),
     region: required_column(names, "region"),
     born: find_column(names, "born"),
+    sex: if is_by_sex { required_column(names, "sex") } else { none },
     count: names.size,
   }
 }
@@ -114,8 +124,19 @@ fn required_region(region: Size?) -> Size {
   region else fail BadRow { message: "this event needs a region" }
 }
 
+// K is for the Swedish "kvinna".
+fn parse_sex(cell: Str) -> SexCell {
+  match unicode.trim(cell).lower_ascii() {
+    "" => :blank
+    "f" | "k" | "2" => :given(:woman)
+    "m" | "1" => :given(:man)
+    else => fail BadRow { message: "the sex has to be F, K or 2 for a woman, or M or 1 for a man" }
+  }
+}
+
 // Turns rows into entries.
 type Parser {
+  is_by_sex: Bool,
   columns: Columns? = none,  // This is none until the header has been read.
   people: Map<Text, Size> = Map(),
   regions: Regions = Regions {},
@@ -125,7 +146,7 @@ type Parser {
 
 fn Parser.add_row(edit self, row: [Text], line: Size) {
   columns = @columns else {
-    @columns = Columns.of_header(row)
+    @columns = Columns.of_header(row, @is_by_sex)
     return
   }
 
@@ -150,19 +171,19 @@ fn Parser.add_row(edit self, row: [Text], line: Size) {
     none
   }
 
+  sex: SexCell = if columns.sex is some(at) { parse_sex(row[at]) } else { :unread }
+
   person = @people.get_or_insert(id, @people.size)
-  @entries.push(Entry { person, line, date, event, born })
+  @entries.push(Entry { person, line, date, event, born, sex })
 }
 
-pub type Reader {
-  rows: csv.LineReader,
-  parser: Parser = Parser {},
-  problems: Problems = Problems {},
-}
+pub type Reader { rows: csv.LineReader, parser: Parser, problems: Problems = Problems {} }
   // No row is left open, to swallow the next line.
   claim not @rows.is_mid_row() and not @rows.reread_after_error
 
-pub fn Reader.new() -> Reader { Reader { rows: csv.line_reader(',') } }
+pub fn Reader.new(is_by_sex: Bool = false) -> Reader {
+  Reader { rows: csv.line_reader(','), parser: Parser { is_by_sex } }
+}
 
 pub fn Reader.add_line(edit self, line: [u8]) {
   match read_row(edit @rows, line) {

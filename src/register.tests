@@ -2,14 +2,14 @@ import ./helpers { date }
 
 const header = "person,date,event,region,born\n"
 
-fn read(text: Str) -> Register {
-  var reader = Reader.new()
+fn read(text: Str, is_by_sex: Bool = false) -> Register {
+  var reader = Reader.new(is_by_sex)
   for line in text.lines() { reader.add_line(line) }
   reader.finish()
 }
 
-fn problems_in(text: Str) -> List<Text> {
-  read(text).each_life(_ => {}) catch e {
+fn problems_in(text: Str, is_by_sex: Bool = false) -> List<Text> {
+  read(text, is_by_sex).each_life(_ => {}) catch e {
     return e.listed.map(problem => "{problem.line}: {problem.message}")
   }
 
@@ -187,4 +187,33 @@ test "problems past the twentieth are only counted" {
   }
 
   expect false
+}
+
+fn born_as(sex: Str) -> Text { "person,date, Sex ,event,region\na,2020-01-01,{sex},birth,X" }
+
+test "a sex is read in either case, whatever spaces are around it" {
+  space = each("", " ", "\u{a0}")
+  for (cells, sex) in [("F f K k 2", SexCell.given(:woman)), ("M m 1", :given(:man))] {
+    for cell in cells.words() {
+      expect read(born_as("{space}{cell}{space}"), is_by_sex: true).entries[0].sex == sex
+    }
+  }
+
+  expect read(born_as(space), is_by_sex: true).entries[0].sex == :blank
+}
+
+test "any other sex is a mistake, unless the column isn't read" {
+  file = born_as(each("X", "0", "3", "01", "FM", "female", "-", "\u{212a}"))
+  expect problems_in(file, is_by_sex: true)
+    == ["2: the sex has to be F, K or 2 for a woman, or M or 1 for a man"]
+  expect read(file).entries[0].sex == :unread
+}
+
+test "there has to be one sex column, if it's read" {
+  expect problems_in("{header}a,2020-01-01,birth,X,", is_by_sex: true)
+    == ["1: the header has no sex column"]
+
+  twice = "person,date,event,region,sex,sex\na,2020-01-01,birth,X,F,F"
+  expect problems_in(twice, is_by_sex: true) == ["1: the header has more than one sex column"]
+  expect problems_in(twice) == []
 }

@@ -1,0 +1,5 @@
+// A person's sex, as the register gives it.
+pub type Sex = woman | man
+
+// What an entry says about the person's sex. The column is only read with --by-sex.
+pub type SexCell = unread | blank | given(Sex)
