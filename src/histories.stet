@@ -2,6 +2,7 @@
 // claims use this module.
 import time { Date }
 import ./lives { Entry, Event }
+import ./sexes { Sex }
 import ./stays { Entrance, Exit, Stay }
 
 // Returns where the event leaves the person living, or none if that's nowhere in the country.
@@ -34,6 +35,11 @@ pub spec fn date_of_birth(first: Entry) -> Date? {
 
 pub spec fn date_of_death(entries: [Entry]) -> Date? {
   if entries.last() is some(entry) and entry.event is :death(_) { entry.date } else { none }
+}
+
+// The first entry gives the sex for life.
+pub spec fn sex_in(entries: [Entry]) -> Sex? {
+  if entries.first() is some(first) and first.sex is :given(sex) { sex } else { none }
 }
 
 pub spec data Arrival { region: Int, day: Int, entrance: Entrance }
@@ -97,6 +103,7 @@ pub spec fn can_be_first(entry: Entry) -> Bool {
   entry.event is :resident(_) | :birth(_) | :immigration(_)
     and born.day_number() <= first_day(entry)
     and (entry.born is none or entry.born == born)
+    and entry.sex != :blank
 }
 
 // Says whether this can happen to a living person, whose home is none if they're abroad.

@@ -3,9 +3,9 @@ import time { Date }
 import ./histories {
   are_possible, arrival, arrivals, can_be_first, can_happen, is_possible, date_of_birth,
   date_of_death, departure, departures, ends_of, first_day, home_after, home_on, latest_home,
-  starts_of, times_counted,
+  sex_in, starts_of, times_counted,
 }
-import ./sexes { SexCell }
+import ./sexes { Sex, SexCell }
 import ./stays { Ending, Entrance, Exit, Stay }
 
 // A region is its position in the register's list of regions.
@@ -29,6 +29,7 @@ pub data Entry {
 pub table Conflict   | message: Str {
   no_beginning       | "no birth, immigration or resident entry comes before this one"
   no_date_of_birth   | "a person's first entry needs the date of birth, in the born column"
+  no_sex             | "a person's first entry needs their sex, in the sex column"
   not_yet_born       | "the person wasn't born yet"
   two_dates_of_birth | "the person has two dates of birth"
   not_first          | "this has to be the person's first entry"
@@ -43,6 +44,7 @@ pub data Contradiction { line: Size, conflict: Conflict, previous_line: Size? }
 pub type Life {
   pub readonly stays: List<Stay> = [],
   pub readonly death: Date? = none,  // This includes a death abroad, which ends no stay.
+  pub readonly sex: Sex? = none,     // This is none if the sex column wasn't read.
 }
   // Nobody lives in two places at once, and nothing follows a death.
   claim every later in 0..@stays.size {
@@ -109,6 +111,7 @@ pub spec fn Life.is_described_by(self, entries: [Entry]) -> Bool {
     and ends_of(@stays) == departures(history)
     and (every stay in @stays { history.size > 0 and date_of_birth(history[0]) == stay.born })
     and @death == date_of_death(history)
+    and @sex == sex_in(history)
     // On each day, the person is counted once where they lived, and nowhere else.
     and every day: Date, region: Size {
       times_counted(@stays, day, region) == Int(home_on(history, day) == region)
@@ -167,7 +170,8 @@ pub fn Life.of(entries: [Entry]) -> Life {
   }
 
   history = in_order(entries)
-  var life = Life {}, previous_line: Size? = none
+  sex = if history.first() is some(first) { first.sex.sex() } else { none }
+  var life = Life { sex }, previous_line: Size? = none
   for at, entry in history {
     invariant are_possible(history, at)
     invariant if at == 0 { previous_line is none } else { previous_line == history[at - 1].line }
@@ -288,6 +292,7 @@ fn first_stay(entry: Entry) -> Stay {
   days_earlier = if entry.event is :resident(_) { 1 } else { 0 }
   start = entry.date.plus_days(-days_earlier) else fail Conflict.not_yet_born
   if start.day_number() < born.day_number() { fail Conflict.not_yet_born }
+  if entry.sex == :blank { fail Conflict.no_sex }
 
   Stay { region, born, start, entrance, ending: none }
 }

@@ -1,4 +1,5 @@
 import ./helpers { date }
+import ./sexes { Sex }
 
 const header = "person,date,event,region,born\n"
 
@@ -216,4 +217,27 @@ test "there has to be one sex column, if it's read" {
   twice = "person,date,event,region,sex,sex\na,2020-01-01,birth,X,F,F"
   expect problems_in(twice, is_by_sex: true) == ["1: the header has more than one sex column"]
   expect problems_in(twice) == []
+}
+
+const header_with_sex = "person,date,event,region,born,sex\n"
+
+test "a person's first entry in time has to give their sex" {
+  first = each("birth,X,", "resident,X,1950-01-01", "immigration,X,1950-01-01")
+  file = "{header_with_sex}a,2020-12-02,move,Y,,M\na,2020-01-01,{first},"
+  expect problems_in(file, is_by_sex: true)
+    == ["3: a person's first entry needs their sex, in the sex column"]
+  expect problems_in(file) == []
+}
+
+test "a missing sex is reported only if nothing else is wrong with the entry" {
+  rows = "a,2020-01-01,move,X,,\nb,2020-01-01,resident,X,,"
+  expect problems_in(header_with_sex + rows, is_by_sex: true) == problems_in(header_with_sex + rows)
+}
+
+test "the first entry's sex holds for life, even if the others are of the same day" {
+  later = each("", "F", "M")
+  rows = "a,2020-01-01,death,,,{later}\na,2020-01-01,move,Y,,{later}\na,2020-01-01,birth,X,,F"
+  var sexes = List<Sex?>()
+  read(header_with_sex + rows, is_by_sex: true).each_life(life => sexes.push(life.sex))
+  expect sexes == [some(:woman)]
 }

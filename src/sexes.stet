@@ -3,3 +3,7 @@ pub type Sex = woman | man
 
 // What an entry says about the person's sex. The column is only read with --by-sex.
 pub type SexCell = unread | blank | given(Sex)
+
+pub fn SexCell.sex(self) -> Sex? {
+  if self is :given(sex) { sex } else { none }
+}
