@@ -239,6 +239,16 @@ pub fn Ledger.add(edit self, stay: Stay) {
   @stays = proof_only(@stays + [stay])
 }
 
+pub fn Ledger.add_all(edit self, stays: [Stay]) {
+  claim @period == old @period and @stays == old @stays + stays
+
+  for at, stay in stays {
+    invariant @stays == old @stays + stays[..at]
+
+    @add(stay)
+  }
+}
+
 // Returns the sum of these regions' sheets for these years.
 pub fn Ledger.total(self, regions: [Size], years: Period) -> Sheet {
   claim if @period.covers(years) {

@@ -31,6 +31,7 @@ data Options {
   to: Year?,           // the last year, if not the last in the file
   region: List<Text>,  // print only this region
   csv: Bool,           // print CSV
+  by_sex: Bool,        // print women, men and both, from the file's sex column
 }
 
 data MethodOptions {
@@ -67,8 +68,8 @@ Options is cli.Cli {
   from as "--from YEAR", to as "--to YEAR", region as "--region NAME"
 }
 
-fn read_register(file: cli.FileOrDash) -> Register {
-  var reader = Reader.new()
+fn read_register(file: cli.FileOrDash, is_by_sex: Bool) -> Register {
+  var reader = Reader.new(is_by_sex)
   io.reader_or_stdin(file.path()).each_line(line => reader.add_line(line))
   reader.finish()
 }
@@ -79,7 +80,7 @@ fn print_report(
   report: fn(Study) -> Table fails BadRequest,
 ) {
   request = Request { from: options.from, to: options.to, regions: options.region }
-  study = Study.of(read_register(file), request)
+  study = Study.of(read_register(file, options.by_sex), request)
   table = report(study)
 
   for warning in study.warnings { log("warning: {warning}") }

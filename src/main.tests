@@ -846,3 +846,157 @@ test "table and compare agree with a plain model, whatever the options" (
   world = World.new(503 - crowd, seed, young_risk: if do_few_die_young { 0.25 } else { 1.0 })
   with_tool(() => { _ = check_against_model(world, choices) })
 }
+
+const sex_header = "person,date,event,region,born,sex\n"
+
+// Person 2 is a man whose later entries say F.
+const both_sexes = """
+  person,date,event,region,born,sex
+  1,2020-01-01,resident,Skåne,1941-07-01,F
+  2,2020-01-01,resident,Skåne,1990-02-03, m 
+  3,2020-03-15,birth,Skåne,,k
+  2,2020-06-01,emigration,,,F
+  1,2020-10-01,move,Halland,,
+  4,2020-11-05,immigration,Skåne,1975-05-05,1
+  2,2021-02-01,immigration,Skåne,,F
+  5,2021-04-04,birth,Halland,,2
+  1,2021-12-02,death,,,F
+  """
+
+test "changes --by-sex has rows for women, men and both, even where there's nobody" with scenarios {
+  with_tool(() => {
+    expect run_command("changes - --by-sex --csv", input: both_sexes) == printed(
+      """
+        region,sex,year,opening,births,moved_in,immigrated,deaths,moved_out,emigrated,closing
+        Halland,women,2020,0,0,1,0,0,0,0,1
+        Halland,women,2021,1,1,0,0,1,0,0,1
+        Halland,men,2020,0,0,0,0,0,0,0,0
+        Halland,men,2021,0,0,0,0,0,0,0,0
+        Halland,both,2020,0,0,1,0,0,0,0,1
+        Halland,both,2021,1,1,0,0,1,0,0,1
+        Skåne,women,2020,1,1,0,0,0,1,0,1
+        Skåne,women,2021,1,0,0,0,0,0,0,1
+        Skåne,men,2020,1,0,0,1,0,0,1,1
+        Skåne,men,2021,1,0,0,1,0,0,0,2
+        Skåne,both,2020,2,1,0,1,0,1,1,2
+        Skåne,both,2021,2,0,0,1,0,0,0,3
+        All regions,women,2020,1,1,1,0,0,1,0,2
+        All regions,women,2021,2,1,0,0,1,0,0,2
+        All regions,men,2020,1,0,0,1,0,0,1,1
+        All regions,men,2021,1,0,0,1,0,0,0,2
+        All regions,both,2020,2,1,1,1,0,1,1,3
+        All regions,both,2021,3,1,0,1,1,0,0,4
+        """,
+      stderr: no_early_deaths,
+    )
+  })
+}
+
+test "lived --by-sex leaves out a sex that a region doesn't have" with scenarios {
+  input = """
+    person,date,event,region,born,sex
+    1,2020-12-02,death,,,
+    1,2020-01-01,resident,Skåne,1941-07-01,F
+    2,2020-01-01,resident,Skåne,1941-03-01,M
+    2,2020-10-01,move,Halland,,
+    """
+  with_tool(() => {
+    expect run_command("lived - --by-sex --csv", input: input) == printed("""
+      region,sex,year,age,days_lived,years_lived,deaths,death_rate
+      Halland,men,2020,79,92,0.252,0,0.0
+      Halland,both,2020,79,92,0.252,0,0.0
+      Skåne,women,2020,78,182,0.498,0,0.0
+      Skåne,women,2020,79,154,0.422,1,237175.3
+      Skåne,men,2020,78,60,0.164,0,0.0
+      Skåne,men,2020,79,214,0.586,0,0.0
+      Skåne,both,2020,78,242,0.663,0,0.0
+      Skåne,both,2020,79,368,1.008,1,99252.7
+      All regions,women,2020,78,182,0.498,0,0.0
+      All regions,women,2020,79,154,0.422,1,237175.3
+      All regions,men,2020,78,60,0.164,0,0.0
+      All regions,men,2020,79,306,0.838,0,0.0
+      All regions,both,2020,78,242,0.663,0,0.0
+      All regions,both,2020,79,460,1.259,1,79402.2
+      """)
+  })
+}
+
+test "--by-sex refuses an unknown sex, a first entry with none and a file with no such column"
+    with scenarios {
+  command = each("changes", "lived", "table", "compare")
+  start = "{sex_header}1,2020-01-01,resident,Skåne,1941-07-01,F\n"
+  with_tool(() => {
+    expect run_command("{command} - --by-sex", input: "{start}1,2020-12-02,death,,,X")
+      == refused(1, "line 3: the sex has to be F, K or 2 for a woman, or M or 1 for a man")
+    expect run_command(
+      "{command} - --by-sex",
+      input: "{start}2,2020-12-02,move,Halland,,M\n2,2020-03-15,birth,Skåne,,",
+    ) == refused(1, "line 4: a person's first entry needs their sex, in the sex column")
+    expect run_command("{command} small.csv --by-sex")
+      == refused(1, "line 1: the header has no sex column")
+  })
+}
+
+fn with_sex(rows: Str, sex: Str) -> Text { rows.replace("\n", ",{sex}\n") }
+
+// Söder has few men. Only a man's entry is dated in December.
+fn few_men_in_the_south() -> Text {
+  var text = copy sex_header
+  for (prefix, region, sex) in [("a", "Norr", "F"), ("b", "Norr", "M"), ("c", "Söder", "F")] {
+    for id in ["x", "y"] {
+      text.add("{prefix}{id},2020-01-01,resident,{region},2019-12-20,{sex}\n")
+    }
+
+    for age in 2..100 by 5 {
+      text.add("{prefix}{age},2020-01-01,resident,{region},{2019 - age}-06-15,{sex}\n")
+    }
+  }
+
+  for id, (region, sex, born, died) in [
+    ("Norr", "F", 1972, "03-01"),
+    ("Norr", "F", 1942, "05-10"),
+    ("Norr", "F", 1927, "09-01"),
+    ("Norr", "M", 1997, "04-01"),
+    ("Norr", "M", 1972, "08-01"),
+    ("Norr", "M", 1952, "02-10"),
+    ("Norr", "M", 1937, "12-05"),
+    ("Söder", "F", 1952, "07-01"),
+    ("Söder", "F", 1932, "10-01"),
+    ("Söder", "M", 1967, "11-01"),
+  ] {
+    text.add("{id},2020-01-01,resident,{region},{born}-06-15,{sex}\n{id},2020-{died},death,,,\n")
+  }
+
+  text + "d,2020-01-01,resident,Söder,1987-06-15,M\ne,2020-01-01,resident,Söder,1962-06-15,M\n"
+}
+
+test "table --by-sex widens each sex's bands, and judges each by itself" with scenarios {
+  with_tool(() => {
+    expect run_command("table - --by-sex --region Söder {any_data}", input: few_men_in_the_south())
+      == printed("""
+        region,sex,period,ages,years_lived,deaths,death_rate,risk_of_dying,survivors,life_expectancy,life_expectancy_margin,note
+        Söder,women,2020,0 to 69,16.5,1,6049.2,0.98647,100000,22.66,35.50,widened
+        Söder,women,2020,70+,6.8,1,14787.4,1.00000,1353,6.52,13.11,widened
+        Söder,men,2020,0+,2.8,1,35221.8,,,,,"widened, and no life table: too little data in old age"
+        Söder,both,2020,0 to 54,14.9,1,6727.8,0.97210,100000,22.86,28.15,widened
+        Söder,both,2020,55 to 69,4.5,1,22190.2,0.96415,2790,4.62,9.26,widened
+        Söder,both,2020,70+,6.8,1,14787.4,1.00000,100,7.65,13.61,widened
+        """)
+  })
+}
+
+test "a sex that the file doesn't have has too little data" with scenarios {
+  input = sex_header + with_sex(two_regions().trim_prefix(header), "M")
+  with_tool(() => {
+    expect run_command("table - --by-sex --region Norr {any_data}", input: input).stdout.lines()[1]
+      == `Norr,women,2020,0+,0.0,0,,,,,,"widened, and no life table: too little data"`
+  })
+}
+
+test "the sex column changes nothing without --by-sex, whatever it holds" with scenarios {
+  command = each("changes", "lived", "table", "compare")
+  input = sex_header + with_sex(two_regions().trim_prefix(header), each("F", "", "?"))
+  with_tool(() => {
+    expect run_command("{command} -", input: input) == run_command("{command} two.csv")
+  })
+}

@@ -215,15 +215,19 @@ pub fn Reader.finish(take self) -> Register {
 
   if @problems.count > 0 { fail @problems }
 
-  Register.of(take @parser.regions, take @parser.entries)
+  Register.of(take @parser.regions, take @parser.entries, @parser.is_by_sex)
 }
 
 // A person's entries are next to each other, in the order of their lines. There's at least one.
-pub type Register { pub readonly regions: Regions, pub readonly entries: List<Entry> }
+pub type Register {
+  pub readonly regions: Regions,
+  pub readonly entries: List<Entry>,
+  pub readonly is_by_sex: Bool,
+}
   claim are_within(@entries, @regions.names.size)
   claim every i in 1..@entries.size { @entries[i - 1].person <= @entries[i].person }
 
-fn Register.of(take regions: Regions, take entries: List<Entry>) -> Register {
+fn Register.of(take regions: Regions, take entries: List<Entry>, is_by_sex: Bool) -> Register {
   proved require are_within(entries, regions.names.size)
   claim is_permutation(result.entries, old entries)
 
@@ -231,7 +235,7 @@ fn Register.of(take regions: Regions, take entries: List<Entry>) -> Register {
   claim keeps_ties(result.entries, old entries, (a, b) => a.person < b.person)
 
   entries.sort_by_int(entry => entry.person)
-  Register { regions, entries }
+  Register { regions, entries, is_by_sex }
 }
 
 pub spec fn people_in(entries: [Entry]) -> List<List<Entry>> {

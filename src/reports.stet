@@ -3,10 +3,12 @@ import ./bands { Band, Minimum, ages_in, group_count, total, widen }
 import ./figures { Figure, only }
 import ./ledger { Period, Tally }
 import ./mortality { Estimate, Gap, Mortality, european_standard, supports_figures }
+import ./sexes { Sexes }
 import ./study { Area, Study }
 import ./tables { Column, Table }
 
 const region_column = Column { heading: "Region", name: "region", kind: :label }
+const sex_column = Column { heading: "Sex", name: "sex", kind: :label }
 const year_column = Column { heading: "Year", name: "year", kind: :label }
 const deaths_column = Column { heading: "Deaths", name: "deaths" }
 const years_lived_column = Column { heading: "Years lived", name: "years_lived" }
@@ -22,6 +24,23 @@ const margin_footnote = "± gives a 95% confidence interval."
 // A figure that can't be worked out is left blank.
 fn format_rate(rate: F64?) -> Text { rate.map(value => (value * 100_000.0).to_fixed(1)) else "" }
 
+// Every table starts with these columns.
+fn label_columns(study: Study) -> List<Column> {
+  if study.is_by_sex { [region_column, sex_column] } else { [region_column] }
+}
+
+spec fn are_labels(cells: [Text], study: Study, area: Area) -> Bool {
+  cells.size == 1 + Int(study.is_by_sex)
+    and cells[0] == area.name
+    and (not study.is_by_sex or cells[1] == area.sexes.name)
+}
+
+fn labels(study: Study, area: Area) -> List<Text> {
+  claim are_labels(result, study, area)
+
+  if study.is_by_sex { [area.name, area.sexes.name] } else { [area.name] }
+}
+
 // Says whether the cell has this figure, written in decimal.
 spec fn shows(cell: Str, study: Study, area: Area, years: Period, figure: Figure) -> Bool {
   cell.bytes == signed_decimal(study.figure(area, years, figure))
@@ -29,17 +48,18 @@ spec fn shows(cell: Str, study: Study, area: Area, years: Period, figure: Figure
 
 spec fn is_changes_row(row: [Text], study: Study, area: Area, year: Period) -> Bool {
   opaque
-  row.size == 10
-    and row[0] == area.name
-    and row[1].bytes == signed_decimal(year.first)
-    and shows(row[2], study, area, year, :opening)
-    and shows(row[3], study, area, year, :births)
-    and shows(row[4], study, area, year, :moves_in)
-    and shows(row[5], study, area, year, :immigrations)
-    and shows(row[6], study, area, year, :deaths)
-    and shows(row[7], study, area, year, :moves_out)
-    and shows(row[8], study, area, year, :emigrations)
-    and shows(row[9], study, area, year, :closing)
+  if row.size < 9 { return false }
+  cells = row[row.size - 9..]
+  are_labels(row[..row.size - 9], study, area)
+    and cells[0].bytes == signed_decimal(year.first)
+    and shows(cells[1], study, area, year, :opening)
+    and shows(cells[2], study, area, year, :births)
+    and shows(cells[3], study, area, year, :moves_in)
+    and shows(cells[4], study, area, year, :immigrations)
+    and shows(cells[5], study, area, year, :deaths)
+    and shows(cells[6], study, area, year, :moves_out)
+    and shows(cells[7], study, area, year, :emigrations)
+    and shows(cells[8], study, area, year, :closing)
     and study.balances(area, year)
 }
 
@@ -48,8 +68,7 @@ fn changes_row(study: Study, area: Area, year: Period) -> List<Text> {
   claim is_changes_row(result, study, area, year)
 
   balance = study.sheet(area, year).balance
-  [
-    area.name,
+  labels(study, area) + [
     "{year.first}",
     "{balance.opening}",
     "{balance.births}",
@@ -70,8 +89,7 @@ pub fn changes(study: Study) -> Table {
     is_changes_row(row, study, study.areas[i / years.size], years[i % years.size])
   }
 
-  columns: List<Column> = [
-    region_column,
+  columns = label_columns(study) + [
     year_column,
     Column { heading: "Opening", name: "opening" },
     Column { heading: "Births", name: "births" },
@@ -106,12 +124,13 @@ pub fn changes(study: Study) -> Table {
 
 spec fn is_lived_row(row: [Text], study: Study, area: Area, year: Period, age: Int) -> Bool {
   opaque
-  row.size == 7
-    and row[0] == area.name
-    and row[1].bytes == signed_decimal(year.first)
-    and row[2].bytes == signed_decimal(age)
-    and shows(row[3], study, area, year, :days_at(only(age)))
-    and shows(row[5], study, area, year, :deaths_at(only(age)))
+  if row.size < 6 { return false }
+  cells = row[row.size - 6..]
+  are_labels(row[..row.size - 6], study, area)
+    and cells[0].bytes == signed_decimal(year.first)
+    and cells[1].bytes == signed_decimal(age)
+    and shows(cells[2], study, area, year, :days_at(only(age)))
+    and shows(cells[4], study, area, year, :deaths_at(only(age)))
 }
 
 fn lived_rows(study: Study, area: Area, year: Period) -> List<List<Text>> {
@@ -130,8 +149,7 @@ fn lived_rows(study: Study, area: Area, year: Period) -> List<List<Text>> {
   sheet = study.sheet(area, year)
   sheet.ages().map(age => {
     tally = sheet.at_age(age)
-    [
-      area.name,
+    labels(study, area) + [
       "{year.first}",
       "{age}",
       "{tally.days}",
@@ -143,8 +161,7 @@ fn lived_rows(study: Study, area: Area, year: Period) -> List<List<Text>> {
 }
 
 pub fn lived(study: Study) -> Table {
-  columns: List<Column> = [
-    region_column,
+  columns = label_columns(study) + [
     year_column,
     Column { heading: "Age", name: "age" },
     Column { heading: "Days lived", name: "days_lived" },
@@ -176,15 +193,15 @@ fn Method.footnotes(self) -> List<Text> {
   ]
 }
 
-// One area in one period. `reference` is all regions together in that period.
-type Subject { name: Text, period: Period, groups: List<Tally>, reference: List<Tally> }
+// One area in one period. `reference` is the same sexes in all regions together, in that period.
+type Subject { labels: List<Text>, period: Period, groups: List<Tally>, reference: List<Tally> }
 
 spec fn Subject.is_of(self, study: Study, area: Area, period: Period) -> Bool {
   opaque
-  @name == area.name
+  are_labels(@labels, study, area)
     and @period == period
     and study.has_groups(area, period, @groups)
-    and study.has_groups(study.everywhere, period, @reference)
+    and study.has_groups(study.everywhere.with_sexes(area.sexes), period, @reference)
 }
 
 fn subjects(study: Study, method: Method) -> List<Subject> {
@@ -200,7 +217,10 @@ fn subjects(study: Study, method: Method) -> List<Subject> {
   }
 
   periods = method.periods(study)
-  references = periods.map(period => study.age_groups(study.everywhere, period))
+  references = Sexes.all.map(sexes => {
+    periods.map(period => study.age_groups(study.everywhere.with_sexes(sexes), period))
+  })
+
   var found = List<Subject>()
   for at, area in study.areas {
     invariant found.size == at * periods.size
@@ -211,7 +231,8 @@ fn subjects(study: Study, method: Method) -> List<Subject> {
       }
 
       groups = study.age_groups(area, period)
-      found.push(Subject { name: area.name, period, groups, reference: references[i] })
+      reference = references[Int(area.sexes)][i]
+      found.push(Subject { labels: labels(study, area), period, groups, reference })
     }
   }
 
@@ -229,8 +250,7 @@ fn tally_cells(tally: Tally) -> List<Text> {
 pub fn life_tables(study: Study, method: Method) -> Table {
   claim succeeds == study.is_covered()
 
-  columns: List<Column> = [
-    region_column,
+  columns = label_columns(study) + [
     period_column,
     Column { heading: "Ages", name: "ages", kind: :label },
     years_lived_column,
@@ -251,12 +271,13 @@ pub fn life_tables(study: Study, method: Method) -> Table {
 }
 
 spec fn is_band_row(row: [Text], subject: Subject, band: Band) -> Bool {
-  row.size == 11
+  at = subject.labels.size
+  row.size == at + 10
     and band.end <= subject.groups.size
-    and row[0] == subject.name
-    and row[4].bytes
+    and row[..at] == subject.labels
+    and row[at + 3].bytes
       == signed_decimal(subject.groups[band.first..band.end].sum(group => group.deaths))
-    and row[10].starts_with("widened") == (band.end > band.first + 1)
+    and row[at + 9].starts_with("widened") == (band.end > band.first + 1)
 }
 
 fn life_table_rows(subject: Subject, minimum: Minimum) -> List<List<Text>> {
@@ -272,7 +293,7 @@ fn life_table_rows(subject: Subject, minimum: Minimum) -> List<List<Text>> {
     minimum,
   ) {
     every row in result {
-      every at in 6..10 { row[at].is_empty() }
+      every at in 5..9 { row[subject.labels.size + at].is_empty() }
     }
   }
 
@@ -294,13 +315,15 @@ fn life_table_rows(subject: Subject, minimum: Minimum) -> List<List<Text>> {
 
 fn life_table_row(subject: Subject, band: Band, figures: [Text], gap: Gap?) -> List<Text> {
   require figures.size == 4
-  claim is_band_row(result, subject, band) and result[6..10] == figures
+  claim is_band_row(result, subject, band)
+    and result[subject.labels.size + 5..subject.labels.size + 9] == figures
 
   var notes = List<Text>()
   if band.is_widened() { notes.push("widened") }
   if gap is some(reason) { notes.push("no life table: {reason}") }
 
-  [subject.name, "{subject.period}", "{band}"]
+  subject.labels
+    + ["{subject.period}", "{band}"]
     + tally_cells(total(subject.groups[band.first..band.end]))
     + figures
     + [notes.join(", and ")]
@@ -311,7 +334,7 @@ pub table AgeMix | description: Str {
   register       | "the age mix of all regions together"
 }
 
-// Even a yearly table has one mix for all its years, so that they can be compared too.
+// A table has one mix for all its years and for both sexes, so that they can be compared too.
 fn AgeMix.group_sizes(self, study: Study) -> List<Int> {
   claim if succeeds and self == :register {
     result.size == group_count and every group, days in result {
@@ -328,8 +351,7 @@ fn AgeMix.group_sizes(self, study: Study) -> List<Int> {
 pub fn comparison(study: Study, method: Method, age_mix: AgeMix) -> Table {
   claim succeeds == study.is_covered()
 
-  columns: List<Column> = [
-    region_column,
+  columns = label_columns(study) + [
     period_column,
     years_lived_column,
     deaths_column,
@@ -343,7 +365,8 @@ pub fn comparison(study: Study, method: Method, age_mix: AgeMix) -> Table {
 
   group_sizes = age_mix.group_sizes(study)
   rows = subjects(study, method).map(subject => {
-    [subject.name, "{subject.period}"]
+    subject.labels
+      + ["{subject.period}"]
       + tally_cells(total(subject.groups))
       + comparable_cells(subject, method.minimum, group_sizes)
   })

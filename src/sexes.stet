@@ -7,3 +7,6 @@ pub type SexCell = unread | blank | given(Sex)
 pub fn SexCell.sex(self) -> Sex? {
   if self is :given(sex) { sex } else { none }
 }
+
+// Whom a row of a table counts. The Sex column has these names, in this order.
+pub type Sexes = women | men | both

@@ -5,6 +5,8 @@ import ./figures { Figure, counted, counted_anywhere, counted_in, regions_add_up
 import ./ledger { Ledger, Period, Sheet, Tally }
 import ./lives { Entry, Life, are_consistent }
 import ./register { Regions, Register, all_regions, means_all_regions, people_in }
+import ./sexes { Sex, Sexes }
+import ./stays { Stay }
 import ./warnings { about_ages, about_coverage, about_deaths_abroad, doubtful_age }
 
 // An empty list of regions means all of them.
@@ -12,25 +14,27 @@ pub data Request { from: Year? = none, to: Year? = none, regions: List<Text> = [
 
 pub data BadRequest { message: Text }
 
-// A region, or all of them together.
-pub data Area { name: Text, regions: List<Size> }
+// The women, the men or everybody in a region, or in all of them together.
+pub data Area { name: Text, regions: List<Size>, sexes: Sexes = :both }
+
+pub fn Area.with_sexes(self, sexes: Sexes) -> Area { Area { ..self, sexes } }
 
 pub type Study {
+  pub readonly is_by_sex: Bool,
   pub readonly areas: List<Area>,
   pub readonly everywhere: Area,
   pub readonly warnings: List<Text>,
-  ledger: Ledger,
+  census: Census,
   uncovered_year: Year?,  // The earliest year that the file may not cover in full.
   entries: ProofOnly<List<Entry>>,
   is_vouched_for: ProofOnly<Bool>,  // The user gave --to.
-  lives: ProofOnly<List<Life>>,
 }
   // Every person's life is counted once, and nothing else is.
-  claim are_lives_of(@lives, people_in(@entries), people_in(@entries).size)
-  claim @ledger.stays == @lives.flat_map(life => life.stays)
+  claim are_lives_of(@census.lives, people_in(@entries), people_in(@entries).size)
 
   // "All regions" has each stay's region exactly once.
-  claim every stay in @ledger.stays { @everywhere.regions.count_of(stay.region) == 1 }
+  claim every stay in @census.both.stays { @everywhere.regions.count_of(stay.region) == 1 }
+  claim @everywhere.sexes == :both
   claim (@uncovered_year is none) == @is_covered()
 
 spec fn are_lives_of(lives: [Life], people: [List<Entry>], count: Int) -> Bool {
@@ -44,31 +48,48 @@ spec fn has_december(entries: [Entry], year: Int) -> Bool {
 }
 
 pub spec fn Study.is_covered(self) -> Bool {
-  @is_vouched_for
-    or every year in @ledger.period.first..=@ledger.period.last { has_december(@entries, year) }
+  @is_vouched_for or every year in @period().first..=@period().last { has_december(@entries, year) }
 }
 
-// The lives that have been counted so far.
+// The lives that have been counted so far. `both` is counted by itself, and isn't a sum of the
+// others.
 type Census {
-  ledger: Ledger,
+  women: Ledger,
+  men: Ledger,
+  both: Ledger,
   deaths_abroad: Int = 0,
   lives: ProofOnly<List<Life>> = proof_only([]),
 }
-  claim @ledger.stays == @lives.flat_map(life => life.stays)
+  claim @women.stays == stays_of(@lives, :woman) and @men.stays == stays_of(@lives, :man)
+  claim @both.stays == @lives.flat_map(life => life.stays)
+  claim @women.period == @both.period and @men.period == @both.period
+
+spec fn stays_of(lives: [Life], sex: Sex) -> [Stay] {
+  lives.flat_map(life => if life.sex == sex { life.stays } else { [] })
+}
+
+fn Census.ledger(self, sexes: Sexes) -> read Ledger {
+  match sexes {
+    :women => @women
+    :men => @men
+    :both => @both
+  }
+}
 
 fn Census.add(edit self, life: Life) {
-  claim @lives == old @lives + [life] and @ledger.period == old @ledger.period
-  claim @ledger.stays == old @ledger.stays + life.stays
+  claim @lives == old @lives + [life] and @both.period == old @both.period
+  claim @both.stays == old @both.stays + life.stays
 
-  for at, stay in life.stays {
-    invariant @ledger.stays == old @ledger.stays + life.stays[..at]
-
-    @ledger.add(stay)
+  @both.add_all(life.stays)
+  match life.sex {
+    some(:woman) => @women.add_all(life.stays)
+    some(:man) => @men.add_all(life.stays)
+    none => {}
   }
 
   if life.died_abroad()
       and life.death is some(date)
-      and @ledger.period.first <= date.year <= @ledger.period.last {
+      and @both.period.first <= date.year <= @both.period.last {
     @deaths_abroad += 1
   }
 
@@ -78,18 +99,23 @@ fn Census.add(edit self, life: Life) {
 fn Census.of(register: Register, period: Period) -> Census {
   claim succeeds == every entries in people_in(register.entries) { are_consistent(entries) }
   claim if succeeds {
-    result.ledger.period == period
+    result.both.period == period
       and are_lives_of(result.lives, people_in(register.entries), people_in(register.entries).size)
   }
 
   claim if succeeds {
-    every stay in result.ledger.stays { stay.region < register.regions.names.size }
+    every stay in result.both.stays { stay.region < register.regions.names.size }
   }
 
-  var census = Census { ledger: Ledger.new(period) }
+  var census = Census {
+    women: Ledger.new(period),
+    men: Ledger.new(period),
+    both: Ledger.new(period),
+  }
+
   register.each_life(life => {
     invariant are_lives_of(census.lives, people_in(register.entries), census.lives.size)
-    invariant every stay in census.ledger.stays { stay.region < register.regions.names.size }
+    invariant every stay in census.both.stays { stay.region < register.regions.names.size }
 
     census.add(life)
   })
@@ -112,20 +138,27 @@ pub fn Study.of(register: Register, request: Request) -> Study {
   }
 
   everywhere = Area { name: all_regions, regions: register.regions.sorted_by_name() }
-  areas = choose_areas(register.regions, everywhere, request.regions)
+  chosen = choose_areas(register.regions, everywhere, request.regions)
+  areas = if register.is_by_sex {
+    chosen.flat_map(area => Sexes.all.map(sexes => area.with_sexes(sexes)))
+  } else {
+    chosen
+  }
+
   period = choose_period(register, request)
 
-  Census { ledger, deaths_abroad, lives } = Census.of(register, period)
+  census = Census.of(register, period)
   if request.from is none { check_one_opening(register.entries) }
 
   warnings = about_coverage(register.entries, period)
-    + about_ages(ledger.total(everywhere.regions, period))
-    + about_deaths_abroad(deaths_abroad)
+    + about_ages(census.both.total(everywhere.regions, period))
+    + about_deaths_abroad(census.deaths_abroad)
   Study {
+    is_by_sex: register.is_by_sex,
     areas,
     everywhere,
     warnings,
-    ledger,
+    census,
     uncovered_year: if request.to is none {
       first_without_december(register.entries, period)
     } else {
@@ -133,16 +166,15 @@ pub fn Study.of(register: Register, request: Request) -> Study {
     },
     entries: proof_only(register.entries),
     is_vouched_for: proof_only(request.to is not none),
-    lives,
   }
 }
 
-pub fn Study.period(self) -> Period { @ledger.period }
+pub fn Study.period(self) -> Period { @census.both.period }
 
-// Returns what the stays of all the register's people come to.
+// Returns what the stays of all the register's people of the area's sexes come to.
 pub spec fn Study.figure(self, area: Area, years: Period, figure: Figure) -> Int {
   opaque
-  counted_in(@ledger.stays, area.regions, years, figure)
+  counted_in(@census.ledger(area.sexes).stays, area.regions, years, figure)
 }
 
 pub spec fn Study.balances(self, area: Area, years: Period) -> Bool {
@@ -160,7 +192,7 @@ pub fn Study.sheet(self, area: Area, years: Period) -> Sheet {
   claim every figure: Figure { result.figure(figure) == @figure(area, years, figure) }
   claim @balances(area, years)
 
-  @ledger.total(area.regions, years)
+  @census.ledger(area.sexes).total(area.regions, years)
 }
 
 pub spec fn Study.has_groups(self, area: Area, years: Period, groups: [Tally]) -> Bool {
@@ -190,9 +222,9 @@ pub proof fn a_year_opens_as_the_last_closed(study: Study, area: Area, year: Per
   require year.first == year.last and next.first == year.last + 1 and next.last == next.first
   claim study.figure(area, next, :opening) == study.figure(area, year, :closing)
 
+  stays = study.census.ledger(area.sexes).stays
   prove every region: Size {
-    counted(study.ledger.stays, region, next.first, :opening)
-      == counted(study.ledger.stays, region, year.first, :closing)
+    counted(stays, region, next.first, :opening) == counted(stays, region, year.first, :closing)
   }
 }
 
@@ -200,9 +232,9 @@ pub proof fn a_year_opens_as_the_last_closed(study: Study, area: Area, year: Per
 pub proof fn everywhere_misses_no_stay(study: Study, years: Period, figure: Figure) {
   claim study.figure(study.everywhere, years, figure)
     == range_list(years.first, years.last + 1)
-      .sum(year => counted_anywhere(study.ledger.stays, year, figure))
+      .sum(year => counted_anywhere(study.census.both.stays, year, figure))
 
-  regions_add_up_over(study.ledger.stays, study.everywhere.regions, years, figure)
+  regions_add_up_over(study.census.both.stays, study.everywhere.regions, years, figure)
 }
 
 spec fn fits(period: Period, entries: [Entry], request: Request) -> Bool {
