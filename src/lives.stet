@@ -43,8 +43,9 @@ pub data Contradiction { line: Size, conflict: Conflict, previous_line: Size? }
 
 pub type Life {
   pub readonly stays: List<Stay> = [],
-  pub readonly death: Date? = none,  // This includes a death abroad, which ends no stay.
-  pub readonly sex: Sex? = none,     // This is none if the sex column wasn't read.
+  pub readonly death: Date? = none,           // This includes a death abroad, which ends no stay.
+  pub readonly sex: Sex? = none,              // This is none if the sex column wasn't read.
+  pub readonly other_sex_line: Size? = none,  // The lowest line that gives the other sex.
 }
   // Nobody lives in two places at once, and nothing follows a death.
   claim every later in 0..@stays.size {
@@ -171,7 +172,8 @@ pub fn Life.of(entries: [Entry]) -> Life {
 
   history = in_order(entries)
   sex = if history.first() is some(first) { first.sex.sex() } else { none }
-  var life = Life { sex }, previous_line: Size? = none
+  var life = Life { sex, other_sex_line: lowest_line_not_of(sex, entries) }
+  var previous_line: Size? = none
   for at, entry in history {
     invariant are_possible(history, at)
     invariant if at == 0 { previous_line is none } else { previous_line == history[at - 1].line }
@@ -199,6 +201,16 @@ pub fn Life.of(entries: [Entry]) -> Life {
   }
 
   life
+}
+
+fn lowest_line_not_of(sex: Sex?, entries: [Entry]) -> Size? {
+  entries
+    .filter_map(entry => if entry.sex is :given(other) and sex != other {
+      some(entry.line)
+    } else {
+      none
+    })
+    .min()
 }
 
 pub fn Life.died_abroad(self) -> Bool {

@@ -863,6 +863,10 @@ const both_sexes = """
   1,2021-12-02,death,,,F
   """
 
+fn other_sex(people: Str, line: Int) -> Text {
+  "lifetables: warning: {people} a later entry with the other sex, first on line {line}. The sex in a person's first entry is used\n"
+}
+
 test "changes --by-sex has rows for women, men and both, even where there's nobody" with scenarios {
   with_tool(() => {
     expect run_command("changes - --by-sex --csv", input: both_sexes) == printed(
@@ -887,8 +891,29 @@ test "changes --by-sex has rows for women, men and both, even where there's nobo
         All regions,both,2020,2,1,1,1,0,1,1,3
         All regions,both,2021,3,1,0,1,1,0,0,4
         """,
-      stderr: no_early_deaths,
+      stderr: no_early_deaths + other_sex("1 person has", 5),
     )
+  })
+}
+
+test "one warning counts the people whose sex changes, in any year and region" with scenarios {
+  // Neither the first person in the file nor the earliest such entry has the lowest line.
+  input = sex_header + """
+    a,2020-01-01,resident,Norr,1950-01-01,F
+    b,2022-06-01,move,Norr,,F
+    a,2020-03-01,move,Söder,,M
+    b,2021-06-01,move,Öst,,F
+    b,2020-01-01,resident,Söder,1950-01-01,M
+    a,2020-12-01,death,,,F
+    c,2020-02-01,birth,Norr,,K
+    c,2022-12-02,death,,,2
+    """
+  command =
+    each("changes", "lived --to 2020", "table --region Öst --from 2022", "compare --to 2021")
+  with_tool(() => {
+    expect run_command("{command} - --by-sex", input: input).stderr == other_sex("2 people have", 3)
+    expect run_command("{command} -", input: input).stderr == ""
+    expect run_command("compare - --by-sex", input: input) == no_december(2021)
   })
 }
 

@@ -7,7 +7,7 @@ import ./lives { Entry, Life, are_consistent }
 import ./register { Regions, Register, all_regions, means_all_regions, people_in }
 import ./sexes { Sex, Sexes }
 import ./stays { Stay }
-import ./warnings { about_ages, about_coverage, about_deaths_abroad, doubtful_age }
+import ./warnings { about_ages, about_coverage, about_deaths_abroad, about_other_sex, doubtful_age }
 
 // An empty list of regions means all of them.
 pub data Request { from: Year? = none, to: Year? = none, regions: List<Text> = [] }
@@ -58,6 +58,7 @@ type Census {
   men: Ledger,
   both: Ledger,
   deaths_abroad: Int = 0,
+  other_sex_lines: List<Size> = [],  // This has one for each person whose entries give both sexes.
   lives: ProofOnly<List<Life>> = proof_only([]),
 }
   claim @women.stays == stays_of(@lives, :woman) and @men.stays == stays_of(@lives, :man)
@@ -92,6 +93,8 @@ fn Census.add(edit self, life: Life) {
       and @both.period.first <= date.year <= @both.period.last {
     @deaths_abroad += 1
   }
+
+  if life.other_sex_line is some(line) { @other_sex_lines.push(line) }
 
   @lives = proof_only(@lives + [life])
 }
@@ -153,6 +156,7 @@ pub fn Study.of(register: Register, request: Request) -> Study {
   warnings = about_coverage(register.entries, period)
     + about_ages(census.both.total(everywhere.regions, period))
     + about_deaths_abroad(census.deaths_abroad)
+    + about_other_sex(census.other_sex_lines)
   Study {
     is_by_sex: register.is_by_sex,
     areas,

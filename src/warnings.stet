@@ -36,3 +36,12 @@ pub fn about_deaths_abroad(count: Int) -> List<Text> {
   if count == 0 { return [] }
   ["left out {count.with_noun("death", "deaths")} of people who had emigrated"]
 }
+
+// `lines` has one for each person with a later entry of the other sex.
+pub fn about_other_sex(lines: [Size]) -> List<Text> {
+  lowest = lines.min() else return []
+  people = lines.size.with_noun("person has", "people have")
+  [
+    "{people} a later entry with the other sex, first on line {lowest}. The sex in a person's first entry is used",
+  ]
+}
