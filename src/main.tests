@@ -1025,3 +1025,74 @@ test "the sex column changes nothing without --by-sex, whatever it holds" with s
     expect run_command("{command} -", input: input) == run_command("{command} two.csv")
   })
 }
+
+test "compare --by-sex gives the gap where both sexes have a life expectancy" with scenarios {
+  with_tool(() => {
+    expect run_command("compare - --by-sex {any_data}", input: few_men_in_the_south())
+      == printed("""
+        region,sex,period,years_lived,deaths,crude_rate,adjusted_rate,adjusted_rate_margin,life_expectancy,life_expectancy_margin,sex_gap,sex_gap_margin,note
+        Norr,women,2020,23.2,3,12912.4,11008.3,13941.1,12.12,22.97,,,"widened: 0 to 49, 50 to 79, 80+"
+        Norr,men,2020,23.9,4,16725.8,18075.8,18978.1,7.21,13.42,,,"widened: 0 to 24, 25 to 49, 50 to 69, 70+"
+        Norr,both,2020,47.1,7,14846.7,14620.7,12071.6,12.74,17.89,4.91,26.60,"widened: 0 to 24, 25 to 49, 50 to 69, 70 to 79, 85+"
+        Söder,women,2020,23.3,2,8586.0,7442.9,11224.3,22.66,35.50,,,"widened: 0 to 69, 70+"
+        Söder,men,2020,2.8,1,35221.8,,,,,,,no life table: too little data in old age
+        Söder,both,2020,26.1,3,11479.8,10601.1,12622.2,22.86,28.15,,,"widened: 0 to 54, 55 to 69, 70+"
+        All regions,women,2020,46.5,5,10746.4,8572.1,8759.4,22.17,33.22,,,"widened: 0 to 49, 50 to 69, 70 to 79, 80 to 89, 90+"
+        All regions,men,2020,26.8,5,18688.6,19064.1,17291.3,7.24,13.62,,,"widened: 0 to 24, 25 to 49, 55 to 69, 70+"
+        All regions,both,2020,73.3,10,13646.0,13091.6,9041.4,17.24,19.76,14.93,35.91,"widened: 0 to 24, 25 to 49, 55 to 69, 70 to 79, 90+"
+        """)
+  })
+}
+
+test "women and men are adjusted to the register's one age mix" with scenarios {
+  command = "compare - --by-sex --age-mix register --region Norr {any_data}"
+  with_tool(() => {
+    expect run_command(command, input: few_men_in_the_south()) == printed("""
+      region,sex,period,years_lived,deaths,crude_rate,adjusted_rate,adjusted_rate_margin,life_expectancy,life_expectancy_margin,sex_gap,sex_gap_margin,note
+      Norr,women,2020,23.2,3,12912.4,12709.4,14382.6,12.12,22.97,,,"widened: 0 to 49, 50 to 79, 80+"
+      Norr,men,2020,23.9,4,16725.8,17068.0,16787.7,7.21,13.42,,,"widened: 0 to 24, 25 to 49, 50 to 69, 70+"
+      Norr,both,2020,47.1,7,14846.7,14768.7,10979.6,12.74,17.89,4.91,26.60,"widened: 0 to 24, 25 to 49, 50 to 69, 70 to 79, 85+"
+      """)
+  })
+}
+
+test "the gap is negative if men live longer" with scenarios {
+  input = few_men_in_the_south().replace(",F\n", ",1\n").replace(",M\n", ",2\n")
+  command = "compare - --by-sex --region Norr --min-deaths 1 --min-years 1"
+  with_tool(() => {
+    expect run_command(command, input: input) == printed("""
+      Regions compared, 2020
+
+      Region  Sex    Period  Years lived  Deaths  Crude rate  Adjusted rate         ±  Life expectancy      ±  Women less men      ±  Note
+      Norr    women  2020           23.9       4    16,725.8       18,075.8  18,978.1             7.21  13.42                         widened: 0 to 24, 25 to 49, 50 to 69, 70+
+      Norr    men    2020           23.2       3    12,912.4       11,008.3  13,941.1            12.12  22.97                         widened: 0 to 49, 50 to 79, 80+
+      Norr    both   2020           47.1       7    14,846.7       14,620.7  12,071.6            12.74  17.89           -4.91  26.60  widened: 0 to 24, 25 to 49, 50 to 69, 70 to 79, 85+
+
+      Rates are deaths per 100,000 years lived. ± gives a 95% confidence interval.
+      Age bands are widened until each has at least 1 death and 1 year lived.
+      Rates are adjusted to the European Standard Population of 2013. Life expectancy is at birth.
+      """)
+    expect run_command("{command} --csv", input: input).stdout.contains(",17.89,-4.91,26.60,")
+  })
+}
+
+test "a both row has the gap even if its own figures are blank" with scenarios {
+  // Together, the six deaths at 62 end a band, and the two at 67 are too few to end another.
+  var input = sex_header
+    + with_sex(one_in_each_group("f", "Norr"), "F")
+    + with_sex(one_in_each_group("m", "Norr"), "M")
+  for sex in ["F", "M"] {
+    for id, age in [47, 47, 47, 47, 62, 62, 62, 67, 97, 97, 97, 97] {
+      input.add("{sex}{id},2020-01-01,resident,Norr,{2020 - age}-01-01,{sex}\n")
+      input.add("{sex}{id},2020-12-01,death,,,\n")
+    }
+  }
+
+  with_tool(() => {
+    result = run_command("compare - --by-sex --csv --min-deaths 4 --min-years 1", input: input)
+
+    // The margin is that of each sex, 3.60, times the square root of 2.
+    expect result.stdout.lines()[3]
+      == "Norr,both,2020,64.1,24,37442.3,,,,,0.00,5.09,no life table: too little data in old age"
+  })
+}

@@ -41,6 +41,11 @@ pub data Estimate { value: F64, variance: F64 }
 // Returns half the width of a 95% confidence interval.
 pub fn Estimate.margin(self) -> F64 { 1.96 * @variance.sqrt() }
 
+// The two have to rest on different deaths, or their variances wouldn't add up.
+pub fn Estimate.less(self, other: Estimate) -> Estimate {
+  Estimate { value: @value - other.value, variance: @variance + other.variance }
+}
+
 // A band with its deaths, and a death rate for each of its groups.
 data FittedBand { band: Band, deaths: F64, rates: List<F64> }
 

@@ -18,6 +18,11 @@ const expectancy_column = Column { heading: "Life expectancy", name: "life_expec
 const expectancy_margin_column = Column { heading: "±", name: "life_expectancy_margin" }
 const note_column = Column { heading: "Note", name: "note", kind: :label }
 
+const sex_gap_columns: List<Column> = [
+  Column { heading: "Women less men", name: "sex_gap" },
+  Column { heading: "±", name: "sex_gap_margin" },
+]
+
 const rate_footnote = "Rates are deaths per 100,000 years lived."
 const margin_footnote = "± gives a 95% confidence interval."
 
@@ -194,11 +199,18 @@ fn Method.footnotes(self) -> List<Text> {
 }
 
 // One area in one period. `reference` is the same sexes in all regions together, in that period.
-type Subject { labels: List<Text>, period: Period, groups: List<Tally>, reference: List<Tally> }
+type Subject {
+  labels: List<Text>,
+  sexes: Sexes,
+  period: Period,
+  groups: List<Tally>,
+  reference: List<Tally>,
+}
 
 spec fn Subject.is_of(self, study: Study, area: Area, period: Period) -> Bool {
   opaque
   are_labels(@labels, study, area)
+    and @sexes == area.sexes
     and @period == period
     and study.has_groups(area, period, @groups)
     and study.has_groups(study.everywhere.with_sexes(area.sexes), period, @reference)
@@ -232,7 +244,13 @@ fn subjects(study: Study, method: Method) -> List<Subject> {
 
       groups = study.age_groups(area, period)
       reference = references[Int(area.sexes)][i]
-      found.push(Subject { labels: labels(study, area), period, groups, reference })
+      found.push(Subject {
+        labels: labels(study, area),
+        sexes: area.sexes,
+        period,
+        groups,
+        reference,
+      })
     }
   }
 
@@ -351,7 +369,7 @@ fn AgeMix.group_sizes(self, study: Study) -> List<Int> {
 pub fn comparison(study: Study, method: Method, age_mix: AgeMix) -> Table {
   claim succeeds == study.is_covered()
 
-  columns = label_columns(study) + [
+  var columns = label_columns(study) + [
     period_column,
     years_lived_column,
     deaths_column,
@@ -360,39 +378,69 @@ pub fn comparison(study: Study, method: Method, age_mix: AgeMix) -> Table {
     Column { heading: "±", name: "adjusted_rate_margin" },
     expectancy_column,
     expectancy_margin_column,
-    note_column,
   ]
+  if study.is_by_sex { columns.extend(sex_gap_columns) }
+  columns.push(note_column)
 
   group_sizes = age_mix.group_sizes(study)
-  rows = subjects(study, method).map(subject => {
-    subject.labels
-      + ["{subject.period}"]
-      + tally_cells(total(subject.groups))
-      + comparable_cells(subject, method.minimum, group_sizes)
-  })
+  compared = subjects(study, method)
+  period_count = method.periods(study).size
+  var rows = List<List<Text>>()
+  for at, subject in compared {
+    (figures, note) = comparable_cells(subject, method.minimum, group_sizes)
+    sex_gap: List<Text> = if not study.is_by_sex {
+      []
+    } else if subject.sexes == :both {
+      // A region has all its periods for women, then for men, and then for both.
+      sex_gap_cells(compared[at - 2 * period_count], compared[at - period_count], method.minimum)
+    } else {
+      ["", ""]
+    }
+
+    start = subject.labels + ["{subject.period}"] + tally_cells(total(subject.groups))
+    rows.push(start + figures + sex_gap + [note])
+  }
 
   footnotes = method.footnotes()
     + ["Rates are adjusted to {age_mix.description}. Life expectancy is at birth."]
   Table { title: "Regions compared, {study.period()}", columns, rows, footnotes }
 }
 
-fn comparable_cells(subject: Subject, minimum: Minimum, group_sizes: [Int]) -> List<Text> {
+// Returns the figures and the note.
+fn comparable_cells(subject: Subject, minimum: Minimum, group_sizes: [Int]) -> (List<Text>, Text) {
   spec bands = widen(subject.groups, minimum)
-  claim result.size == 5
+  claim result.0.size == 4
   claim if supports_figures(subject.groups, subject.reference, bands[bands.size - 1], minimum) {
-    result[4].starts_with("widened: ") == any band in bands { band.end > band.first + 1 }
+    result.1.starts_with("widened: ") == any band in bands { band.end > band.first + 1 }
   } else {
-    (every at in 0..4 { result[at].is_empty() }) and result[4].starts_with("no life table: ")
+    (every at in 0..4 { result.0[at].is_empty() }) and result.1.starts_with("no life table: ")
   }
 
   mortality = Mortality.of(subject.groups, subject.reference, minimum) catch gap {
-    return ["", "", "", "", "no life table: {gap}"]
+    return (["", "", "", ""], "no life table: {gap}")
   }
 
   adjusted = mortality.adjusted_rate(group_sizes)
   widened = widen(subject.groups, minimum).filter(band => band.is_widened()).map(band => "{band}")
   note = if widened.is_empty() { "" } else { "widened: {widened.join(", ")}" }
-  [format_rate(adjusted.value), format_rate(adjusted.margin())]
+  figures = [format_rate(adjusted.value), format_rate(adjusted.margin())]
     + expectancy_cells(mortality.life_expectancy())
-    + [note]
+  (figures, note)
+}
+
+fn Subject.life_expectancy(self, minimum: Minimum) -> Estimate? {
+  mortality = Mortality.of(@groups, @reference, minimum) catch _ { return none }
+  mortality.life_expectancy()
+}
+
+fn sex_gap_cells(women: Subject, men: Subject, minimum: Minimum) -> List<Text> {
+  womens = women.life_expectancy(minimum) else return ["", ""]
+  mens = men.life_expectancy(minimum) else return ["", ""]
+  sex_gap = womens.less(mens)
+  [format_difference(sex_gap.value), sex_gap.margin().to_fixed(2)]
+}
+
+fn format_difference(years: F64) -> Text {
+  text = years.to_fixed(2)
+  if text == "-0.00" { "0.00" } else { text }
 }

@@ -149,3 +149,8 @@ test "the tables agree with a count of every day" (first: Person, others: List<P
 
   expect counts_in(Study.of(reader.finish(), Request { from: 2020, to: 2021 })) == model.counts
 }
+
+test "a difference keeps its sign, unless it rounds to nothing" {
+  expect [-0.006, -0.004, -0.0, 0.0, 0.004, 0.006].map(years => format_difference(years))
+    == ["-0.01", "0.00", "0.00", "0.00", "0.00", "0.01"]
+}

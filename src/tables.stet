@@ -34,8 +34,34 @@ pub fn Table.to_text(self) -> Text {
 
 // CSV has no title or footnotes, so whatever qualifies a row has to be in one of its cells.
 pub fn Table.to_csv(self) -> Text {
+  var text = escaped_row(@columns.map(column => column.name))
+  for row in @rows {
+    text.add(if @is_escaped_just_for_a_sign(row) { exact_row(row) } else { escaped_row(row) })
+  }
+
+  text
+}
+
+// A negative number is no formula, but escaping it would put every cell of its row in quotes.
+fn Table.is_escaped_just_for_a_sign(self, row: [Text]) -> Bool {
+  if not row.any(cell => cell.starts_with("-")) { return false }
+  var unsigned = copy row
+  for i, column in @columns {
+    if column.kind == :number { unsigned[i] = row[i].trim_prefix("-") }
+  }
+
+  escaped_row(unsigned) == exact_row(unsigned)
+}
+
+// No cell of this row can run as a spreadsheet's formula.
+fn escaped_row(row: [Text]) -> Text {
   var writer = csv.Writer.for_people(',', line_ending: :lf)
-  writer.write_row(@columns.map(column => column.name))
-  for row in @rows { writer.write_row(row) }
+  writer.write_row(row)
   writer.take_text()
+}
+
+fn exact_row(row: [Text]) -> Text {
+  var text = ""
+  csv.add_exact_row(edit text, row, ',', line_ending: :lf)
+  text
 }
