@@ -743,6 +743,7 @@ fn check_against_model(world: World, choices: Choices) -> List<List<Text>> {
   var options = "--csv --from {choices.years[0]} --to {choices.years[choices.years.size - 1]}"
   options.add(" --min-deaths {choices.min_deaths} --min-years {choices.min_years}")
   if choices.is_yearly { options.add(" --each-year") }
+  if choices.is_by_sex { options.add(" --by-sex") }
   for area in choices.areas { options.add(" --region '{area}'") }
   mix = if choices.is_own_mix { "--age-mix register" } else { "" }
 
@@ -777,6 +778,47 @@ test "each year's figures rest on that year's age pattern, and on the age mix of
     // Blank figures, or bands that borrow nothing, would show little.
     expect rows.filter(row => row[0] is "Alby" | "Berga" and not row[9].starts_with("widened: "))
       == []
+  })
+}
+
+test "each sex has its own age pattern and each year its own gap, and all share one age mix"
+    with scenarios {
+  choices = Choices {
+    years: [2020, 2021, 2022],
+    is_yearly: true,
+    is_own_mix: each(false, true),
+    is_by_sex: true,
+    min_deaths: 3,
+    min_years: 5,
+  }
+
+  with_tool(() => {
+    rows = check_against_model(World.new(3000, 1), choices)
+    gaps = rows.filter(row => row[0] is "Alby" | "Berga" and row[1] == "both").map(row => row[10])
+    expect gaps.size == 6 and not gaps.has("") and gaps.any(gap => gap.starts_with("-"))
+  })
+}
+
+test "one sex can have too little data in the whole file where the other doesn't" with scenarios {
+  world = World.new(1000, 1, young_risk: 0.25)
+  with_tool(() => {
+    var is_one_blank = false
+    for min_deaths in 1..=12 {
+      choices = Choices {
+        years: [2020, 2021, 2022],
+        areas: ["All regions"],
+        is_yearly: false,
+        is_own_mix: false,
+        is_by_sex: true,
+        min_deaths,
+        min_years: 1,
+      }
+
+      notes = check_against_model(world, choices).map(row => row[12])
+      if notes.count(note => note.ends_with("in the whole file")) == 1 { is_one_blank = true }
+    }
+
+    expect is_one_blank
   })
 }
 
@@ -828,6 +870,7 @@ test "table and compare agree with a plain model, whatever the options" (
   picks: (Pick?, Pick?),
   is_yearly: Bool,
   is_own_mix: Bool,
+  is_by_sex: Bool,
   min_deaths: Few,
   min_years: Few,
   do_few_die_young: Bool,
@@ -838,6 +881,7 @@ test "table and compare agree with a plain model, whatever the options" (
     areas: [picks.0, picks.1].filter_map(pick => pick.map(at => names[at])),
     is_yearly,
     is_own_mix,
+    is_by_sex,
     min_deaths,
     min_years,
   }

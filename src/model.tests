@@ -6,7 +6,7 @@ import random
 import ./eurostat { standard_groups }
 
 // The regions differ in age, and the years in mortality, so that a figure changes if it rests on
-// the wrong ones. Few people live in Holm.
+// the wrong ones. Few people live in Holm. The women are older than the men.
 const regions = ["Alby", "Berga", "Holm"]
 const region_shares = [0.5, 0.42, 0.08]
 const youthfulness = [1.0, 0.7, 1.2]
@@ -18,8 +18,8 @@ data Counts { days: List<Int> = List.filled(21, 0), deaths: List<Int> = List.fil
 
 pub type World {
   young_risk: F64,  // This scales the risk of dying before 50.
-  pub readonly file: Text = "person,date,event,region,born\n",
-  counts: Map<(Int, Int), Counts> = Map(),  // The key is a region and a year.
+  pub readonly file: Text = "person,date,event,region,born,sex\n",
+  counts: Map<(Int, Text, Int), Counts> = Map(),  // The key is a region, a sex and a year.
 }
 
 // Month 0 is January of the year 0.
@@ -50,22 +50,24 @@ pub fn World.new(people: Int, seed: Int, young_risk: F64 = 1.0) -> World {
 fn World.follow(edit self, id: Int, born: Int, first_region: Int, edit rng: random.Rng) {
   start = max(born, 2020 * 12)
   event = if born == start { "birth" } else { "resident" }
-  @file.add("{id},{first_of(start)},{event},{regions[first_region]},{first_of(born)}\n")
+  is_woman = id % 5 < if born < 1960 * 12 { 3 } else { 2 }
+  (sex, code, other_code) = if is_woman { ("women", "F", "M") } else { ("men", "M", "F") }
+  @file.add("{id},{first_of(start)},{event},{regions[first_region]},{first_of(born)},{code}\n")
 
   var region = first_region
   for month in start..2023 * 12 {
     if rng.chance(0.004) {
       region = rng.below(3)
-      @file.add("{id},{first_of(month)},move,{regions[region]},\n")
+      @file.add("{id},{first_of(month)},move,{regions[region]},,{other_code}\n")
     }
 
     age = (month - born) / 12
     group = group_at(age)
-    edit counts = @counts.get_or_insert_by((region, month / 12), () => Counts {})
+    edit counts = @counts.get_or_insert_by((region, sex, month / 12), () => Counts {})
     risk = monthly_risks[month / 12 - 2020] * (1.0 + F64(age) / 40.0)
     if rng.chance(if age < 50 { risk * @young_risk } else { risk }) {
       counts.deaths[group] += 1
-      @file.add("{id},{first_of(month)},death,,\n")
+      @file.add("{id},{first_of(month)},death,,,\n")
       return
     }
 
@@ -73,9 +75,10 @@ fn World.follow(edit self, id: Int, born: Int, first_region: Int, edit rng: rand
   }
 }
 
-fn World.counts_of(self, area: Str, period: [Int]) -> Counts {
+fn World.counts_of(self, area: Str, sexes: Str, period: [Int]) -> Counts {
   var total = Counts {}
-  for (region, year), counts in @counts {
+  for (region, sex, year), counts in @counts {
+    if sexes != "both" and sexes != sex { continue }
     if not period.has(year) or (area != "All regions" and area != regions[region]) { continue }
     for group in 0..21 {
       total.days[group] += counts.days[group]
@@ -92,6 +95,7 @@ pub data Choices {
   areas: List<Text> = [],
   is_yearly: Bool,
   is_own_mix: Bool,
+  is_by_sex: Bool = false,
   min_deaths: Int,
   min_years: Int,
 }
@@ -169,6 +173,7 @@ pub fn Cell.is_printed_as(self, printed: Str) -> Bool {
 // One area in one period.
 type Case {
   area: Text,
+  sexes: Text,
   period: List<Int>,
   counts: Counts,
   everywhere: Counts,
@@ -189,11 +194,16 @@ fn World.cases(self, choices: Choices) -> List<Case> {
     [choices.years]
   }
 
-  areas.flat_map(area => periods.map(period => {
-    counts = @counts_of(area, period)
-    everywhere = @counts_of("All regions", period)
-    Case { area, period, counts, everywhere, bands: counts.bands(choices), choices }
-  }))
+  rows: List<Text> = if choices.is_by_sex { ["women", "men", "both"] } else { ["both"] }
+  areas.flat_map(
+    area => rows.flat_map(sexes => periods.map(period => @case(area, sexes, period, choices)))
+  )
+}
+
+fn World.case(self, area: Str, sexes: Str, period: List<Int>, choices: Choices) -> Case {
+  counts = @counts_of(area, sexes, period)
+  everywhere = @counts_of("All regions", sexes, period)
+  Case { area, sexes, period, counts, everywhere, bands: counts.bands(choices), choices }
 }
 
 fn Case.gap(self) -> Text? {
@@ -247,7 +257,9 @@ fn Case.expectancy(self, group: Int) -> List<Cell> {
 
 fn Case.heading(self) -> List<Cell> {
   last = @period[@period.size - 1]
-  [:words(@area), :words(if @period.size == 1 { "{last}" } else { "{@period[0]} to {last}" })]
+  var cells: List<Cell> = [:words(@area)]
+  if @choices.is_by_sex { cells.push(:words(@sexes)) }
+  cells + [Cell.words(if @period.size == 1 { "{last}" } else { "{@period[0]} to {last}" })]
 }
 
 fn Case.tally(self, band: [Int]) -> List<Cell> {
@@ -259,18 +271,31 @@ fn Case.tally(self, band: [Int]) -> List<Cell> {
   ]
 }
 
-fn blanks(note: Str) -> List<Cell> { List.filled(4, Cell.words("")) + [Cell.words(note)] }
+fn blanks(count: Size) -> List<Cell> { List.filled(count, Cell.words("")) }
+
+fn World.sex_gap(self, case: Case) -> List<Cell> {
+  if not case.choices.is_by_sex { return [] }
+  women = @case(case.area, "women", case.period, case.choices)
+  men = @case(case.area, "men", case.period, case.choices)
+  if case.sexes != "both" or women.gap() is not none or men.gap() is not none { return blanks(2) }
+
+  [:number(womens, _), :number(womens_margin, _)] = women.expectancy(0) else panic("it's a number")
+  [:number(mens, _), :number(mens_margin, _)] = men.expectancy(0) else panic("it's a number")
+  [:number(womens - mens, 2), :number((womens_margin.powi(2) + mens_margin.powi(2)).sqrt(), 2)]
+}
 
 pub fn World.comparison(self, choices: Choices) -> List<List<Cell>> {
   mix = if choices.is_own_mix {
-    @counts_of("All regions", choices.years).days
+    @counts_of("All regions", "both", choices.years).days
   } else {
     standard_groups.map(standard => standard.people)
   }
 
   @cases(choices).map(case => {
     start = case.heading() + case.tally(all_groups())
-    if case.gap() is some(gap) { return start + blanks("no life table: {gap}") }
+    if case.gap() is some(gap) {
+      return start + blanks(4) + @sex_gap(case) + [Cell.words("no life table: {gap}")]
+    }
 
     adjusted = case.estimate(1, rates => {
       var deaths = 0.0
@@ -280,7 +305,7 @@ pub fn World.comparison(self, choices: Choices) -> List<List<Cell>> {
 
     widened = case.bands.filter(band => band.size > 1).map(band => label(band)).join(", ")
     note = if widened.is_empty() { "" } else { "widened: {widened}" }
-    start + adjusted + case.expectancy(0) + [Cell.words(note)]
+    start + adjusted + case.expectancy(0) + @sex_gap(case) + [Cell.words(note)]
   })
 }
 
@@ -288,8 +313,8 @@ pub fn World.life_tables(self, choices: Choices) -> List<List<Cell>> {
   @cases(choices).flat_map(case => case.bands.map(band => {
     start = case.heading() + [Cell.words(label(band))] + case.tally(band)
     if case.gap() is some(gap) {
-      return start
-        + blanks("{if band.size > 1 { "widened, and " } else { "" }}no life table: {gap}")
+      reason = "{if band.size > 1 { "widened, and " } else { "" }}no life table: {gap}"
+      return start + blanks(4) + [Cell.words(reason)]
     }
 
     rates = case.rates()

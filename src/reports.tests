@@ -35,16 +35,28 @@ table Origin | born: Str? {
   december   | "1990-12-31"
 }
 
-data Person { origin: Origin, start: Start, place: Place, steps: List<(Wait, Step)> }
+data Person {
+  is_woman: Bool,
+  origin: Origin,
+  start: Start,
+  place: Place,
+  steps: List<(Wait, Step)>,
+}
 
 type Model {
+  is_by_sex: Bool,
+  sex: Text = "",  // That of the person who is being followed.
   rows: List<(Date, Text)> = [],
-  counts: Map<(Text, Int, Text), Int> = Map(),  // The key is a region, a year and what's counted.
+  // The key is a row's labels, a year and what's counted.
+  counts: Map<(Text, Int, Text), Int> = Map(),
 }
 
 fn Model.count(edit self, place: Place, year: Int, what: Str) {
   if not (2020 <= year <= 2021) { return }
-  for region in [place.name, "All regions"] { @counts.increment((region, year, what)) }
+  for region in [place.name, "All regions"] {
+    labels: List<Text> = if @is_by_sex { ["{region},{@sex}", "{region},both"] } else { [region] }
+    for label in labels { @counts.increment((label, year, what)) }
+  }
 }
 
 fn Model.follow(edit self, id: Int, person: Person) {
@@ -53,7 +65,9 @@ fn Model.follow(edit self, id: Int, person: Person) {
   is_native = person.origin == :native
   is_listed = not is_native and person.start == :new_year
   first_event = if is_native { "birth" } else if is_listed { "resident" } else { "immigration" }
-  @rows.push((start, "{id},{start},{first_event},{person.place.name},{born}"))
+  @sex = if person.is_woman { "women" } else { "men" }
+  code = if person.is_woman { "F" } else { "M" }
+  @rows.push((start, "{id},{start},{first_event},{person.place.name},{born},{code}"))
   @count(
     person.place,
     start.year,
@@ -82,29 +96,30 @@ fn Model.follow(edit self, id: Int, person: Person) {
   }
 }
 
+// These entries give either sex or none, whatever the first one gave.
 fn Model.take_step(edit self, id: Int, today: Date, age: Int, home: Place?, step: Step) {
   match (home, step) {
     (some(from), :go(to)) => {
-      @rows.push((today, "{id},{today},move,{to.name},"))
+      @rows.push((today, "{id},{today},move,{to.name},,F"))
       if from == to { return }
       @count(from, today.year, "moved_out")
       @count(to, today.year, "moved_in")
     }
     (some(from), :leave) => {
-      @rows.push((today, "{id},{today},emigration,,"))
+      @rows.push((today, "{id},{today},emigration,,,"))
       @count(from, today.year, "emigrated")
     }
     (some(from), :die) => {
-      @rows.push((today, "{id},{today},death,{from.name},"))
+      @rows.push((today, "{id},{today},death,{from.name},,M"))
       @count(from, today.year, "deaths")
       @count(from, today.year, "deaths at {age}")
     }
     (none, :go(to)) => {
-      @rows.push((today, "{id},{today},immigration,{to.name},"))
+      @rows.push((today, "{id},{today},immigration,{to.name},,M"))
       @count(to, today.year, "immigrated")
     }
     (none, :leave) => {}
-    (none, :die) => @rows.push((today, "{id},{today},death,,"))
+    (none, :die) => @rows.push((today, "{id},{today},death,,,F"))
   }
 }
 
@@ -112,20 +127,21 @@ fn Model.take_step(edit self, id: Int, today: Date, age: Int, home: Place?, step
 fn counts_in(study: Study) -> Map<(Text, Int, Text), Int> {
   var cells = List<(List<Text>, Text, Text)>()
   table = changes(study)
+  year_at = if study.is_by_sex { 2 } else { 1 }
   for row in table.rows {
-    for i in 2..row.size { cells.push((row, table.columns[i].name, row[i])) }
+    for i in year_at + 1..row.size { cells.push((row, table.columns[i].name, row[i])) }
   }
 
   for row in lived(study).rows {
-    cells.push((row, "days at {row[2]}", row[3]))
-    cells.push((row, "deaths at {row[2]}", row[5]))
+    cells.push((row, "days at {row[year_at + 1]}", row[year_at + 2]))
+    cells.push((row, "deaths at {row[year_at + 1]}", row[year_at + 4]))
   }
 
   var counts = Map<(Text, Int, Text), Int>()
   for (row, what, cell) in cells {
-    year = row[1].to_int() else panic("a year is a number")
+    year = row[year_at].to_int() else panic("a year is a number")
     if cell != "0" {
-      counts.get_or_insert((row[0], year, what), 0) += cell.to_int()
+      counts.get_or_insert((row[..year_at].join(","), year, what), 0) += cell.to_int()
         else panic("a count is a number")
     }
   }
@@ -133,13 +149,18 @@ fn counts_in(study: Study) -> Map<(Text, Int, Text), Int> {
   counts
 }
 
-test "the tables agree with a count of every day" (first: Person, others: List<Person>, seed: u8) {
-  var model = Model {}
+test "the tables agree with a count of every day" (
+  first: Person,
+  others: List<Person>,
+  seed: u8,
+  is_by_sex: Bool,
+) {
+  var model = Model { is_by_sex }
   for id, person in [first] + others.first_items(5) { model.follow(id, person) }
 
   // The dates are shuffled, and rows with the same date stay in order.
-  var reader = Reader.new()
-  reader.add_line("person,date,event,region,born")
+  var reader = Reader.new(is_by_sex)
+  reader.add_line("person,date,event,region,born,sex")
   shuffled = model.rows.sorted_by(((day, _)) => {
     var rng = random.stream(seed, day.day_number())
     rng.next()
