@@ -54,10 +54,11 @@ data CompareOptions {
 type People = Size where it >= 1
 
 data SampleOptions {
-  people: People = 200_000,       // the opening population
+  people: People = 200_000,  // the opening population
   from: sample.FirstYear = 2020,  // the first year
-  to: Year = 2024,                // the last year
-  seed: Int = 1,                  // the same seed makes the same register
+  to: Year = 2024,  // the last year
+  seed: Int = 1,  // the same seed makes the same register
+  by_sex: Bool,  // add a sex column, and give men 1.5 times the women's death rates
 } where from <= to, "--from is after --to"
 
 Command is cli.Cli
@@ -89,7 +90,7 @@ fn print_report(
 
 fn print_sample(options: SampleOptions) {
   years = Period { first: options.from, last: options.to }
-  io.with_stdout(add => sample.generate(options.people, years, options.seed, add))
+  io.with_stdout(add => sample.generate(options.people, years, options.seed, options.by_sex, add))
 }
 
 fn run(command: Command) {

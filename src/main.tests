@@ -1140,3 +1140,29 @@ test "a both row has the gap even if its own figures are blank" with scenarios {
       == "Norr,both,2020,64.1,24,37442.3,,,,,0.00,5.09,no life table: too little data in old age"
   })
 }
+
+test "sample --by-sex ends each row with the person's one sex" with scenarios {
+  with_tool(() => {
+    register = run_command("sample --people 500 --by-sex").stdout
+    rows = register.lines()
+    expect "{rows[0]}\n" == sex_header
+    expect Set.of(rows[1..].map(row => copy row.last_bytes(2))) == Set.of<Text>([",F", ",M"])
+
+    result = run_command("changes - --by-sex", input: register)
+    expect result.exit_code == 0 and result.stderr == ""
+  })
+}
+
+test "without --by-sex, a seed makes the register that it always has" with scenarios {
+  with_tool(() => {
+    expect run_command("sample --people 4 --from 2000 --to 2039 --seed 3") == printed("""
+      person,date,event,region,born
+      1,2000-01-01,resident,Storstaden,1959-03-13
+      1,2020-07-11,emigration,,
+      2,2000-01-01,resident,Storstaden,1955-08-08
+      3,2000-01-01,resident,Bruksbygden,1956-02-05
+      4,2000-01-01,resident,Storstaden,1963-02-21
+      4,2034-02-08,move,Storstaden,
+      """)
+  })
+}

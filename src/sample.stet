@@ -3,6 +3,7 @@
 import random { Rng }
 import time { Date }
 import ./ledger { Period }
+import ./sexes { Sex }
 import ./stays { age_on }
 
 // `risk` multiplies the death rate at every age. Solkusten is the oldest and healthiest region, and
@@ -20,8 +21,12 @@ const immigration_rate = 0.008
 const emigration_rate = 0.005
 const return_rate = 0.05
 
-pub fn death_rate(place: Place, age: Int) -> F64 {
-  place.risk * if age == 0 { 0.002 } else { 0.0001 + 0.0000035 * (0.118 * F64(age)).exp() }
+// Men die at this many times the rate of women, who have that of a register without sexes.
+const mens_risk = 1.5
+
+pub fn death_rate(place: Place, age: Int, sex: Sex?) -> F64 {
+  risk = if sex == :man { mens_risk * place.risk } else { place.risk }
+  risk * if age == 0 { 0.002 } else { 0.0001 + 0.0000035 * (0.118 * F64(age)).exp() }
 }
 
 fn move_rate(age: Int) -> F64 {
@@ -36,39 +41,53 @@ fn birth_rate(age: Int) -> F64 {
 const oldest_age = 100
 pub type FirstYear = Int where oldest_age < it <= 9999
 
-// `place` is none while the person is abroad.
-type Person { id: Int, born: Date, today: Date, place: Place? }
+// `place` is none while the person is abroad, and `sex` is none in a register without sexes.
+type Person { id: Int, born: Date, sex: Sex?, today: Date, place: Place? }
+
+// This is the end of each of the person's rows.
+table row_ending(sex: Sex?) -> Str {
+  none         => "\n"
+  some(:woman) => ",F\n"
+  some(:man)   => ",M\n"
+}
 
 type Event = death | emigration | move | child | homecoming
 
 // Somebody who is abroad can only come home or die.
-table rate_of(event: Event, place: Place?, age: Int) -> F64 {
-  :death      | some(home) | _ => death_rate(home, age)
-  :emigration | some(_)    | _ => emigration_rate
-  :move       | some(_)    | _ => move_rate(age)
-  :child      | some(_)    | _ => birth_rate(age)
-  :homecoming | none       | _ => return_rate
-  :death      | none       | _ => death_rate(:city, age)
-  _           | _          | _ => 0.0
+table rate_of(event: Event, place: Place?, age: Int, sex: Sex?) -> F64 {
+  :death      | some(home) | _ | _ => death_rate(home, age, sex)
+  :emigration | some(_)    | _ | _ => emigration_rate
+  :move       | some(_)    | _ | _ => move_rate(age)
+  :child      | some(_)    | _ | _ => birth_rate(age)
+  :homecoming | none       | _ | _ => return_rate
+  :death      | none       | _ | _ => death_rate(:city, age, sex)
+  _           | _          | _ | _ => 0.0
 }
 
 type Simulation {
   rng: Rng,
   last_day: Date,
+  is_by_sex: Bool,
   people_count: Int = 0,
   waiting: List<Person> = [],  // These have entered the register, and have yet to be followed.
   rows: Text = "",
 }
 
 // Passes `emit` the file in pieces, so that a large one is never held in memory.
-pub fn generate<E>(residents: Size, years: Period, seed: Int, emit: fn([u8]) fails E) {
+pub fn generate<E>(
+  residents: Size,
+  years: Period,
+  seed: Int,
+  is_by_sex: Bool,
+  emit: fn([u8]) fails E,
+) {
   require years.first > oldest_age
 
   first_day = Date { year: years.first, month: 1, day: 1 }
   last_day = Date { year: years.last, month: 12, day: 31 }
-  var simulation = Simulation { rng: random.new(seed), last_day }
+  var simulation = Simulation { rng: random.new(seed), last_day, is_by_sex }
 
-  emit("person,date,event,region,born\n")
+  emit("person,date,event,region,born{if is_by_sex { ",sex" } else { "" }}\n")
   for _ in 0..residents {
     simulation.add_resident(first_day)
     for year in years.first..=years.last {
@@ -93,8 +112,15 @@ fn Simulation.add_immigrant(edit self, year: time.Year) {
 
 fn Simulation.enter(edit self, event: Str, today: Date, place: Place, born: Date) {
   @people_count += 1
-  @rows.add("{@people_count},{today},{event},{place.title},{born}\n")
-  @waiting.push(Person { id: @people_count, born, today, place })
+  sex = @draw_sex()
+  @rows.add("{@people_count},{today},{event},{place.title},{born}{row_ending(sex)}")
+  @waiting.push(Person { id: @people_count, born, sex, today, place })
+}
+
+// Without sexes it draws nothing, since that would change what each seed makes.
+fn Simulation.draw_sex(edit self) -> Sex? {
+  if not @is_by_sex { return none }
+  if @rng.chance(0.5) { :woman } else { :man }
 }
 
 fn Simulation.draw_place(edit self) -> Place {
@@ -122,7 +148,7 @@ fn Simulation.follow(edit self, newcomer: Person) {
   var clock = F64(person.today.day_number()) + @rng.float()
   loop {
     age = age_on(person.today, person.born)
-    rates = Event.all.map(event => rate_of(event, person.place, age))
+    rates = Event.all.map(event => rate_of(event, person.place, age, person.sex))
     clock -= 365.25 * (1.0 - @rng.float()).ln() / rates.sum()
 
     birthday = next_birthday(person.born, age)
@@ -146,15 +172,18 @@ fn next_birthday(born: Date, age: Int) -> Date? {
 
 fn Simulation.record(edit self, event: Event, edit person: Person) {
   row = "{person.id},{person.today}"
+  ending = row_ending(person.sex)
   match event {
-    :death => if person.place is some(home) { @rows.add("{row},death,{home.title},\n") }
+    :death => if person.place is some(home) { @rows.add("{row},death,{home.title},{ending}") }
     :emigration => {
-      @rows.add("{row},emigration,,\n")
+      @rows.add("{row},emigration,,{ending}")
       person.place = none
     }
     :move | :homecoming => {
       place = @draw_place()
-      @rows.add("{row},{if event == :move { "move" } else { "immigration" }},{place.title},\n")
+      @rows.add(
+        "{row},{if event == :move { "move" } else { "immigration" }},{place.title},{ending}"
+      )
       person.place = place
     }
     :child =>

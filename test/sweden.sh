@@ -6,22 +6,7 @@ set -eu
 # death rates in src/sample.stet. They may be off by twice their margin, and by a little more, since
 # a life table gives five ages one rate.
 "$PROGRAM" sample --people 10500000 --from 2015 --to 2024 | "$PROGRAM" compare - --csv > compared.csv
-awk -F, '
-  function abs(x) { return x < 0 ? -x : x }
-  function true_expectancy(risk,   age, rate, alive, left, years) {
-    alive = 1
-    for (age = 0; age < 130; age++) {
-      rate = risk * (age == 0 ? 0.002 : 0.0001 + 0.0000035 * exp(0.118 * age))
-      left = alive * exp(-rate)
-      years += (alive - left) / rate
-      alive = left
-    }
-    return years
-  }
-  BEGIN {
-    risk["Bruksbygden"] = 1.3; risk["Lillön"] = 1; risk["Lärdomsby"] = 1.1
-    risk["Solkusten"] = 0.8; risk["Storstaden"] = 1
-  }
+awk -F, "$(cat "$(dirname "$0")/truth.awk")"'
   $1 in risk {
     regions++
     crude[$1] = $5; adjusted[$1] = $6
