@@ -138,3 +138,8 @@ pub spec fn are_within(entries: [Entry], region_count: Int) -> Bool {
     home_after(entry.event) is not some(region) or region < region_count
   }
 }
+
+// Says whether the sex column was read for every entry, or for none.
+pub spec fn are_read_alike(entries: [Entry], is_by_sex: Bool) -> Bool {
+  every entry in entries { (entry.sex != :unread) == is_by_sex }
+}

@@ -1,9 +1,9 @@
 // Turns one person's register entries into stays, and refuses entries that can't all be true.
 import time { Date }
 import ./histories {
-  are_possible, arrival, arrivals, can_be_first, can_happen, is_possible, date_of_birth,
-  date_of_death, departure, departures, ends_of, first_day, home_after, home_on, latest_home,
-  sex_in, starts_of, times_counted,
+  are_possible, are_read_alike, arrival, arrivals, can_be_first, can_happen, is_possible,
+  date_of_birth, date_of_death, departure, departures, ends_of, first_day, home_after, home_on,
+  latest_home, sex_in, starts_of, times_counted,
 }
 import ./sexes { Sex, SexCell }
 import ./stays { Ending, Entrance, Exit, Stay }
@@ -157,6 +157,11 @@ pub fn Life.of(entries: [Entry]) -> Life {
     every stay in result.stays {
       any entry in entries { home_after(entry.event) == stay.region }
     }
+  }
+
+  // If the sex column was read, nobody is counted without a sex.
+  claim if succeeds and are_read_alike(entries, true) {
+    result.stays.is_empty() or result.sex is not none
   }
 
   // Whatever the order of the rows, nobody who has died is counted as living.

@@ -2,7 +2,7 @@
 import csv
 import time { Date }
 import unicode
-import ./histories { are_within }
+import ./histories { are_read_alike, are_within }
 import ./lives { Entry, Event, Life }
 import ./sexes { SexCell }
 
@@ -142,7 +142,8 @@ type Parser {
   regions: Regions = Regions {},
   entries: List<Entry> = [],
 }
-  claim are_within(@entries, @regions.names.size)
+  claim are_within(@entries, @regions.names.size) and are_read_alike(@entries, @is_by_sex)
+  claim @columns is not some(columns) or (columns.sex is not none) == @is_by_sex
 
 fn Parser.add_row(edit self, row: [Text], line: Size) {
   columns = @columns else {
@@ -224,11 +225,11 @@ pub type Register {
   pub readonly entries: List<Entry>,
   pub readonly is_by_sex: Bool,
 }
-  claim are_within(@entries, @regions.names.size)
+  claim are_within(@entries, @regions.names.size) and are_read_alike(@entries, @is_by_sex)
   claim every i in 1..@entries.size { @entries[i - 1].person <= @entries[i].person }
 
 fn Register.of(take regions: Regions, take entries: List<Entry>, is_by_sex: Bool) -> Register {
-  proved require are_within(entries, regions.names.size)
+  proved require are_within(entries, regions.names.size) and are_read_alike(entries, is_by_sex)
   claim is_permutation(result.entries, old entries)
 
   // The order of a person's lines settles that of their migrations on one day.

@@ -369,6 +369,12 @@ fn AgeMix.group_sizes(self, study: Study) -> List<Int> {
 pub fn comparison(study: Study, method: Method, age_mix: AgeMix) -> Table {
   claim succeeds == study.is_covered()
 
+  // Every adjusted rate in the table has the same age mix.
+  claim AgeMix.group_sizes.calls.size <= 1
+  claim before Mortality.adjusted_rate(_, mix) {
+    last AgeMix.group_sizes returned sizes and sizes == mix
+  }
+
   var columns = label_columns(study) + [
     period_column,
     years_lived_column,
@@ -428,12 +434,22 @@ fn comparable_cells(subject: Subject, minimum: Minimum, group_sizes: [Int]) -> (
   (figures, note)
 }
 
+spec fn Subject.has_figures(self, minimum: Minimum) -> Bool {
+  widen(@groups, minimum).last() is some(last)
+    and supports_figures(@groups, @reference, last, minimum)
+}
+
 fn Subject.life_expectancy(self, minimum: Minimum) -> Estimate? {
   mortality = Mortality.of(@groups, @reference, minimum) catch _ { return none }
   mortality.life_expectancy()
 }
 
 fn sex_gap_cells(women: Subject, men: Subject, minimum: Minimum) -> List<Text> {
+  claim result.size == 2
+  claim if not (women.has_figures(minimum) and men.has_figures(minimum)) {
+    every cell in result { cell.is_empty() }
+  }
+
   womens = women.life_expectancy(minimum) else return ["", ""]
   mens = men.life_expectancy(minimum) else return ["", ""]
   sex_gap = womens.less(mens)

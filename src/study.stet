@@ -17,7 +17,11 @@ pub data BadRequest { message: Text }
 // The women, the men or everybody in a region, or in all of them together.
 pub data Area { name: Text, regions: List<Size>, sexes: Sexes = :both }
 
-pub fn Area.with_sexes(self, sexes: Sexes) -> Area { Area { ..self, sexes } }
+pub fn Area.with_sexes(self, sexes: Sexes) -> Area {
+  claim result.sexes == sexes and result.regions == @regions
+
+  Area { ..self, sexes }
+}
 
 pub type Study {
   pub readonly is_by_sex: Bool,
@@ -35,12 +39,23 @@ pub type Study {
   // "All regions" has each stay's region exactly once.
   claim every stay in @census.both.stays { @everywhere.regions.count_of(stay.region) == 1 }
   claim @everywhere.sexes == :both
+
+  // With --by-sex everybody has a sex, and without it every row counts everybody.
+  claim if @is_by_sex {
+    have_sexes(@census.lives)
+  } else {
+    every area in @areas { area.sexes == :both }
+  }
   claim (@uncovered_year is none) == @is_covered()
 
 spec fn are_lives_of(lives: [Life], people: [List<Entry>], count: Int) -> Bool {
   lives.size == count
     and count <= people.size
     and every i in 0..count { lives[i].is_described_by(people[i]) }
+}
+
+spec fn have_sexes(lives: [Life]) -> Bool {
+  every life in lives { life.stays.is_empty() or life.sex is not none }
 }
 
 spec fn has_december(entries: [Entry], year: Int) -> Bool {
@@ -70,6 +85,10 @@ spec fn stays_of(lives: [Life], sex: Sex) -> [Stay] {
 }
 
 fn Census.ledger(self, sexes: Sexes) -> read Ledger {
+  claim sexes != :women or result.stays == stays_of(@lives, :woman)
+  claim sexes != :men or result.stays == stays_of(@lives, :man)
+  claim sexes != :both or result.stays == @lives.flat_map(life => life.stays)
+
   match sexes {
     :women => @women
     :men => @men
@@ -110,6 +129,8 @@ fn Census.of(register: Register, period: Period) -> Census {
     every stay in result.both.stays { stay.region < register.regions.names.size }
   }
 
+  claim if succeeds and register.is_by_sex { have_sexes(result.lives) }
+
   var census = Census {
     women: Ledger.new(period),
     men: Ledger.new(period),
@@ -119,6 +140,7 @@ fn Census.of(register: Register, period: Period) -> Census {
   register.each_life(life => {
     invariant are_lives_of(census.lives, people_in(register.entries), census.lives.size)
     invariant every stay in census.both.stays { stay.region < register.regions.names.size }
+    invariant not register.is_by_sex or have_sexes(census.lives)
 
     census.add(life)
   })
@@ -131,6 +153,7 @@ pub fn Study.of(register: Register, request: Request) -> Study {
     result.entries == register.entries and result.is_vouched_for == (request.to is not none)
   }
 
+  claim if succeeds { result.is_by_sex == register.is_by_sex }
   claim if succeeds { fits(result.period(), register.entries, request) }
 
   // Unless the user says where to start, no year is left out once any resident has been listed.
@@ -230,6 +253,31 @@ pub proof fn a_year_opens_as_the_last_closed(study: Study, area: Area, year: Per
   prove every region: Size {
     counted(stays, region, next.first, :opening) == counted(stays, region, year.first, :closing)
   }
+}
+
+// Every day, death and population change counts under exactly one sex.
+pub proof fn women_and_men_make_both(study: Study, area: Area, years: Period, figure: Figure) {
+  require study.is_by_sex
+  claim study.figure(area.with_sexes(:women), years, figure)
+      + study.figure(area.with_sexes(:men), years, figure)
+    == study.figure(area.with_sexes(:both), years, figure)
+
+  prove every region: Int, year: Int {
+    counted(study.census.women.stays, region, year, figure)
+        + counted(study.census.men.stays, region, year, figure)
+      == counted(study.census.both.stays, region, year, figure)
+  } by {
+    sexes_add_up(study.census.lives, region, year, figure)
+  }
+}
+
+proof fn sexes_add_up(lives: [Life], region: Int, year: Int, figure: Figure) {
+  require have_sexes(lives)
+  claim counted(stays_of(lives, :woman), region, year, figure)
+      + counted(stays_of(lives, :man), region, year, figure)
+    == counted(lives.flat_map(life => life.stays), region, year, figure)
+
+  if not lives.is_empty() { sexes_add_up(lives[..lives.size - 1], region, year, figure) }
 }
 
 // "All regions" counts every stay once, whichever region it's in.
