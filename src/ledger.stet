@@ -242,11 +242,7 @@ pub fn Ledger.add(edit self, stay: Stay) {
 pub fn Ledger.add_all(edit self, stays: [Stay]) {
   claim @period == old @period and @stays == old @stays + stays
 
-  for at, stay in stays {
-    invariant @stays == old @stays + stays[..at]
-
-    @add(stay)
-  }
+  for stay in stays { @add(stay) }
 }
 
 // Returns the sum of these regions' sheets for these years.

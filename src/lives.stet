@@ -197,6 +197,7 @@ pub fn Life.of(entries: [Entry]) -> Life {
       times_counted(life.stays, day, region) == Int(home_on(history[..at], day) == region)
     }
 
+    // This is why an entry is refused exactly if it can't be true after those before it.
     prove life.accepts(entry) == is_possible(history, at)
     life.apply(entry) catch conflict {
       fail Contradiction { line: entry.line, conflict, previous_line }

@@ -109,9 +109,6 @@ pub fn changes(study: Study) -> Table {
   var rows = List<List<Text>>()
   for at, area in study.areas {
     invariant rows.size == at * years.size
-    invariant every i, row in rows {
-      is_changes_row(row, study, study.areas[i / years.size], years[i % years.size])
-    }
 
     for done, year in study.period().each_year() {
       invariant rows.size == at * years.size + done

@@ -138,6 +138,7 @@ fn Census.of(register: Register, period: Period) -> Census {
   }
 
   register.each_life(life => {
+    // The census has the lives of the people so far, in order.
     invariant are_lives_of(census.lives, people_in(register.entries), census.lives.size)
     invariant every stay in census.both.stays { stay.region < register.regions.names.size }
     invariant not register.is_by_sex or have_sexes(census.lives)
