@@ -35,7 +35,63 @@ Solkusten has the highest crude rate because its residents are old. Adjusted, it
 
 `--help` after a command lists its options, and `-` as the file reads standard input. The exit code
 is 1 if the file has mistakes, which are listed by line, and 2 for any other failure. Ten years of
-10.5 million people (16 million rows) take about 17 seconds and 2.6 GB of memory.
+10.5 million people (16 million rows) take about 17 seconds and 2.6 GB of memory, and half as long
+again with `--by-sex`.
+
+## Women and men
+
+With `--by-sex`, each region has its rows for `women`, then `men`, then `both`. The `both` rows have
+the figures and notes of a run without the option. `sample --by-sex` makes a register in which men
+die at 1.5 times the women's rate, at every age:
+
+    tmp/lifetables sample --by-sex --people 10500000 --from 2015 --to 2024 | tmp/lifetables compare - --by-sex
+
+```
+Regions compared, 2015 to 2024
+
+Region       Sex    Period          Years lived   Deaths  Crude rate  Adjusted rate     ±  Life expectancy     ±  Women less men     ±  Note
+Bruksbygden  women  2015 to 2024   10,922,810.4   98,835       904.8        1,092.3   7.0            81.07  0.07
+Bruksbygden  men    2015 to 2024   10,764,391.5  127,824     1,187.5        1,628.3   9.6            77.30  0.07
+Bruksbygden  both   2015 to 2024   21,687,202.0  226,659     1,045.1        1,335.8   5.7            79.08  0.05            3.76  0.10
+Lillön       women  2015 to 2024      545,770.8    5,250       961.9          860.1  23.4            83.15  0.30                        widened: 1 to 29
+Lillön       men    2015 to 2024      533,878.8    6,499     1,217.3        1,253.2  31.1            79.67  0.32                        widened: 1 to 14, 15 to 24, 25 to 34
+Lillön       both   2015 to 2024    1,079,649.7   11,749     1,088.2        1,038.8  18.9            81.36  0.22            3.47  0.44  widened: 1 to 14, 15 to 24
+Lärdomsby    women  2015 to 2024   10,613,562.0   24,085       226.9          917.9  14.6            82.66  0.12
+Lärdomsby    men    2015 to 2024   10,585,318.3   33,367       315.2        1,381.7  20.9            78.89  0.10
+Lärdomsby    both   2015 to 2024   21,198,880.3   57,452       271.0        1,129.0  12.2            80.68  0.08            3.77  0.15
+Solkusten    women  2015 to 2024   10,799,271.8  128,269     1,187.8          676.7   3.8            85.44  0.07                        widened: 10 to 19
+Solkusten    men    2015 to 2024   10,584,407.1  166,224     1,570.5        1,004.1   4.9            81.75  0.07
+Solkusten    both   2015 to 2024   21,383,678.9  294,493     1,377.2          830.8   3.0            83.49  0.05            3.69  0.10
+Storstaden   women  2015 to 2024   22,223,326.7  100,840       453.8          837.0   5.4            83.43  0.06
+Storstaden   men    2015 to 2024   22,008,609.4  134,814       612.6        1,246.9   7.3            79.76  0.05
+Storstaden   both   2015 to 2024   44,231,936.2  235,654       532.8        1,026.6   4.4            81.49  0.04            3.67  0.08
+All regions  women  2015 to 2024   55,104,741.9  357,279       648.4          823.6   2.7            83.49  0.03
+All regions  men    2015 to 2024   54,476,605.2  468,728       860.4        1,218.8   3.6            79.75  0.03
+All regions  both   2015 to 2024  109,581,347.0  826,007       753.8        1,007.9   2.2            81.51  0.02            3.74  0.05
+
+Rates are deaths per 100,000 years lived. ± gives a 95% confidence interval.
+Age bands are widened until each has at least 10 deaths and 20 years lived.
+Rates are adjusted to the European Standard Population of 2013. Life expectancy is at birth.
+```
+
+The true life expectancies, from the sample's death rates, are:
+
+| Region | Women | Men | Women less men |
+|-|-|-|-|
+| Bruksbygden | 81.10 | 77.41 | 3.69 |
+| Lillön, Storstaden | 83.44 | 79.81 | 3.64 |
+| Lärdomsby | 82.59 | 78.94 | 3.66 |
+| Solkusten | 85.42 | 81.82 | 3.61 |
+
+- Each sex's bands are widened by its own data, and borrow their age pattern from the same sex in all
+  regions. The reasons for blank figures are judged for each sex by itself, so "all regions" and "the
+  whole file" then mean that sex's part. Men can be blank where women aren't.
+- All rows have one age mix. With `--age-mix register`, it's that of both sexes together.
+- "Women less men" (`sex_gap` in CSV) is in the `both` rows, and is blank if either sex has no life
+  expectancy. Its margin is the square root of the sum of their two squared margins. Both are worked
+  out before rounding.
+- A region with nobody of one sex still has that sex's rows, except in `lived`.
+- The years, the regions, the warnings and every refusal go by the whole file.
 
 ## The register file
 
@@ -62,6 +118,11 @@ person,date,event,region,born
 | `immigration` | where they settle | required in a person's first entry |
 | `move` | where they move to | optional |
 | `emigration`, `death` | optional, and has to be where they lived | optional |
+
+With `--by-sex`, the file needs a `sex` column, which is otherwise ignored. `F`, `K` or `2` is a woman
+and `M` or `1` a man, in either case. A person's first entry in time has to give their sex, even if
+it's a birth, and that sex holds for life. Later entries may leave it blank. If they give the other
+sex, a warning counts those people and gives the lowest such line.
 
 The tables cover whole years, from that of the `resident` entries (or else the first entry) to that
 of the last entry. Use `--from` and `--to` if the file isn't complete for all of those.
@@ -118,19 +179,25 @@ Proved:
   nowhere if they haven't arrived, have left or have died. Entries are taken by date, and on one day
   a birth comes first, a death last and migrations in the order given.
 - **Contradictions.** A person's entries are refused exactly if one can't be true after those before
-  it, and the line of the first such entry is found. Then no table is made.
+  it, or the first lacks something that it needs, such as the sex with `--by-sex`. The line of the
+  first such entry is found. Then no table is made.
 - **Counts.** For any regions and any of the chosen years, the days and deaths at each age and in
   each age group, and each column of `changes`, are what the stays of all the people add up to.
   Every day and death counts once, under its own age, year and region. "All regions" has every stay
   once.
+- **Women and men.** With `--by-sex`, everybody who is counted has the sex of their first entry. The
+  counts for `women` and `men` are what those people's stays add up to, and women plus men equal
+  `both` in every count. The points below hold for each sex by itself, and a row's Sex cell names
+  those whom it counts. Without the option, every row counts everybody.
 - **The rows of `changes`.** There's one for each region and year, and it has those counts. Opening
   population plus births and arrivals, less deaths and departures, equals closing population, which
   is counted by itself. Each year opens as the one before it closed. That holds for "All regions" too.
 - **The rows of `lived`** for a region and year have those days and deaths. No age has two rows, and
   none that has days or deaths is left out.
 - **What `table` and `compare` start from.** Each region and period has its own counts by age group,
-  and those of all regions in the same period for the age pattern. The register's age mix is the
-  days lived in all regions in all the chosen years.
+  and those of the same sexes in all regions in the same period for the age pattern. The register's
+  age mix is the days lived by both sexes in all regions in all the chosen years. Every adjusted rate
+  in a table is worked out with the same age mix.
 - **Widening** puts each age group in exactly one band, and loses no day or death. Each band has
   enough data unless all ages together have too little, and none could have ended sooner. A life
   table has a row for each band, with its deaths, which says "widened" exactly if it was. A
@@ -148,20 +215,23 @@ Proved:
 Checked on every run: no stay starts before the person's birth, or ends before it starts.
 
 Only tested:
-- Reading the file: its cells, its bad rows, and which rows are the same person or region. It's
+- Reading the file: its cells, its bad rows, and which rows are the same person, region or sex. It's
   proved that no quote stays open into the next line, but only tested that each line after the
   header is then an entry or a mistake, unless it's empty.
 - Which regions and periods the options choose, the first year if there's no `--from` and no
   `resident` entry, and that a jump of 115 years or less is accepted. So is that `--from` lets
-  `resident` entries of several years through.
+  `resident` entries of several years through, and that `--by-sex` gives each region all three of
+  `women`, `men` and `both`, in that order.
 - Joining the rows of `lived`, `table` and `compare` into their tables, the cells that aren't named
   above, and the headings and layout. `changes` and `lived` are compared with a model that follows
   each person a day at a time.
 - Years lived, rates, life expectancy and margins, which are floating-point numbers. That includes
   how a band borrows its age pattern, and so how far a region's age mix biases its figures. Every
   cell of `table` and `compare` is compared with a separate model (src/model.tests), with and without
-  `--each-year` and for both age mixes. Life expectancy is also compared with the known truth of a
-  made-up register as large as Sweden's.
+  `--each-year` and `--by-sex`, and for both age mixes. Life expectancy is also compared with the
+  known truth of a made-up register as large as Sweden's, with and without sexes.
+- The gap between women and men. It's proved to be blank if the data of either of the two rows that
+  it's taken from can't support figures. Finding those rows, and the gap's value, are only tested.
 - The European weights. Each is compared with a second copy that names its ages
   (src/eurostat.tests). That copy was written from memory, and not checked against Eurostat's report.
 - Messages, warnings and exit codes, the list of contradictions that's printed, and which refusal
