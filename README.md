@@ -187,7 +187,7 @@ Proved:
   once.
 - **Women and men.** With `--by-sex`, everybody who is counted has the sex of their first entry. The
   counts for `women` and `men` are what those people's stays add up to, and women plus men equal
-  `both` in every count. The points below hold for each sex by itself, and a row's Sex cell names
+  `both` in every count. The next five points hold for each sex too, and a row's Sex cell names
   those whom it counts. Without the option, every row counts everybody.
 - **The rows of `changes`.** There's one for each region and year, and it has those counts. Opening
   population plus births and arrivals, less deaths and departures, equals closing population, which
