@@ -1,7 +1,10 @@
 # Notes
 
 ## Open questions
-None.
+- May a region be in two groups, as with a county and a metropolitan area? The ticket on `--group`
+  doesn't list that among its refusals. But the region's days would count in two rows, against rule 1,
+  so it's refused with exit code 2, and the message names the region. Overlapping groups need a run
+  each.
 
 ## Rules that must always hold
 1. Every day that a person is resident counts once, under the age, year and region of that day. No
@@ -22,6 +25,11 @@ None.
     plus men equal both, exactly, and each sex's population balances by itself.
 11. Women's and men's adjusted rates in one table always use the same age mix.
 12. Without `--by-sex`, the `sex` column has no effect on any answer, and the sample has no sexes.
+13. A group's days lived and deaths are exactly those of its regions together, for each sex too. In
+    the tables a group is a region, so the rules above hold for it.
+14. A move between two regions of one group is neither "Moved in" nor "Moved out", for the group or
+    for "All regions". No other figure of "All regions", or of a region outside the groups, depends on
+    `--group`.
 
 ## Other rules
 - Besides the brief's births, moves, emigrations and deaths, there are two more events: `resident`,
@@ -72,3 +80,11 @@ None.
 - In `sample --by-sex`, each person is as likely to be a woman as a man, and every row gives the sex.
   Women have the plain sample's death rates, and men 1.5 times those. The same seed gives other
   people than it does without the option.
+- A region that's listed twice in one group counts once.
+- Entries are checked against the file's own regions. So a death in Lund of somebody who lives in
+  Malmö is refused, even if the two are in one group.
+- Each move is judged by itself. Leaving a group and coming back on the same day is a move out and a
+  move in.
+- A group with no `=`, or with a blank name, is refused before the file is read. The other refusals of
+  `--group` come after the file's bad rows, and before those of `--region` and the years, and before
+  its contradictions. They apply even to a group that `--region` doesn't choose.
