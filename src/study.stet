@@ -474,10 +474,12 @@ fn choose_areas(regions: Regions, everywhere: Area, wanted: [Text]) -> List<Area
 
   wanted.map(name => {
     if means_all_regions(name) { return everywhere }
-    region = regions.find(name)
-      else fail BadRequest { message: "the file has no region called {name}" }
-    area_of(regions, region)
+    area_of(regions, region_called(regions, name))
   })
+}
+
+pub fn region_called(regions: Regions, name: Str) -> Size {
+  regions.find(name) else fail BadRequest { message: "the file has no region called {name}" }
 }
 
 fn area_of(regions: Regions, region: Size) -> Area {
