@@ -32,6 +32,11 @@ pub fn Balance.of_stay(stay: Stay, year: Year) -> Balance {
   }
 }
 
+// Takes out moves that were counted at both their ends.
+pub fn Balance.without_moves(self, count: Int) -> Balance {
+  Balance { ..self, moves_in: @moves_in - count, moves_out: @moves_out - count }
+}
+
 pub spec fn Balance.is_sum(self, a: Balance, b: Balance) -> Bool {
   @opening == a.opening + b.opening
     and @births == a.births + b.births

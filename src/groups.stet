@@ -76,3 +76,8 @@ fn groups_by_region(wanted: [Group], regions: Regions) -> Map<Size, Size> {
 pub fn Groups.find(self, name: Str) -> Size? { @by_key.get(unicode.name_key(name)) }
 
 pub fn Groups.group_of(self, region: Size) -> Size? { @by_region.get(region) }
+
+// Says whether both regions are in one group.
+pub fn Groups.joins(self, a: Size, b: Size) -> Bool {
+  @group_of(a) is some(group) and @group_of(b) == group
+}

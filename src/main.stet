@@ -4,6 +4,7 @@ import io
 import system
 import time { Year }
 import ./bands { AtLeastOne, Minimum }
+import ./groups { Group }
 import ./ledger { Period }
 import ./register { Problems, Reader, Register }
 import ./reports
@@ -30,6 +31,7 @@ data Options {
   from: Year?,         // the first year, if not the first in the file
   to: Year?,           // the last year, if not the last in the file
   region: List<Text>,  // print only this region
+  group: List<Group>,  // print these regions as one, called NAME
   csv: Bool,           // print CSV
   by_sex: Bool,        // print women, men and both, from the file's sex column
 }
@@ -66,7 +68,10 @@ CompareOptions is cli.Cli { age_mix as "--age-mix" }
 SampleOptions is cli.Cli { from as "--from YEAR", to as "--to YEAR" }
 
 Options is cli.Cli {
-  from as "--from YEAR", to as "--to YEAR", region as "--region NAME"
+  from as "--from YEAR",
+  to as "--to YEAR",
+  region as "--region NAME",
+  group as "--group NAME=REGION,..."
 }
 
 fn read_register(file: cli.FileOrDash, is_by_sex: Bool) -> Register {
@@ -80,7 +85,13 @@ fn print_report(
   options: Options,
   report: fn(Study) -> Table fails BadRequest,
 ) {
-  request = Request { from: options.from, to: options.to, regions: options.region }
+  request = Request {
+    from: options.from,
+    to: options.to,
+    regions: options.region,
+    groups: options.group,
+  }
+
   study = Study.of(read_register(file, options.by_sex), request)
   table = report(study)
 

@@ -1,20 +1,28 @@
 // Settles which years and regions the user asked about, and counts the register for them.
 import time { Year }
+import unicode
 import ./bands { ages_in, by_group, group_count }
 import ./figures { Figure, counted, counted_anywhere, counted_in, regions_add_up_over }
+import ./groups { Group, Groups }
 import ./ledger { Ledger, Period, Sheet, Tally }
 import ./lives { Entry, Life, are_consistent }
+import ./moves { InnerMoves }
 import ./register { Regions, Register, all_regions, means_all_regions, people_in }
 import ./sexes { Sex, Sexes }
 import ./stays { Stay }
 import ./warnings { about_ages, about_coverage, about_deaths_abroad, about_other_sex, doubtful_age }
 
 // An empty list of regions means all of them.
-pub data Request { from: Year? = none, to: Year? = none, regions: List<Text> = [] }
+pub data Request {
+  from: Year? = none,
+  to: Year? = none,
+  regions: List<Text> = [],
+  groups: List<Group> = [],
+}
 
 pub data BadRequest { message: Text }
 
-// The women, the men or everybody in a region, or in all of them together.
+// The women, the men or everybody in a region, in a group, or in all regions together.
 pub data Area { name: Text, regions: List<Size>, sexes: Sexes = :both }
 
 pub fn Area.with_sexes(self, sexes: Sexes) -> Area {
@@ -72,6 +80,8 @@ type Census {
   women: Ledger,
   men: Ledger,
   both: Ledger,
+  groups: Groups,
+  inner_moves: InnerMoves = InnerMoves.new(),
   deaths_abroad: Int = 0,
   other_sex_lines: List<Size> = [],  // This has one for each person whose entries give both sexes.
   lives: ProofOnly<List<Life>> = proof_only([]),
@@ -107,6 +117,8 @@ fn Census.add(edit self, life: Life) {
     none => {}
   }
 
+  @inner_moves.add(life, @groups)
+
   if life.died_abroad()
       and life.death is some(date)
       and @both.period.first <= date.year <= @both.period.last {
@@ -118,7 +130,7 @@ fn Census.add(edit self, life: Life) {
   @lives = proof_only(@lives + [life])
 }
 
-fn Census.of(register: Register, period: Period) -> Census {
+fn Census.of(register: Register, period: Period, take groups: Groups) -> Census {
   claim succeeds == every entries in people_in(register.entries) { are_consistent(entries) }
   claim if succeeds {
     result.both.period == period
@@ -135,6 +147,7 @@ fn Census.of(register: Register, period: Period) -> Census {
     women: Ledger.new(period),
     men: Ledger.new(period),
     both: Ledger.new(period),
+    groups,
   }
 
   register.each_life(life => {
@@ -165,7 +178,8 @@ pub fn Study.of(register: Register, request: Request) -> Study {
   }
 
   everywhere = Area { name: all_regions, regions: register.regions.sorted_by_name() }
-  chosen = choose_areas(register.regions, everywhere, request.regions)
+  groups = Groups.of(request.groups, register.regions)
+  chosen = choose_areas(register.regions, groups, everywhere, request.regions)
   areas = if register.is_by_sex {
     chosen.flat_map(area => Sexes.all.map(sexes => area.with_sexes(sexes)))
   } else {
@@ -174,7 +188,7 @@ pub fn Study.of(register: Register, request: Request) -> Study {
 
   period = choose_period(register, request)
 
-  census = Census.of(register, period)
+  census = Census.of(register, period, groups)
   if request.from is none { check_one_opening(register.entries) }
 
   warnings = about_coverage(register.entries, period)
@@ -220,7 +234,10 @@ pub fn Study.sheet(self, area: Area, years: Period) -> Sheet {
   claim every figure: Figure { result.figure(figure) == @figure(area, years, figure) }
   claim @balances(area, years)
 
-  @census.ledger(area.sexes).total(area.regions, years)
+  var sheet = @census.ledger(area.sexes).total(area.regions, years)
+  inner_moves = @census.inner_moves.total(area.regions, years, area.sexes)
+  sheet.balance = sheet.balance.without_moves(inner_moves)
+  sheet
 }
 
 pub spec fn Study.has_groups(self, area: Area, years: Period, groups: [Tally]) -> Bool {
@@ -467,15 +484,33 @@ fn first_without_december(entries: [Entry], period: Period) -> Year? {
   none
 }
 
-fn choose_areas(regions: Regions, everywhere: Area, wanted: [Text]) -> List<Area> {
-  if wanted.is_empty() {
-    return everywhere.regions.map(region => area_of(regions, region)) + [everywhere]
-  }
+fn choose_areas(regions: Regions, groups: Groups, everywhere: Area, wanted: [Text]) -> List<Area> {
+  if wanted.is_empty() { return each_area(regions, groups, everywhere) + [everywhere] }
 
   wanted.map(name => {
     if means_all_regions(name) { return everywhere }
-    area_of(regions, region_called(regions, name))
+    if groups.find(name) is some(group) { return area_of_group(groups, group, everywhere) }
+
+    region = region_called(regions, name)
+    if groups.group_of(region) is some(group) {
+      fail BadRequest {
+        message: "{name} has no rows of its own, since it's in the group {groups.names[group]}",
+      }
+    }
+
+    area_of(regions, region)
   })
+}
+
+// Returns the groups and the regions outside them, sorted by name.
+fn each_area(regions: Regions, groups: Groups, everywhere: Area) -> List<Area> {
+  alone = everywhere.regions
+    .filter(region => groups.group_of(region) is none)
+    .map(region => area_of(regions, region))
+  if groups.names.is_empty() { return alone }  // These are sorted already.
+
+  joined = List.filled_by(groups.names.size, group => area_of_group(groups, group, everywhere))
+  (alone + joined).sorted_by(area => unicode.name_key(area.name))
 }
 
 pub fn region_called(regions: Regions, name: Str) -> Size {
@@ -484,4 +519,11 @@ pub fn region_called(regions: Regions, name: Str) -> Size {
 
 fn area_of(regions: Regions, region: Size) -> Area {
   Area { name: regions.names[region], regions: [region] }
+}
+
+fn area_of_group(groups: Groups, group: Size, everywhere: Area) -> Area {
+  Area {
+    name: groups.names[group],
+    regions: everywhere.regions.filter(region => groups.group_of(region) == group),
+  }
 }
