@@ -745,6 +745,7 @@ fn check_against_model(world: World, choices: Choices) -> List<List<Text>> {
   if choices.is_yearly { options.add(" --each-year") }
   if choices.is_by_sex { options.add(" --by-sex") }
   for area in choices.areas { options.add(" --region '{area}'") }
+  for (name, regions) in choices.groups { options.add(" --group {name}={regions.join(",")}") }
   mix = if choices.is_own_mix { "--age-mix register" } else { "" }
 
   _ = check_rows(run_command("table - {options}", input: world.file), world.life_tables(choices))
@@ -1351,4 +1352,40 @@ test "a group's name can't run as a spreadsheet's formula" with scenarios {
       .lines()[1]
       .starts_with(`"'+A1+1",`)
   })
+}
+
+table Grouping | options: Str {
+  sorted_last  | "Ö=Alby,Holm"
+  own_name     | "Berga=Holm,Berga"
+  two          | "Län=Berga,Alby Ada=Holm"
+  everything   | "Riket=Alby,Berga,Holm"
+}
+
+test "table and compare agree with the plain model for groups too" (
+  grouping: Grouping,
+  seed: u8,
+  pick: Pick?,
+  is_yearly: Bool,
+  is_own_mix: Bool,
+  is_by_sex: Bool,
+  min_deaths: Few,
+) with scenarios {
+  groups = grouping.options.words().map(option => {
+    (name, some(regions)) = option.cut('=') else panic("a group has an =")
+    (copy name, regions.split(',').map(region => copy region))
+  })
+
+  var choices = Choices {
+    years: [2020, 2021, 2022],
+    groups,
+    is_yearly,
+    is_own_mix,
+    is_by_sex,
+    min_deaths,
+    min_years: 1,
+  }
+
+  if pick is some(at) and choices.all_areas().get(at) is some(area) { choices.areas = [area] }
+
+  with_tool(() => { _ = check_against_model(World.new(500, seed), choices) })
 }

@@ -75,11 +75,11 @@ fn World.follow(edit self, id: Int, born: Int, first_region: Int, edit rng: rand
   }
 }
 
-fn World.counts_of(self, area: Str, sexes: Str, period: [Int]) -> Counts {
+fn World.counts_of(self, wanted: [Text], sexes: Str, period: [Int]) -> Counts {
   var total = Counts {}
   for (region, sex, year), counts in @counts {
     if sexes != "both" and sexes != sex { continue }
-    if not period.has(year) or (area != "All regions" and area != regions[region]) { continue }
+    if not period.has(year) or not wanted.has(regions[region]) { continue }
     for group in 0..21 {
       total.days[group] += counts.days[group]
       total.deaths[group] += counts.deaths[group]
@@ -93,11 +93,27 @@ fn World.counts_of(self, area: Str, sexes: Str, period: [Int]) -> Counts {
 pub data Choices {
   years: List<Int>,
   areas: List<Text> = [],
+  groups: List<(Text, List<Text>)> = [],  // Each is a name and its regions.
   is_yearly: Bool,
   is_own_mix: Bool,
   is_by_sex: Bool = false,
   min_deaths: Int,
   min_years: Int,
+}
+
+fn Choices.regions_of(self, area: Str) -> List<Text> {
+  if area == "All regions" { return regions.map(region => copy region) }
+  if @groups.first_where(group => group.0 == area) is some(group) { group.1 } else { [area] }
+}
+
+// Every name here starts with a capital, so sorting needn't ignore case.
+pub fn Choices.all_areas(self) -> List<Text> {
+  var names = @groups.map(group => group.0)
+  for region in regions {
+    if not @groups.any(group => group.1.has(region)) { names.push(region) }
+  }
+
+  names.sorted() + ["All regions"]
 }
 
 // A band is the list of its groups.
@@ -182,12 +198,7 @@ type Case {
 }
 
 fn World.cases(self, choices: Choices) -> List<Case> {
-  areas: List<Text> = if choices.areas.is_empty() {
-    ["Alby", "Berga", "Holm", "All regions"]
-  } else {
-    choices.areas
-  }
-
+  areas = if choices.areas.is_empty() { choices.all_areas() } else { choices.areas }
   periods: List<List<Int>> = if choices.is_yearly {
     choices.years.map(year => List.filled(1, year))
   } else {
@@ -201,8 +212,8 @@ fn World.cases(self, choices: Choices) -> List<Case> {
 }
 
 fn World.case(self, area: Str, sexes: Str, period: List<Int>, choices: Choices) -> Case {
-  counts = @counts_of(area, sexes, period)
-  everywhere = @counts_of("All regions", sexes, period)
+  counts = @counts_of(choices.regions_of(area), sexes, period)
+  everywhere = @counts_of(choices.regions_of("All regions"), sexes, period)
   Case { area, sexes, period, counts, everywhere, bands: counts.bands(choices), choices }
 }
 
@@ -286,7 +297,7 @@ fn World.sex_gap(self, case: Case) -> List<Cell> {
 
 pub fn World.comparison(self, choices: Choices) -> List<List<Cell>> {
   mix = if choices.is_own_mix {
-    @counts_of("All regions", "both", choices.years).days
+    @counts_of(choices.regions_of("All regions"), "both", choices.years).days
   } else {
     standard_groups.map(standard => standard.people)
   }

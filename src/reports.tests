@@ -2,11 +2,13 @@
 // The model calls none of the program's code.
 import random
 import time { Date }
+import ./groups { Group }
 import ./helpers { date }
 import ./register { Reader }
 import ./study { Request }
 
-type Place = a | b | c
+type Place = a | b | c | d
+type County = east | west
 type Step = go(Place) | leave | die
 
 // Short waits make events share a day, or fall next to the new years and leap days below.
@@ -45,15 +47,20 @@ data Person {
 
 type Model {
   is_by_sex: Bool,
-  sex: Text = "",  // That of the person who is being followed.
+  counties: [County?; 4] = [none; 4],  // This has an item for each place.
+  sex: Text = "",                      // That of the person who is being followed.
   rows: List<(Date, Text)> = [],
   // The key is a row's labels, a year and what's counted.
   counts: Map<(Text, Int, Text), Int> = Map(),
 }
 
+fn Model.printed_name(self, place: Place) -> Text {
+  if @counties[Int(place)] is some(county) { county.name } else { place.name }
+}
+
 fn Model.count(edit self, place: Place, year: Int, what: Str) {
   if not (2020 <= year <= 2021) { return }
-  for region in [place.name, "All regions"] {
+  for region in [@printed_name(place), "All regions"] {
     labels: List<Text> = if @is_by_sex { ["{region},{@sex}", "{region},both"] } else { [region] }
     for label in labels { @counts.increment((label, year, what)) }
   }
@@ -101,7 +108,7 @@ fn Model.take_step(edit self, id: Int, today: Date, age: Int, home: Place?, step
   match (home, step) {
     (some(from), :go(to)) => {
       @rows.push((today, "{id},{today},move,{to.name},,F"))
-      if from == to { return }
+      if @printed_name(from) == @printed_name(to) { return }
       @count(from, today.year, "moved_out")
       @count(to, today.year, "moved_in")
     }
@@ -155,11 +162,45 @@ test "the tables agree with a count of every day" (
   seed: u8,
   is_by_sex: Bool,
 ) {
-  var model = Model { is_by_sex }
-  for id, person in [first] + others.first_items(5) { model.follow(id, person) }
+  check_days(Model { is_by_sex }, [first] + others.first_items(5), seed)
+}
+
+test "the tables agree with a count of every day, however the regions are grouped" (
+  counties: [County?; 4],
+  walks: (List<(Wait, Step)>, List<(Wait, Step)>),
+  others: List<Person>,
+  seed: u8,
+  is_by_sex: Bool,
+) {
+  // Somebody starts in each place, so that it's in the file, and then goes to all the others.
+  tour = Place.all.map(place => (Wait.to_leap, Step.go(place)))
+  locals = Place.all.map(place => Person {
+    is_woman: place is :a | :d,
+    origin: :january,
+    start: :new_year,
+    place,
+    steps: if place is :a | :b { walks.0 + tour } else { tour + walks.1 },
+  })
+
+  check_days(Model { is_by_sex, counties }, locals + others.first_items(3), seed)
+}
+
+fn Model.groups(self) -> List<Group> {
+  County.all
+    .map(county => Group {
+      name: county.name,
+      regions: Place.all
+        .filter(place => @counties[Int(place)] == county)
+        .map(place => copy place.name),
+    })
+    .filter(group => not group.regions.is_empty())
+}
+
+fn check_days(take model: Model, people: [Person], seed: u8) {
+  for id, person in people { model.follow(id, person) }
 
   // The dates are shuffled, and rows with the same date stay in order.
-  var reader = Reader.new(is_by_sex)
+  var reader = Reader.new(model.is_by_sex)
   reader.add_line("person,date,event,region,born,sex")
   shuffled = model.rows.sorted_by(((day, _)) => {
     var rng = random.stream(seed, day.day_number())
@@ -168,7 +209,8 @@ test "the tables agree with a count of every day" (
 
   for (_, row) in shuffled { reader.add_line(row) }
 
-  expect counts_in(Study.of(reader.finish(), Request { from: 2020, to: 2021 })) == model.counts
+  request = Request { from: 2020, to: 2021, groups: model.groups() }
+  expect counts_in(Study.of(reader.finish(), request)) == model.counts
 }
 
 test "a difference keeps its sign, unless it rounds to nothing" {
