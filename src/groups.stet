@@ -31,8 +31,31 @@ pub type Groups {
   by_key: Map<Text, Size>,
   by_region: Map<Size, Size>,
 }
+  claim every _, group in @by_region { group < @names.size }
+  claim every _, group in @by_key { group < @names.size }
+
+// Says whether each group has the name that was asked for, and just the regions that it lists.
+pub spec fn Groups.are(self, wanted: [Group], regions: Regions) -> Bool {
+  opaque
+  @names.size == wanted.size and every at, group in wanted {
+    @names[at] == group.name and every region: Size {
+      (@group_of(region) == at) == lists(group.regions, regions, region)
+    }
+  }
+}
+
+spec fn lists(names: [Text], regions: Regions, region: Size) -> Bool {
+  any name in names { regions.find(name) == region }
+}
 
 pub fn Groups.of(wanted: [Group], regions: Regions) -> Groups {
+  claim if succeeds { result.are(wanted, regions) }
+  claim if succeeds {
+    every region: Size {
+      result.group_of(region) is none or region < regions.names.size
+    }
+  }
+
   by_region = groups_by_region(wanted, regions)
   var by_key = Map<Text, Size>()
   for at, group in wanted {
@@ -57,9 +80,39 @@ pub fn Groups.of(wanted: [Group], regions: Regions) -> Groups {
 }
 
 fn groups_by_region(wanted: [Group], regions: Regions) -> Map<Size, Size> {
+  claim if succeeds {
+    every region, group in result { region < regions.names.size and group < wanted.size }
+  }
+
+  claim if succeeds {
+    every at, group in wanted {
+      every region: Size {
+        (result.get(region) == at) == lists(group.regions, regions, region)
+      }
+    }
+  }
+
   var by_region = Map<Size, Size>()
   for at, group in wanted {
-    for name in group.regions {
+    invariant every region, found in by_region { region < regions.names.size and found < at }
+    invariant every done in 0..at {
+      every region: Size {
+        (by_region.get(region) == done) == lists(wanted[done].regions, regions, region)
+      }
+    }
+
+    for i, name in group.regions {
+      invariant every region, found in by_region { region < regions.names.size and found <= at }
+      invariant every done in 0..at {
+        every region: Size {
+          (by_region.get(region) == done) == lists(wanted[done].regions, regions, region)
+        }
+      }
+
+      invariant every region: Size {
+        (by_region.get(region) == at) == lists(group.regions[..i], regions, region)
+      }
+
       // A region in two groups would have its days and deaths in two rows.
       first = by_region.get_or_insert(region_called(regions, name), at)
       if first != at {

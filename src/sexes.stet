@@ -10,3 +10,11 @@ pub fn SexCell.sex(self) -> Sex? {
 
 // Whom a row of a table counts. The Sex column has these names, in this order.
 pub type Sexes = women | men | both
+
+pub spec fn Sexes.include(self, sex: Sex?) -> Bool {
+  match self {
+    :women => sex == :woman
+    :men => sex == :man
+    :both => true
+  }
+}

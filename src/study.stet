@@ -2,11 +2,13 @@
 import time { Year }
 import unicode
 import ./bands { ages_in, by_group, group_count }
-import ./figures { Figure, counted, counted_anywhere, counted_in, regions_add_up_over }
+import ./figures {
+  Figure, counted, counted_anywhere, counted_in, counted_over, regions_add_up_over,
+}
 import ./groups { Group, Groups }
 import ./ledger { Ledger, Period, Sheet, Tally }
 import ./lives { Entry, Life, are_consistent }
-import ./moves { InnerMoves }
+import ./moves { InnerMoves, each_has_one_sex, none_outside_groups }
 import ./register { Regions, Register, all_regions, means_all_regions, people_in }
 import ./sexes { Sex, Sexes }
 import ./stays { Stay }
@@ -48,6 +50,12 @@ pub type Study {
   claim every stay in @census.both.stays { @everywhere.regions.count_of(stay.region) == 1 }
   claim @everywhere.sexes == :both
 
+  // No row splits a group, or counts a region twice.
+  claim every area in @areas {
+    area.regions == @everywhere.regions
+      or is_one_place(area.name, area.regions, @census.inner_moves.groups)
+  }
+
   // With --by-sex everybody has a sex, and without it every row counts everybody.
   claim if @is_by_sex {
     have_sexes(@census.lives)
@@ -55,6 +63,19 @@ pub type Study {
     every area in @areas { area.sexes == :both }
   }
   claim (@uncovered_year is none) == @is_covered()
+
+// Says whether this is one region that's in no group, or a group's name and each of its regions
+// once.
+spec fn is_one_place(name: Text, regions: [Size], groups: Groups) -> Bool {
+  (regions.size == 1 and groups.group_of(regions[0]) is none)
+    or any group in 0..groups.names.size { is_group(name, regions, groups, group) }
+}
+
+spec fn is_group(name: Text, regions: [Size], groups: Groups, group: Int) -> Bool {
+  0 <= group < groups.names.size and name == groups.names[group] and every region: Size {
+    regions.count_of(region) == Int(groups.group_of(region) == group)
+  }
+}
 
 spec fn are_lives_of(lives: [Life], people: [List<Entry>], count: Int) -> Bool {
   lives.size == count
@@ -80,8 +101,7 @@ type Census {
   women: Ledger,
   men: Ledger,
   both: Ledger,
-  groups: Groups,
-  inner_moves: InnerMoves = InnerMoves.new(),
+  inner_moves: InnerMoves,
   deaths_abroad: Int = 0,
   other_sex_lines: List<Size> = [],  // This has one for each person whose entries give both sexes.
   lives: ProofOnly<List<Life>> = proof_only([]),
@@ -89,6 +109,7 @@ type Census {
   claim @women.stays == stays_of(@lives, :woman) and @men.stays == stays_of(@lives, :man)
   claim @both.stays == @lives.flat_map(life => life.stays)
   claim @women.period == @both.period and @men.period == @both.period
+  claim @inner_moves.lives == @lives
 
 spec fn stays_of(lives: [Life], sex: Sex) -> [Stay] {
   lives.flat_map(life => if life.sex == sex { life.stays } else { [] })
@@ -109,6 +130,7 @@ fn Census.ledger(self, sexes: Sexes) -> read Ledger {
 fn Census.add(edit self, life: Life) {
   claim @lives == old @lives + [life] and @both.period == old @both.period
   claim @both.stays == old @both.stays + life.stays
+  claim identical(@inner_moves.groups, old @inner_moves.groups)
 
   @both.add_all(life.stays)
   match life.sex {
@@ -117,7 +139,7 @@ fn Census.add(edit self, life: Life) {
     none => {}
   }
 
-  @inner_moves.add(life, @groups)
+  @inner_moves.add(life)
 
   if life.died_abroad()
       and life.death is some(date)
@@ -142,12 +164,13 @@ fn Census.of(register: Register, period: Period, take groups: Groups) -> Census 
   }
 
   claim if succeeds and register.is_by_sex { have_sexes(result.lives) }
+  claim if succeeds { identical(result.inner_moves.groups, old groups) }
 
   var census = Census {
     women: Ledger.new(period),
     men: Ledger.new(period),
     both: Ledger.new(period),
-    groups,
+    inner_moves: InnerMoves.new(groups),
   }
 
   register.each_life(life => {
@@ -155,6 +178,7 @@ fn Census.of(register: Register, period: Period, take groups: Groups) -> Census 
     invariant are_lives_of(census.lives, people_in(register.entries), census.lives.size)
     invariant every stay in census.both.stays { stay.region < register.regions.names.size }
     invariant not register.is_by_sex or have_sexes(census.lives)
+    invariant identical(census.inner_moves.groups, old groups)
 
     census.add(life)
   })
@@ -169,6 +193,9 @@ pub fn Study.of(register: Register, request: Request) -> Study {
 
   claim if succeeds { result.is_by_sex == register.is_by_sex }
   claim if succeeds { fits(result.period(), register.entries, request) }
+  claim if succeeds {
+    result.census.inner_moves.groups.are(request.groups, register.regions)
+  }
 
   // Unless the user says where to start, no year is left out once any resident has been listed.
   claim if succeeds and request.from is none {
@@ -213,10 +240,41 @@ pub fn Study.of(register: Register, request: Request) -> Study {
 
 pub fn Study.period(self) -> Period { @census.both.period }
 
-// Returns what the stays of all the register's people of the area's sexes come to.
+// Returns what the stays of all the register's people of the area's sexes come to, without the
+// moves that never leave a group.
 pub spec fn Study.figure(self, area: Area, years: Period, figure: Figure) -> Int {
   opaque
   counted_in(@census.ledger(area.sexes).stays, area.regions, years, figure)
+    - @left_out(area, years, figure)
+}
+
+spec fn Study.left_out(self, area: Area, years: Period, figure: Figure) -> Int {
+  if figure is not :moves_in | :moves_out { return 0 }
+  @census.inner_moves.made_into(area.regions, years, area.sexes)
+}
+
+// Grouping changes nothing but the moves, and not even those of a region outside the groups.
+pub proof fn groups_only_hide_their_own_moves(
+  study: Study,
+  area: Area,
+  years: Period,
+  figure: Figure,
+) {
+  require figure is not :moves_in | :moves_out
+    or every region in area.regions { study.census.inner_moves.groups.group_of(region) is none }
+  claim study.figure(area, years, figure) == area.regions.sum(
+    region => counted_over(
+      study.census.ledger(area.sexes).stays,
+      region,
+      years.first,
+      years.last + 1,
+      figure,
+    )
+  )
+
+  if figure is :moves_in | :moves_out {
+    none_outside_groups(study.census.inner_moves, area.regions, years, area.sexes)
+  }
 }
 
 pub spec fn Study.balances(self, area: Area, years: Period) -> Bool {
@@ -287,6 +345,8 @@ pub proof fn women_and_men_make_both(study: Study, area: Area, years: Period, fi
   } by {
     sexes_add_up(study.census.lives, region, year, figure)
   }
+
+  each_has_one_sex(study.census.inner_moves, area.regions, years)
 }
 
 proof fn sexes_add_up(lives: [Life], region: Int, year: Int, figure: Figure) {
@@ -298,9 +358,11 @@ proof fn sexes_add_up(lives: [Life], region: Int, year: Int, figure: Figure) {
   if not lives.is_empty() { sexes_add_up(lives[..lives.size - 1], region, year, figure) }
 }
 
-// "All regions" counts every stay once, whichever region it's in.
+// "All regions" counts every stay once, whichever region it's in, apart from the moves within a
+// group.
 pub proof fn everywhere_misses_no_stay(study: Study, years: Period, figure: Figure) {
   claim study.figure(study.everywhere, years, figure)
+      + study.left_out(study.everywhere, years, figure)
     == range_list(years.first, years.last + 1)
       .sum(year => counted_anywhere(study.census.both.stays, year, figure))
 
@@ -484,7 +546,24 @@ fn first_without_december(entries: [Entry], period: Period) -> Year? {
   none
 }
 
+spec fn has_every_group(regions: [Size], groups: Groups) -> Bool {
+  every region: Size {
+    groups.group_of(region) is none or regions.count_of(region) == 1
+  }
+}
+
 fn choose_areas(regions: Regions, groups: Groups, everywhere: Area, wanted: [Text]) -> List<Area> {
+  proved require has_every_group(everywhere.regions, groups)
+  claim if succeeds and everywhere.sexes == :both {
+    every area in result { area.sexes == :both }
+  }
+
+  claim if succeeds {
+    every area in result {
+      area.regions == everywhere.regions or is_one_place(area.name, area.regions, groups)
+    }
+  }
+
   if wanted.is_empty() { return each_area(regions, groups, everywhere) + [everywhere] }
 
   wanted.map(name => {
@@ -504,13 +583,66 @@ fn choose_areas(regions: Regions, groups: Groups, everywhere: Area, wanted: [Tex
 
 // Returns the groups and the regions outside them, sorted by name.
 fn each_area(regions: Regions, groups: Groups, everywhere: Area) -> List<Area> {
+  proved require has_every_group(everywhere.regions, groups)
+  claim every area in result {
+    area.sexes == :both and is_one_place(area.name, area.regions, groups)
+  }
+
+  // No region is lost, or counted in two rows.
+  claim every region: Size {
+    rows_with(result, region) == everywhere.regions.count_of(region)
+  }
+
   alone = everywhere.regions
     .filter(region => groups.group_of(region) is none)
     .map(region => area_of(regions, region))
+  prove every region: Size {
+    rows_with(alone, region)
+      == if groups.group_of(region) is none { everywhere.regions.count_of(region) } else { 0 }
+  } by {
+    each_alone(alone, everywhere.regions.filter(other => groups.group_of(other) is none), region)
+  }
+
   if groups.names.is_empty() { return alone }  // These are sorted already.
 
   joined = List.filled_by(groups.names.size, group => area_of_group(groups, group, everywhere))
-  (alone + joined).sorted_by(area => unicode.name_key(area.name))
+  prove every region: Size {
+    rows_with(joined, region) == Int(groups.group_of(region) is not none)
+  } by {
+    each_in_its_group(joined, groups, region)
+  }
+
+  spec unsorted = alone + joined
+  areas = (alone + joined).sorted_by(area => unicode.name_key(area.name))
+  prove every region: Size { rows_with(areas, region) == rows_with(unsorted, region) } by {
+    permutation_sum(areas, unsorted, area => area.regions.count_of(region))
+  }
+
+  areas
+}
+
+spec fn rows_with(areas: [Area], region: Size) -> Int {
+  areas.sum(area => area.regions.count_of(region))
+}
+
+proof fn each_alone(areas: [Area], regions: [Size], region: Size) {
+  require areas.size == regions.size and every i, area in areas { area.regions == [regions[i]] }
+  claim rows_with(areas, region) == regions.count_of(region)
+
+  if not areas.is_empty() {
+    each_alone(areas[..areas.size - 1], regions[..areas.size - 1], region)
+  }
+}
+
+proof fn each_in_its_group(areas: [Area], groups: Groups, region: Size) {
+  require every i, area in areas {
+    area.regions.count_of(region) == Int(groups.group_of(region) == i)
+  }
+
+  claim rows_with(areas, region)
+    == Int(groups.group_of(region) is some(group) and group < areas.size)
+
+  if not areas.is_empty() { each_in_its_group(areas[..areas.size - 1], groups, region) }
 }
 
 pub fn region_called(regions: Regions, name: Str) -> Size {
@@ -522,6 +654,9 @@ fn area_of(regions: Regions, region: Size) -> Area {
 }
 
 fn area_of_group(groups: Groups, group: Size, everywhere: Area) -> Area {
+  proved require has_every_group(everywhere.regions, groups)
+  claim is_group(result.name, result.regions, groups, group) and result.sexes == :both
+
   Area {
     name: groups.names[group],
     regions: everywhere.regions.filter(region => groups.group_of(region) == group),
