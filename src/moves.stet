@@ -101,9 +101,7 @@ pub fn InnerMoves.total(self, regions: [Size], years: Period, sexes: Sexes) -> I
   claim result == @made_into(regions, years, sexes)
 
   var total = 0
-  for at, region in regions {
-    invariant total == @made_into(regions[..at], years, sexes)
-
+  for region in regions {
     spec before = total
     for year in years.first..years.last + 1 {
       invariant total == before + @made_over(region, years.first, year, sexes)
