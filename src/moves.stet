@@ -56,14 +56,15 @@ pub fn InnerMoves.new(take groups: Groups) -> InnerMoves { InnerMoves { groups }
 pub fn InnerMoves.add(edit self, life: Life) {
   claim @lives == old @lives + [life] and identical(@groups, old @groups)
 
+  @lives = proof_only(@lives + [life])
+  if @groups.names.is_empty() { return }  // A run without --group shouldn't pay for the search.
+
   add_moves(edit @counts, life.stays, :both, @groups)
   match life.sex {
     some(:woman) => add_moves(edit @counts, life.stays, :women, @groups)
     some(:man) => add_moves(edit @counts, life.stays, :men, @groups)
     none => {}
   }
-
-  @lives = proof_only(@lives + [life])
 }
 
 fn add_moves(edit counts: Counts, stays: [Stay], sexes: Sexes, groups: Groups) {
