@@ -36,7 +36,8 @@ Solkusten has the highest crude rate because its residents are old. Adjusted, it
 `--help` after a command lists its options, and `-` as the file reads standard input. The exit code
 is 1 if the file has mistakes, which are listed by line, and 2 for any other failure. Ten years of
 10.5 million people (16 million rows) take about 17 seconds and 2.6 GB of memory, and half as long
-again with `--by-sex`.
+again with `--by-sex`. That's for five regions. With 290, grouped or not, it's about 40 seconds, and
+a minute and a half with `--by-sex`.
 
 ## Women and men
 
@@ -92,6 +93,39 @@ The true life expectancies, from the sample's death rates, are:
   out before rounding.
 - A region with nobody of one sex still has that sex's rows, except in `lived`.
 - The years, the regions, the warnings and every refusal go by the whole file.
+
+## Counties from municipalities
+
+`--group NAME=REGION,REGION,...` makes those regions one region, called NAME, in `changes`, `lived`,
+`table` and `compare`. It can be repeated, and works with every other option.
+
+    tmp/lifetables changes tmp/register.csv --from 2024 \
+      --group Kusten=Solkusten,Lillön --group Storstaden=Storstaden,Lärdomsby
+
+```
+Population changes, 2024
+
+Region       Year  Opening  Births  Moved in  Immigrated  Deaths  Moved out  Emigrated  Closing
+Bruksbygden  2024   41,002     473       757         383     360        672        196   41,387
+Kusten       2024   43,046     343       804         381     490        612        211   43,261
+Storstaden   2024  124,026   1,651       977       1,078     459      1,254        637  125,382
+All regions  2024  208,074   2,467     2,538       1,842   1,309      2,538      1,044  210,030
+```
+
+- A group's rows replace those of its regions, and are sorted by name among the others. Its bands and
+  figures come from its own days and deaths. It may have just one region.
+- A move between two of its regions is neither "Moved in" nor "Moved out", for the group or for "All
+  regions". Apart from that, "All regions" and the regions outside the groups keep their figures.
+- NAME ends at the first `=`, and commas separate the regions. So a region with a comma in its name
+  can't be grouped. Spaces around each name are dropped, and names are matched as for `--region`.
+- NAME may be that of one of the group's own regions, and is printed as the option spells it.
+  `--region` can choose a group by it.
+
+These print no table, and exit with 2:
+- A group with no `=`, or with a blank NAME or region.
+- A region that isn't in the file, or that's in two groups.
+- A NAME that's "All regions", another group's, or that of a region outside this group.
+- `--region` with a region that's in a group, unless that's also the group's NAME.
 
 ## The register file
 
@@ -182,9 +216,14 @@ Proved:
   it, or the first lacks something that it needs, such as the sex with `--by-sex`. The line of the
   first such entry is found. Then no table is made.
 - **Counts.** For any regions and any of the chosen years, the days and deaths at each age and in
-  each age group, and each column of `changes`, are what the stays of all the people add up to.
-  Every day and death counts once, under its own age, year and region. "All regions" has every stay
-  once.
+  each age group, and each column of `changes`, are what the stays of all the people add up to,
+  apart from the moves within a group. Every day and death counts once, under its own age, year and
+  region. "All regions" has every stay once.
+- **Groups.** Each group has its option's NAME and just the regions that the option lists, each once.
+  In the list of groups and other regions, every region is in exactly one place. A group's days and
+  deaths are exactly those of its regions together, for each sex too. The moves into its regions from
+  within the group are taken off both "Moved in" and "Moved out", for it and for "All regions". No other
+  count depends on the groups, and the points below hold for a group as for a region.
 - **Women and men.** With `--by-sex`, everybody who is counted has the sex of their first entry. The
   counts for `women` and `men` are what those people's stays add up to, and women plus men equal
   `both` in every count. The next five points hold for each sex too, and a row's Sex cell names
@@ -222,6 +261,9 @@ Only tested:
   `resident` entry, and that a jump of 115 years or less is accepted. So is that `--from` lets
   `resident` entries of several years through, and that `--by-sex` gives each region all three of
   `women`, `men` and `both`, in that order.
+- Reading `--group`, matching its names, which groups are refused and how their rows are sorted. So is
+  that what's left in "Moved out" is the moves that left the group. Both models below cover groups,
+  and test/groups.sh compares 290 grouped municipalities with a register of their counties.
 - Joining the rows of `lived`, `table` and `compare` into their tables, the cells that aren't named
   above, and the headings and layout. `changes` and `lived` are compared with a model that follows
   each person a day at a time.
