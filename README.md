@@ -203,15 +203,21 @@ delivered still passes too, so look at the deaths in `changes` first.
 
 ## What's proved and what's tested
 
-The proofs start from the entries that were read from the file, and end at the whole numbers in a
-table's rows. They cover every input on which the program doesn't crash. src/histories.stet says
+The proofs start from the entries and options that have been read, and end at the counts of people,
+days and deaths. They cover every input on which the program doesn't crash. src/histories.stet says
 what entries mean, and src/figures.stet what each count means.
 
+Two gaps apply to all the points below. These are only tested:
+- That a table lists each region or group that you asked for once, and that the name on a row is that
+  of the region it counts.
+- That the counts, blanks and notes worked out for `compare` are printed in the right rows.
+
 Proved:
-- **Stays.** A person's stays start and end just as their entries say, with the right regions, dates
-  and date of birth. On each day they're counted once, where their latest entry puts them, or
-  nowhere if they haven't arrived, have left or have died. Entries are taken by date, and on one day
-  a birth comes first, a death last and migrations in the order given.
+- **Stays.** A stay is a person's unbroken time in one region. Stays start and end just as the entries
+  say, with the right regions, dates and date of birth. On each day a person is counted once, where
+  their latest entry puts them, or nowhere if they haven't arrived, have left or have died. Entries
+  are taken by date, and on one day a birth comes first, a death last and migrations in the order
+  given.
 - **Contradictions.** A person's entries are refused exactly if one can't be true after those before
   it, or the first lacks something that it needs, such as the sex with `--by-sex`. The line of the
   first such entry is found. Then no table is made.
@@ -219,37 +225,37 @@ Proved:
   each age group, and each column of `changes`, are what the stays of all the people add up to,
   apart from the moves within a group. Every day and death counts once, under its own age, year and
   region. "All regions" has every stay once.
-- **Groups.** Each group has its option's NAME and just the regions that the option lists, each once.
-  In the list of groups and other regions, every region is in exactly one place. A group's days and
-  deaths are exactly those of its regions together, for each sex too. The moves into its regions from
-  within the group are taken off both "Moved in" and "Moved out", for it and for "All regions". No other
-  count depends on the groups, and the points below hold for a group as for a region.
+- **Groups.** A group has just the regions that its option lists, and no region is in two groups. Its
+  days and deaths are exactly those of its regions together, for each sex too. The moves between its
+  regions are taken off both "Moved in" and "Moved out", for it and for "All regions". No other count
+  depends on the groups, and the points below hold for a group as for a region.
 - **Women and men.** With `--by-sex`, everybody who is counted has the sex of their first entry. The
   counts for `women` and `men` are what those people's stays add up to, and women plus men equal
   `both` in every count. The next five points hold for each sex too, and a row's Sex cell names
   those whom it counts. Without the option, every row counts everybody.
-- **The rows of `changes`.** There's one for each region and year, and it has those counts. Opening
+- **The rows of `changes`.** Each listed region has one for each year, with those counts. Opening
   population plus births and arrivals, less deaths and departures, equals closing population, which
   is counted by itself. Each year opens as the one before it closed. That holds for "All regions" too.
 - **The rows of `lived`** for a region and year have those days and deaths. No age has two rows, and
   none that has days or deaths is left out.
-- **What `table` and `compare` start from.** Each region and period has its own counts by age group,
-  and those of the same sexes in all regions in the same period for the age pattern. The register's
-  age mix is the days lived by both sexes in all regions in all the chosen years. Every adjusted rate
-  in a table is worked out with the same age mix.
+- **What `table` and `compare` start from.** A region starts from its own days and deaths in the
+  period, by age group. The age pattern that it borrows comes from all regions, for the same period
+  and sex. The register's age mix is the days lived by both sexes in all regions in all the chosen
+  years. Every adjusted rate in a table is worked out with the same age mix.
 - **Widening** puts each age group in exactly one band, and loses no day or death. Each band has
   enough data unless all ages together have too little, and none could have ended sooner. A life
   table has a row for each band, with its deaths, which says "widened" exactly if it was. A
   comparison that gives figures says "widened" exactly if some band was.
 - **Blank figures.** Life expectancy and the adjusted rate are blank if one of the five reasons under
-  Method applies. Otherwise the rates behind them are worked out. Printing them, and which reason is
-  given for a blank, are only tested.
+  Method applies. That they're printed otherwise, and which reason is given for a blank, are only
+  tested.
 - **The years** follow `--from` and `--to`, and never start before a `resident` entry's year. Without
   `--to`, they end with the last entry's, and a life table or a comparison is made only if each has
   an entry in December. With those entries, or with `--to`, this rule refuses none. A first or last year
   is never guessed across a jump of more than 115 years between entries.
-- **A late resident drops no year.** Without `--from`, a table is made only if every `resident` entry
-  is of its first year. This rule refuses no file whose `resident` entries are all of one year.
+- **One opening year.** Without `--from`, a table is made only if every `resident` entry is of its
+  first year. This rule refuses no file whose `resident` entries are all of one year. So if a file's
+  only `resident` entry is dated late, the years before it are left out.
 
 Checked on every run: no stay starts before the person's birth, or ends before it starts.
 
@@ -257,13 +263,13 @@ Only tested:
 - Reading the file: its cells, its bad rows, and which rows are the same person, region or sex. It's
   proved that no quote stays open into the next line, but only tested that each line after the
   header is then an entry or a mistake, unless it's empty.
-- Which regions and periods the options choose, the first year if there's no `--from` and no
-  `resident` entry, and that a jump of 115 years or less is accepted. So is that `--from` lets
-  `resident` entries of several years through, and that `--by-sex` gives each region all three of
-  `women`, `men` and `both`, in that order.
-- Reading `--group`, matching its names, which groups are refused and how their rows are sorted. So is
-  that what's left in "Moved out" is the moves that left the group. Both models below cover groups,
-  and test/groups.sh compares 290 grouped municipalities with a register of their counties.
+- Reading the options and passing them on. That includes the periods that `--each-year` gives, and
+  that `--by-sex` gives each region its `women`, `men` and `both`, in that order.
+- The first year, if there's no `--from` and no `resident` entry. That a jump of 115 years or less is
+  accepted, and that `--from` lets `resident` entries of several years through.
+- Matching the names in `--group`, which groups are refused and how their rows are sorted. That a
+  group's "Moved out" is just the moves that left it. Both models below cover groups, and
+  test/groups.sh compares 290 grouped municipalities with a register of their counties.
 - Joining the rows of `lived`, `table` and `compare` into their tables, the cells that aren't named
   above, and the headings and layout. `changes` and `lived` are compared with a model that follows
   each person a day at a time.
@@ -272,8 +278,8 @@ Only tested:
   cell of `table` and `compare` is compared with a separate model (src/model.tests), with and without
   `--each-year` and `--by-sex`, and for both age mixes. Life expectancy is also compared with the
   known truth of a made-up register as large as Sweden's, with and without sexes.
-- The gap between women and men. It's proved to be blank if the data of either of the two rows that
-  it's taken from can't support figures. Finding those rows, and the gap's value, are only tested.
+- The gap between women and men. It's proved to be blank if either sex has too little data for a life
+  expectancy. That it's taken from the right two rows, and its value, are only tested.
 - The European weights. Each is compared with a second copy that names its ages
   (src/eurostat.tests). That copy was written from memory, and not checked against Eurostat's report.
 - Messages, warnings and exit codes, the list of contradictions that's printed, and which refusal
