@@ -56,3 +56,47 @@ first one's name, printing each region twice and "All regions" never, giving the
 wrong Region, Sex and Deaths and no Note, and dropping `--group` and `--from` on their way from the
 command line. The program has none of them, but README.md read as if the proofs ruled them out. It
 now says that those parts are only tested.
+
+## 2027-01-07, a second look at the same program (874ebd2)
+
+No bug found.
+
+### What was tried
+This looked where the review above didn't.
+- Refusals and warnings, on 20,000 small random registers against a separate model in Python. They had
+  missing, doubled and altered entries, junk and empty lines, shuffled columns and both line ends.
+  The exit codes, the line of each mistake and contradiction, and all five warnings agreed.
+- Every cell of `table`, on 299 registers against a second model that starts from the counts of
+  `lived`. That covered risks, survivors, life expectancies and margins at all ages, and each of the
+  five reasons for a blank. In all four commands, the terminal's cells matched those of `--csv`.
+- Rule 5, on registers built to have just their expected deaths. In a file of 2.5 million people, a
+  young, an old and an average region with the same death rates came within 0.15 years of each other.
+  Also `--min-deaths` from 1 to 60, on 200 samples.
+- The ticket's "as before, and no slower", against a build of c2b428e. The tables were the same, and
+  `compare` on 10.5 million people took 14.5 to 16.1 seconds, against 14.8 to 14.9 (three runs each).
+  Sorted by date, with ids like personal numbers, that register gave the same table in 22 seconds.
+- Repeated, joined, misplaced and malformed options. `sample` at the ends of its years and seeds.
+  Closed streams, a slow pipe, and the program piped into itself. A negative gap in CSV beside a name
+  that needs escaping. README.md's three printed tables, and its true life expectancies.
+
+### For the owner to decide
+These add to the nine above. Each follows from a documented rule or could fairly be wanted, so none
+counts as a bug. Worst first.
+
+10. **One early death silences the warning about missing deaths.** Take everybody who died before 2022
+    out of `sample`, as in an extract of those alive that year. `compare` gives 87.97 ± 0.33 instead of
+    83.62, and warns you to use `--from 2022`, which gives 83.65. Now add
+    `x,2020-01-01,resident,Lillön,1950-01-01` and `x,2020-06-01,death,,`. It's still 87.97, with no
+    warning. A death abroad silences it too, though that death is left out of the tables. Refusing a
+    year with no deaths, as point 1 asks, wouldn't catch the first of these.
+11. **A file that only just passes the 50-year rule can be off by over five years.** README.md says
+    "half a year or more". Take one region for one year, with the sample's base death rates (truly
+    83.44) and just its expected deaths. Give it 3,000 births' survivors at each age under 35, and a
+    hundredth as many from 35 up, which is 106,000 people. It gets 77.82 ± 6.33, from the band "35 to
+    84". Other such mixes gave up to 87.02. With 903,000 people and `--min-deaths 50`, one gave
+    77.94 ± 3.17, so the margin needn't cover the error. These mixes are extreme, but an extract of
+    students or recent immigrants could come near them.
+12. **A region that's chosen twice is printed twice.** `compare --region Lillön --region lillön` gives
+    two equal rows, and `changes` does likewise, so a sum of the CSV counts the region twice. README.md
+    speaks of a table listing "each region or group that you asked for once". Chosen regions also come
+    in the options' order, not by name, which neither README.md nor NOTES.md says.
