@@ -1,10 +1,7 @@
 # Notes
 
 ## Open questions
-- May a region be in two groups, as with a county and a metropolitan area? The ticket on `--group`
-  doesn't list that among its refusals. But the region's days would count in two rows, against rule 1,
-  so it's refused with exit code 2, and the message names the region. Overlapping groups need a run
-  each.
+None.
 
 ## Rules that must always hold
 1. Every day that a person is resident counts once, under the age, year and region of that day. No
