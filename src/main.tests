@@ -86,6 +86,25 @@ test "spaces around a name don't matter, even for the totals" with scenarios {
   })
 }
 
+test "a region that's chosen twice is printed once, where it was first chosen" with scenarios {
+  input = header + """
+    1,2020-01-01,resident,Norr,1950-03-01
+    2,2020-01-01,resident,Söder,1940-03-01
+    1,2020-06-01,move,Söder,
+    2,2020-12-05,death,,
+    """
+  chosen =
+    "--region Söder --region 'All regions' --region Norr --region söder --region 'all regions'"
+  with_tool(() => {
+    expect run_command("changes - --csv {chosen}", input: input) == printed("""
+      region,year,opening,births,moved_in,immigrated,deaths,moved_out,emigrated,closing
+      Söder,2020,1,0,1,0,1,0,0,1
+      All regions,2020,2,0,1,0,1,1,0,1
+      Norr,2020,1,0,0,0,0,1,0,0
+      """)
+  })
+}
+
 test "a request that can't be met ends with 2" with scenarios {
   with_tool(() => {
     expect run_command("changes x") == refused(2, "\"x\": no such file or folder")
