@@ -1408,3 +1408,43 @@ test "table and compare agree with the plain model for groups too" (
 
   with_tool(() => { _ = check_against_model(World.new(500, seed), choices) })
 }
+
+// With Lund and Malmö grouped as Lund, these are all that have rows.
+table Choice | title: Str    | other_spelling: Str {
+  region     | "Halmstad"    | "HALMSTAD"
+  newcomer   | "Varberg"     | " varberg "
+  group      | "Lund"        | "lund"
+  totals     | "All regions" | "all Regions"
+}
+
+test "the chosen rows are those of the whole table, each once and in the options' order" (
+  first: Choice,
+  others: List<(Choice, Bool)>,
+  is_by_sex: Bool,
+) with scenarios {
+  var chosen = "--region '{first.title}'", wanted: List<Choice> = [first]
+  for (choice, is_respelled) in others {
+    chosen.add(" --region '{if is_respelled { choice.other_spelling } else { choice.title }}'")
+    if not wanted.has(choice) { wanted.push(choice) }
+  }
+
+  input = sex_header + with_sex("{municipalities.trim_prefix(header)}\n", "F")
+  options = "--csv --to 2021 --group Lund=Lund,Malmö {if is_by_sex { "--by-sex" } else { "" }}"
+  with_tool(() => {
+    for command in ["changes", "lived", "table", "compare --each-year"] {
+      whole = run_command("{command} - {options}", input: input).stdout
+      rows =
+        wanted.flat_map(choice => whole.lines().filter(row => row.starts_with("{choice.title},")))
+      expect rows.size >= wanted.size
+      expect run_command("{command} - {options} {chosen}", input: input).stdout.lines()[1..] == rows
+    }
+  })
+}
+
+test "a group of every region and the totals are both printed" with scenarios {
+  chosen = "--group Riket=Norr,Söder --region Riket --region 'All regions' --to 2020 --csv"
+  with_tool(() => {
+    expect run_command("changes small.csv {chosen}").stdout.lines()[1..]
+      == ["Riket,2020,2,1,0,0,0,0,0,3", "All regions,2020,2,1,0,0,0,0,0,3"]
+  })
+}

@@ -198,7 +198,10 @@ type Case {
 }
 
 fn World.cases(self, choices: Choices) -> List<Case> {
-  areas = if choices.areas.is_empty() { choices.all_areas() } else { choices.areas }
+  var areas = List<Text>()
+  for area in choices.areas { areas.push_unique(area) }
+  if areas.is_empty() { areas = choices.all_areas() }
+
   periods: List<List<Int>> = if choices.is_yearly {
     choices.years.map(year => List.filled(1, year))
   } else {
