@@ -33,6 +33,9 @@ Solkusten has the highest crude rate because its residents are old. Adjusted, it
     tmp/lifetables lived tmp/register.csv --from 2024 --csv       # days and deaths by year and age
     tmp/lifetables compare tmp/register.csv --each-year --age-mix register
 
+`--region` can be repeated. The rows then keep the options' order, and each region, group or "All
+regions" is printed once, where it was first chosen.
+
 `--help` after a command lists its options, and `-` as the file reads standard input. The exit code
 is 1 if the file has mistakes, which are listed by line, and 2 for any other failure. Ten years of
 10.5 million people (16 million rows) take about 17 seconds and 2.6 GB of memory, and half as long

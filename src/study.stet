@@ -566,7 +566,7 @@ fn choose_areas(regions: Regions, groups: Groups, everywhere: Area, wanted: [Tex
 
   if wanted.is_empty() { return each_area(regions, groups, everywhere) + [everywhere] }
 
-  wanted.map(name => {
+  named = wanted.map(name => {
     if means_all_regions(name) { return everywhere }
     if groups.find(name) is some(group) { return area_of_group(groups, group, everywhere) }
 
@@ -579,6 +579,14 @@ fn choose_areas(regions: Regions, groups: Groups, everywhere: Area, wanted: [Tex
 
     area_of(regions, region)
   })
+
+  // An area has one name, however it was asked for, and no other area has that name.
+  var names = Set<Text>(), areas = List<Area>()
+  for area in named {
+    if names.add(area.name) { areas.push(area) }
+  }
+
+  areas
 }
 
 // Returns the groups and the regions outside them, sorted by name.
