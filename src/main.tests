@@ -127,6 +127,16 @@ test "a file with mistakes ends with 1, and prints no table" with scenarios {
   })
 }
 
+test "a resident who was born that day is told to have a birth entry" with scenarios {
+  start = "{header}1,2020-01-01,resident,Norr,1950-03-01\n2,2020-01-01,resident,Norr"
+  with_tool(() => {
+    expect run_command("changes -", input: "{start},2020-01-01")
+      == refused(1, "line 3: somebody born on that day needs a birth entry")
+    expect run_command("changes -", input: "{start},2020-01-02")
+      == refused(1, "line 3: the person wasn't born yet")
+  })
+}
+
 test "two ditto marks are both mistakes, and don't hide the rows between them" with scenarios {
   input = """
     person,date,event,region,born,note
