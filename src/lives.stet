@@ -31,6 +31,7 @@ pub table Conflict   | message: Str {
   no_date_of_birth   | "a person's first entry needs the date of birth, in the born column"
   no_sex             | "a person's first entry needs their sex, in the sex column"
   not_yet_born       | "the person wasn't born yet"
+  born_that_day      | "somebody born on that day needs a birth entry"
   two_dates_of_birth | "the person has two dates of birth"
   not_first          | "this has to be the person's first entry"
   already_resident   | "the person immigrates, but already lives in the country"
@@ -289,7 +290,22 @@ fn Life.apply(edit self, entry: Entry) {
   }
 }
 
+// Says whether the message is true of a person's first entry.
+spec fn Conflict.is_true_of_first(self, entry: Entry) -> Bool {
+  match self {
+    :no_beginning => entry.event is not :resident(_) | :birth(_) | :immigration(_)
+    :no_date_of_birth => date_of_birth(entry) is none
+    :no_sex => entry.sex == :blank
+    :not_yet_born => entry.born is some(born) and entry.date.day_number() < born.day_number()
+    :born_that_day => entry.event is :resident(_) and entry.born == entry.date
+    :two_dates_of_birth => entry.born is not none and entry.born != date_of_birth(entry)
+    :not_first | :already_resident | :abroad | :wrong_region | :dead => false
+  }
+}
+
 fn first_stay(entry: Entry) -> Stay {
+  claim if fails conflict { conflict.is_true_of_first(entry) }
+
   (region, entrance): (Size, Entrance) = match entry.event {
     :birth(region) => (region, :birth)
     :resident(region) | :immigration(region) => (region, :immigration)
