@@ -51,7 +51,8 @@ None.
 - A move within a region changes nothing.
 - A death with no region, of somebody who has emigrated, is left out with a warning. With a region,
   it's refused.
-- A `resident` entry has to be the person's first.
+- A `resident` entry has to be the person's first. It's refused for somebody born on that 1 January,
+  who needs a `birth` entry, and the message says so.
 - Region names that differ only in case, surrounding spaces or how an accent was typed are the same
   region. No region may be called "All regions". Regions are sorted by code point, ignoring case.
 - "All regions", the register's own age mix and the borrowed age pattern cover every region in the

@@ -322,6 +322,8 @@ fn first_stay(entry: Entry) -> Stay {
     entry.born else fail Conflict.no_date_of_birth
   }
 
+  if entry.event is :resident(_) and born == entry.date { fail Conflict.born_that_day }
+
   // A resident is taken to have arrived the day before, in a year that's never reported.
   days_earlier = if entry.event is :resident(_) { 1 } else { 0 }
   start = entry.date.plus_days(-days_earlier) else fail Conflict.not_yet_born

@@ -73,7 +73,8 @@ test "an impossible first entry is refused" {
   expect conflict_in([each(Event.resident(0), :immigration(0))]) == :no_date_of_birth
   expect conflict_in([:immigration(0)], born: "2000-01-02") == :not_yet_born
   expect conflict_in([:immigration(0)], born: "2000-01-01") is none
-  expect conflict_in([:resident(0)], born: "2000-01-01") == :not_yet_born
+  expect conflict_in([:resident(0)], born: "2000-01-02") == :not_yet_born
+  expect conflict_in([:resident(0)], born: "2000-01-01") == :born_that_day
   expect conflict_in([:birth(0)], born: "1999-01-01") == :two_dates_of_birth
 }
 

@@ -101,7 +101,7 @@ test "a contradiction is reported once, wherever the person is in the file" {
   rows = "a,2020-01-01,birth,X,\nb,2020-01-01,move,X,\nc,2020-01-01,birth,X,\nd,0000-01-01,resident,X,0000-01-01"
   expect problems_in(header + rows) == [
     "3: no birth, immigration or resident entry comes before this one",
-    "5: the person wasn't born yet",
+    "5: somebody born on that day needs a birth entry",
   ]
 }
 
