@@ -589,6 +589,29 @@ test "table and compare refuse the earliest year that has no entry in December" 
   })
 }
 
+test "the refusal of a stray early year says to give both ends" with scenarios {
+  input = header + """
+    1,2020-01-01,immigration,Norr,1950-03-01
+    2,2002-03-01,birth,Norr,
+    1,2020-12-05,death,,
+    """
+  with_tool(() => {
+    expect run_command("compare -", input: input) == refused(
+      2,
+      "no entry is dated in December 2002, so the file may not cover that year. Give --from and --to, with the first and last years that it covers in full",
+    )
+  })
+}
+
+test "--help says which year is the first without --from" with scenarios {
+  command = each("changes", "lived", "table", "compare")
+  with_tool(() => {
+    expect run_command("{command} --help").stdout.contains(
+      "the first year, if not that of the resident entries, or with none, the first in the file"
+    )
+  })
+}
+
 test "a December entry counts in a region that isn't printed" with scenarios {
   with_tool(() => {
     expect run_on_extract("compare --region Norr --csv", [december_2020]) == printed("""
