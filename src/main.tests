@@ -603,6 +603,30 @@ test "the refusal of a stray early year says to give both ends" with scenarios {
   })
 }
 
+type StrayYear = Int where 1800 <= it <= 2200
+
+test "following a refusal's advice leaves out a stray date, on either side" (year: StrayYear)
+    with scenarios {
+  command = each("table", "compare")
+  input = header + """
+    a,2020-01-01,immigration,Norr,1950-03-01
+    b,2020-12-05,birth,Norr,
+    a,2021-12-05,death,,
+    """
+  with_tool(() => {
+    for stray in [year, 2019, 2022] {
+      with_stray = "{input}\nx,{stray}-06-15,birth,Norr,"
+      advice = run_command("{command} -", input: with_stray).stderr
+      var options = ""
+      if advice.contains("--from") { options.add(" --from 2020") }
+      if advice.contains("--to") { options.add(" --to 2021") }
+
+      title = run_command("{command} - {options}", input: with_stray).stdout.lines()[0]
+      expect title.ends_with(", 2020 to 2021")
+    }
+  })
+}
+
 test "--help says which year is the first without --from" with scenarios {
   command = each("changes", "lived", "table", "compare")
   with_tool(() => {
