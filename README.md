@@ -172,8 +172,8 @@ Time that the file doesn't cover would count as lived, with no deaths. So withou
 `compare` need an entry dated in the December of every year that they would cover. Any event counts,
 in any region of the file, but a date in the `born` column doesn't. Otherwise they print no table,
 name the earliest year without one and exit with 2, even with `--from` or `--each-year`. With `--to`,
-you vouch for the years. `changes` and `lived` don't have this rule, so use them to see where a file
-ends.
+you vouch for all the years, so give `--from` too, or a stray early date can be the first. `changes`
+and `lived` don't have this rule, so use them to see where a file starts and ends.
 
 A file can't show for certain where it ends. An extract that ends during December still passes, and
 so does a stray date in the December after the last real year. A year whose deaths haven't been

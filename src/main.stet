@@ -28,7 +28,8 @@ type Command =
   | sample(SampleOptions)
 
 data Options {
-  from: Year?,         // the first year, if not the first in the file
+  // the first year, if not that of the resident entries, or with none, the first in the file
+  from: Year?,
   to: Year?,           // the last year, if not the last in the file
   region: List<Text>,  // print only this region
   group: List<Group>,  // print these regions as one, called NAME

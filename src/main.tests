@@ -573,7 +573,7 @@ fn run_on_extract(command: Str, rows: [Text]) -> CommandResult {
 fn no_december(year: Int) -> CommandResult {
   refused(
     2,
-    "no entry is dated in December {year}, so the file may not cover that year. Give --to, with the last year that it covers in full",
+    "no entry is dated in December {year}, so the file may not cover that year. Give --from and --to, with the first and last years that it covers in full",
   )
 }
 
@@ -596,10 +596,7 @@ test "the refusal of a stray early year says to give both ends" with scenarios {
     1,2020-12-05,death,,
     """
   with_tool(() => {
-    expect run_command("compare -", input: input) == refused(
-      2,
-      "no entry is dated in December 2002, so the file may not cover that year. Give --from and --to, with the first and last years that it covers in full",
-    )
+    expect run_command("compare -", input: input) == no_december(2002)
   })
 }
 

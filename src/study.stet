@@ -314,7 +314,7 @@ pub fn Study.age_groups(self, area: Area, years: Period) -> List<Tally> {
 
   if @uncovered_year is some(year) {
     fail BadRequest {
-      message: "no entry is dated in December {year}, so the file may not cover that year. Give --to, with the last year that it covers in full",
+      message: "no entry is dated in December {year}, so the file may not cover that year. Give --from and --to, with the first and last years that it covers in full",
     }
   }
 
