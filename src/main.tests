@@ -1502,3 +1502,117 @@ test "a group of every region and the totals are both printed" with scenarios {
       == ["Riket,2020,2,1,0,0,0,0,0,3", "All regions,2020,2,1,0,0,0,0,0,3"]
   })
 }
+
+// Returns the rows of `count` residents in each age group.
+fn in_each_group(count: Int, region: Str) -> Text {
+  var text = ""
+  for group in 0..21 {
+    born = if group == 0 { "2019-12-20" } else { "{2022 - 5 * group}-06-15" }
+    for i in 0..count {
+      text.add("{region}{group}-{i},2020-01-01,resident,{region},{born}\n")
+    }
+  }
+
+  text
+}
+
+// Returns the rows of residents who die at these ages, early in the December of `year`.
+fn dying(ages: [Int], region: Str, year: Int = 2020) -> Text {
+  var text = ""
+  for i, age in ages {
+    text.add("{region}{year}-{i},2020-01-01,resident,{region},{year - 1 - age}-12-25\n")
+    text.add("{region}{year}-{i},{year}-12-0{i % 9 + 1},death,,\n")
+  }
+
+  text
+}
+
+// Norr has this many deaths in each year from 2020 on. A year with none has a birth in December.
+fn with_deaths(deaths: [Size]) -> Text {
+  var text = header + in_each_group(1, "Norr")
+  for at, count in deaths {
+    text.add(dying(List.filled_by(count, i => [47, 72, 87, 82, 92][i % 5]), "Norr", 2020 + at))
+    if count == 0 { text.add("b{at},{2020 + at}-12-10,birth,Norr,\n") }
+  }
+
+  text
+}
+
+fn deaths_jump(change: Str) -> CommandResult {
+  refused(
+    2,
+    "the deaths go from {change}, so the file may be missing some. Give --from and --to, with the first and last years that it covers in full",
+  )
+}
+
+test "a sample whose last year's deaths haven't been delivered is refused" with scenarios {
+  with_tool(() => {
+    rows = run_command("sample --people 20000 --from 2023").stdout.lines().map(row => copy row)
+    input = rows.filter(row => not (row.contains(",2024-") and row.contains(",death,"))).join("\n")
+    deaths = input.count(",death,")
+    expect run_command("compare -", input: input) == deaths_jump("{deaths} in 2023 to 0 in 2024")
+  })
+}
+
+test "the deaths jump if a year has 100, and the next or the one before has under half as many"
+    with scenarios {
+  command = each("compare - {any_data}", "table - --each-year --from 2020 {any_data}")
+  with_tool(() => {
+    expect run_command(command, input: with_deaths([100, 49]))
+      == deaths_jump("100 in 2020 to 49 in 2021")
+    expect run_command(command, input: with_deaths([1, 50, 101, 0]))
+      == deaths_jump("50 in 2021 to 101 in 2022")
+  })
+}
+
+test "the deaths don't jump from 100 to 50, or from 99 to none" with scenarios {
+  with_tool(() => {
+    expect run_command("compare - {any_data}", input: with_deaths([100, 50])) == printed("""
+      region,period,years_lived,deaths,crude_rate,adjusted_rate,adjusted_rate_margin,life_expectancy,life_expectancy_margin,note
+      Norr,2020 to 2021,231.2,150,64885.7,55907.5,12966.5,1.99,0.71,"widened: 0 to 49, 50 to 74, 75 to 84, 90+"
+      All regions,2020 to 2021,231.2,150,64885.7,55907.5,12966.5,1.99,0.71,"widened: 0 to 49, 50 to 74, 75 to 84, 90+"
+      """)
+    expect run_command("compare - {any_data}", input: with_deaths([99, 0])).stderr == ""
+  })
+}
+
+test "with --to, and in changes, a jump in the deaths is only a warning" with scenarios {
+  input = with_deaths([1, 0, 100])
+  warning = "lifetables: warning: the deaths go from 0 in 2021 to 100 in 2022\n"
+  with_tool(() => {
+    expect run_command("compare - --to 2022 {any_data}", input: input) == printed(
+      """
+        region,period,years_lived,deaths,crude_rate,adjusted_rate,adjusted_rate_margin,life_expectancy,life_expectancy_margin,note
+        Norr,2020 to 2022,357.7,101,28239.4,24747.8,6954.5,4.43,1.89,"widened: 0 to 49, 50 to 74, 75 to 84, 90+"
+        All regions,2020 to 2022,357.7,101,28239.4,24747.8,6954.5,4.43,1.89,"widened: 0 to 49, 50 to 74, 75 to 84, 90+"
+        """,
+      stderr: warning,
+    )
+    expect run_command("changes - --csv", input: input) == printed(
+      """
+        region,year,opening,births,moved_in,immigrated,deaths,moved_out,emigrated,closing
+        Norr,2020,122,0,0,0,1,0,0,121
+        Norr,2021,121,1,0,0,0,0,0,122
+        Norr,2022,122,0,0,0,100,0,0,22
+        All regions,2020,122,0,0,0,1,0,0,121
+        All regions,2021,121,1,0,0,0,0,0,122
+        All regions,2022,122,0,0,0,100,0,0,22
+        """,
+      stderr: warning,
+    )
+  })
+}
+
+test "every other refusal comes before that of a jump in the deaths" with scenarios {
+  command = each("compare", "table")
+  input = with_deaths([100, 0])
+  with_tool(() => {
+    expect run_command("{command} -", input: "{input}x,2022-03-01,birth,Norr,") == no_december(2022)
+    expect run_command("{command} -", input: "{input}x,2021-01-01,resident,Norr,1980-01-01")
+      == two_openings("2020 (line 2)", "2021 (line 224)")
+    expect run_command("{command} - --region Öst", input: input)
+      == refused(2, "the file has no region called Öst")
+    expect run_command("{command} -", input: "{input}x,2021-03-01,death,,")
+      == refused(1, "line 224: no birth, immigration or resident entry comes before this one")
+  })
+}
