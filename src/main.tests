@@ -1616,3 +1616,75 @@ test "every other refusal comes before that of a jump in the deaths" with scenar
       == refused(1, "line 224: no birth, immigration or resident entry comes before this one")
   })
 }
+
+// These are on both sides of each limit.
+table Toll | deaths: Int {
+  hundred  | 100
+  fifty    | 50
+  fewer    | 49
+  almost   | 99
+  odd      | 101
+  nobody   | 0
+}
+
+table View  | options: Str {
+  whole     | ""
+  one_town  | "--region Ö1"
+  by_sex    | "--by-sex"
+  one_group | "--group Län=Ö0,Ö2 --region Län --by-sex"
+}
+
+test "the earliest jump in the table's years is refused or warned of, whatever is printed" (
+  tolls: [Toll; 3],
+  from: NearYear?,
+  to: NearYear,
+  view: View,
+) with scenarios {
+  // Each year also has a death abroad, which doesn't count, and a sex that changes.
+  var input = copy sex_header
+  for at, toll in tolls {
+    year = 2020 + at
+    input.add("a{at},2020-01-01,resident,Ö{at},1950-01-01,F\n")
+    input.add("a{at},2020-01-01,emigration,,,\na{at},{year}-12-01,death,,,M\n")
+    for i in 0..toll.deaths {
+      input.add("{at}-{i},2020-01-01,resident,Ö{i % 3},1940-01-01,{i % 2 + 1}\n")
+      input.add("{at}-{i},{year}-{if i % 2 == 0 { "01-01" } else { "12-31" }},death,,,\n")
+    }
+  }
+
+  first = from else 2020
+  options = "{view.options} {from.map(year => "--from {year}") else ""}"
+  with_tool(() => {
+    for (command, last) in [
+      ("compare -", 2022),
+      ("table - --each-year", 2022),
+      ("changes -", 2022),
+      ("lived -", 2022),
+      ("compare - --to {max(first, to)}", max(first, to)),
+      ("table - --to 2022", 2022),
+    ] {
+      result = run_command("{command} {options}", input: input)
+      jump = expected_jump(tolls, first, last)
+      if jump is some(words) and command is "compare -" | "table - --each-year" {
+        expect result == deaths_jump(words)
+        continue
+      }
+
+      // The warnings about the deaths abroad and the sexes come before it.
+      expect result.exit_code == 0 and result.stdout != ""
+      expect result.stderr.cut_text("lifetables: warning: the deaths go from ").1
+        == jump.map(words => "{words}\n")
+    }
+  })
+}
+
+fn expected_jump(tolls: [Toll], first: Int, last: Int) -> Text? {
+  for year in first..last {
+    (a, b) = (tolls[year - 2020].deaths, tolls[year - 2019].deaths)
+    if (a >= 100 and F64(b) < F64(a) / 2.0) or (b >= 100 and F64(a) < F64(b) / 2.0) {
+      return "{a} in {year} to {b} in {year + 1}"
+    }
+  }
+
+  none
+}

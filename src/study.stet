@@ -91,8 +91,19 @@ spec fn has_december(entries: [Entry], year: Int) -> Bool {
   any entry in entries { entry.date.year == year and entry.date.month == 12 }
 }
 
+// Says whether no year with 100 deaths or more is next to one with under half as many.
+spec fn has_steady_deaths(stays: [Stay], period: Period) -> Bool {
+  every year in period.first..period.last {
+    are_steady(counted_anywhere(stays, year, :deaths), counted_anywhere(stays, year + 1, :deaths))
+  }
+}
+
+spec fn are_steady(a: Int, b: Int) -> Bool { (a < 100 or 2 * b >= a) and (b < 100 or 2 * a >= b) }
+
 pub spec fn Study.is_covered(self) -> Bool {
-  @is_vouched_for or every year in @period().first..=@period().last { has_december(@entries, year) }
+  @is_vouched_for
+    or (has_steady_deaths(@census.both.stays, @period())
+      and every year in @period().first..=@period().last { has_december(@entries, year) })
 }
 
 // The lives that have been counted so far. `both` is counted by itself, and isn't a sum of the
