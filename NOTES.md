@@ -27,6 +27,7 @@ None.
 14. A move between two regions of one group is neither "Moved in" nor "Moved out", for the group or
     for "All regions". No other figure of "All regions", or of a region outside the groups, depends on
     `--group`.
+15. Unless `--to` is given, no life expectancy or adjusted rate rests on years whose deaths jump.
 
 ## Other rules
 - Besides the brief's births, moves, emigrations and deaths, there are two more events: `resident`,
@@ -63,16 +64,15 @@ None.
   row can be read. Messages give line numbers, and never a person's id.
 - A warning goes to standard error if the first death comes after the first year, if the entries end
   before December of the last year, or if somebody is counted at age 115 or more.
-- A year with no entry in December is refused only if nothing else is wrong with the file or the
-  request. `resident` entries of more than one year come just before it, after every other refusal.
-  A refused run prints no warnings.
+- The last three refusals are, in this order: `resident` entries of more than one year, a year with no
+  entry in December, and a jump in the deaths. A refused run prints no warnings.
 - The years aren't guessed across a gap of more than 115 years between entries, which is probably a
   stray date. That goes for `resident` entries too. `--from` and `--to` then have to be given.
 - In CSV output, a region name that a spreadsheet would run as a formula gets a ' before it.
 - With `--by-sex`, a person has the sex of their first entry in time, for life. If that entry lacks
   a sex and has another contradiction too, the other one is reported.
 - The warning about people with a later entry of the other sex counts each person once, whichever
-  years and regions are chosen. It comes after the other warnings.
+  years and regions are chosen. Only the warning of a jump in the deaths comes after it.
 - The gap between women and men needs only their two life expectancies. So a `both` row can have it
   even where its own figures are blank.
 - In `sample --by-sex`, each person is as likely to be a woman as a man, and every row gives the sex.

@@ -175,9 +175,16 @@ name the earliest year without one and exit with 2, even with `--from` or `--eac
 you vouch for all the years, so give `--from` too, or a stray early date can be the first. `changes`
 and `lived` don't have this rule, so use them to see where a file starts and ends.
 
-A file can't show for certain where it ends. An extract that ends during December still passes, and
-so does a stray date in the December after the last real year. A year whose deaths haven't been
-delivered still passes too, so look at the deaths in `changes` first.
+Missing deaths would make everybody seem to live longer. The deaths *jump* between two consecutive
+years of the table if one has at least 100 and the other under half as many. They're counted as in
+`changes`, for "All regions" and both sexes, whatever is printed. Without `--to`, `table` and `compare`
+then print no table, name the earliest jump and exit with 2, even with `--from` or `--each-year`. With
+`--to`, and in `changes` and `lived`, the table is printed, and the jump is the last warning.
+
+A file can't show for certain what's missing. Smaller losses, such as one region's deaths, still pass,
+and so does a loss that all the table's years share, or any in a table of one year. So look at the
+deaths in `changes` first. An extract that ends during December passes too, and where a year has under
+100 deaths, so does a stray date in the December after the last real year.
 
 ## Method
 
@@ -254,8 +261,9 @@ Proved:
   tested.
 - **The years** follow `--from` and `--to`, and never start before a `resident` entry's year. Without
   `--to`, they end with the last entry's, and a life table or a comparison is made only if each has
-  an entry in December. With those entries, or with `--to`, this rule refuses none. A first or last year
-  is never guessed across a jump of more than 115 years between entries.
+  an entry in December and the deaths don't jump between them. If that's so, or with `--to`, these two
+  rules refuse none. That the jump that's named is the earliest, and the warning of it, are only tested.
+  A first or last year is never guessed across more than 115 years between entries.
 - **One opening year.** Without `--from`, a table is made only if every `resident` entry is of its
   first year. This rule refuses no file whose `resident` entries are all of one year. So if a file's
   only `resident` entry is dated late, the years before it are left out.

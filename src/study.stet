@@ -12,7 +12,10 @@ import ./moves { InnerMoves, each_has_one_sex, none_outside_groups }
 import ./register { Regions, Register, all_regions, means_all_regions, people_in }
 import ./sexes { Sex, Sexes }
 import ./stays { Stay }
-import ./warnings { about_ages, about_coverage, about_deaths_abroad, about_other_sex, doubtful_age }
+import ./warnings {
+  DeathJump, about_ages, about_coverage, about_death_jump, about_deaths_abroad, about_other_sex,
+  doubtful_age, is_death_jump,
+}
 
 // An empty list of regions means all of them.
 pub data Request {
@@ -39,7 +42,7 @@ pub type Study {
   pub readonly everywhere: Area,
   pub readonly warnings: List<Text>,
   census: Census,
-  uncovered_year: Year?,  // The earliest year that the file may not cover in full.
+  doubt: Text?,  // Why the file may not cover the years in full, unless the user vouches for them.
   entries: ProofOnly<List<Entry>>,
   is_vouched_for: ProofOnly<Bool>,  // The user gave --to.
 }
@@ -62,7 +65,7 @@ pub type Study {
   } else {
     every area in @areas { area.sexes == :both }
   }
-  claim (@uncovered_year is none) == @is_covered()
+  claim (@doubt is none) == @is_covered()
 
 // Says whether this is one region that's in no group, or a group's name and each of its regions
 // once.
@@ -229,21 +232,19 @@ pub fn Study.of(register: Register, request: Request) -> Study {
   census = Census.of(register, period, groups)
   if request.from is none { check_one_opening(register.entries) }
 
+  death_jump = first_death_jump(census.both, everywhere.regions)
   warnings = about_coverage(register.entries, period)
     + about_ages(census.both.total(everywhere.regions, period))
     + about_deaths_abroad(census.deaths_abroad)
     + about_other_sex(census.other_sex_lines)
+    + about_death_jump(death_jump)
   Study {
     is_by_sex: register.is_by_sex,
     areas,
     everywhere,
     warnings,
     census,
-    uncovered_year: if request.to is none {
-      first_without_december(register.entries, period)
-    } else {
-      none
-    },
+    doubt: if request.to is none { find_doubt(register.entries, period, death_jump) } else { none },
     entries: proof_only(register.entries),
     is_vouched_for: proof_only(request.to is not none),
   }
@@ -323,9 +324,9 @@ pub fn Study.age_groups(self, area: Area, years: Period) -> List<Tally> {
   claim succeeds == @is_covered()
   claim if succeeds { @has_groups(area, years, result) }
 
-  if @uncovered_year is some(year) {
+  if @doubt is some(doubt) {
     fail BadRequest {
-      message: "no entry is dated in December {year}, so the file may not cover that year. Give --from and --to, with the first and last years that it covers in full",
+      message: "{doubt}. Give --from and --to, with the first and last years that it covers in full",
     }
   }
 
@@ -533,6 +534,44 @@ fn line_for_each_year(entries: [Entry]) -> Map<Year, Size> {
   var lines = Map<Year, Size>()
   for entry in entries { _ = lines.get_or_insert(entry.date.year, entry.line) }
   lines
+}
+
+fn find_doubt(entries: [Entry], period: Period, death_jump: DeathJump?) -> Text? {
+  claim (result is none)
+    == (death_jump is none
+      and every year in period.first..=period.last { has_december(entries, year) })
+
+  if first_without_december(entries, period) is some(year) {
+    return "no entry is dated in December {year}, so the file may not cover that year"
+  }
+
+  death_jump.map(jump => "{jump}, so the file may be missing some")
+}
+
+fn first_death_jump(ledger: Ledger, everywhere: [Size]) -> DeathJump? {
+  proved require every stay in ledger.stays { everywhere.count_of(stay.region) == 1 }
+  claim (result is none) == has_steady_deaths(ledger.stays, ledger.period)
+
+  var before = deaths_in(ledger, everywhere, ledger.period.first)
+  for year in ledger.period.first..ledger.period.last {
+    invariant before == counted_anywhere(ledger.stays, year, :deaths)
+
+    after = deaths_in(ledger, everywhere, year + 1)
+    if is_death_jump(before, after) { return DeathJump { year, before, after } }
+    before = after
+  }
+
+  none
+}
+
+fn deaths_in(ledger: Ledger, everywhere: [Size], year: Year) -> Int {
+  proved require every stay in ledger.stays { everywhere.count_of(stay.region) == 1 }
+  proved require ledger.period.first <= year <= ledger.period.last
+  claim result == counted_anywhere(ledger.stays, year, :deaths)
+
+  years = Period { first: year, last: year }
+  proof regions_add_up_over(ledger.stays, everywhere, years, :deaths)
+  ledger.total(everywhere, years).balance.deaths
 }
 
 fn first_without_december(entries: [Entry], period: Period) -> Year? {

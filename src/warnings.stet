@@ -45,3 +45,24 @@ pub fn about_other_sex(lines: [Size]) -> List<Text> {
     "{people} a later entry with the other sex, first on line {lowest}. The sex in a person's first entry is used",
   ]
 }
+
+// Fewer deaths than this can halve from one year to the next by chance.
+const many_deaths = 100
+
+// The deaths in `year` and in the year after it.
+pub data DeathJump { year: Int, before: Int, after: Int }
+
+pub DeathJump is Shown {
+  fn text(self) -> Text {
+    "the deaths go from {@before} in {@year} to {@after} in {@year + 1}"
+  }
+}
+
+pub fn is_death_jump(before: Int, after: Int) -> Bool {
+  most = max(before, after)
+  most >= many_deaths and 2 * min(before, after) < most
+}
+
+pub fn about_death_jump(jump: DeathJump?) -> List<Text> {
+  if jump is some(found) { ["{found}"] } else { [] }
+}
