@@ -1688,3 +1688,22 @@ fn expected_jump(tolls: [Toll], first: Int, last: Int) -> Text? {
 
   none
 }
+
+test "a region with too few expected deaths is blank, however many died there" with scenarios {
+  input = header
+    + in_each_group(1, "Holmen")
+    + dying([47, 72, 87], "Holmen")
+    + in_each_group(6, "Staden")
+    + dying([47, 47, 72, 72, 87, 87], "Staden")
+    + in_each_group(3, "Viken")
+    + dying([47, 77], "Viken")
+  with_tool(() => {
+    expect run_command("compare - {any_data}", input: input) == printed("""
+      region,period,years_lived,deaths,crude_rate,adjusted_rate,adjusted_rate_margin,life_expectancy,life_expectancy_margin,note
+      Holmen,2020,23.8,3,12603.5,,,,,no life table: too small a population
+      Staden,2020,131.8,6,4552.3,4280.8,3699.1,29.83,28.11,"widened: 0 to 49, 50 to 74, 75+"
+      Viken,2020,65.0,2,3078.5,,,,,no life table: too little data in old age
+      All regions,2020,220.6,11,4987.0,4560.1,2964.6,26.41,19.68,"widened: 0 to 49, 50 to 74, 80+"
+      """)
+  })
+}
