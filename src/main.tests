@@ -933,6 +933,30 @@ test "as the bands of all regions widen, the figures go blank when the model's d
   })
 }
 
+test "as the minimum rises, each sex and year becomes too small a population when the model's does"
+    with scenarios {
+  world = World.new(1500, 1)
+  is_yearly = each(false, true)
+  with_tool(() => {
+    var notes = List<Text>()
+    for min_deaths in 1..=8 {
+      choices = Choices {
+        years: [2020, 2021, 2022],
+        is_yearly,
+        is_own_mix: false,
+        is_by_sex: true,
+        min_deaths,
+        min_years: 1,
+      }
+
+      notes.append(check_against_model(world, choices).map(row => row[12]))
+    }
+
+    expect notes.any(note => note.starts_with("widened: "))
+    expect notes.has("no life table: too small a population")
+  })
+}
+
 type Crowd = Int where 3 <= it <= 500
 type Few = Int where 1 <= it <= 12
 type Pick = Int where 0 <= it <= 3

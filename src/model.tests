@@ -233,16 +233,31 @@ fn Case.gap(self) -> Text? {
     return "too few aged 90+ in all regions"
   }
 
-  if @everywhere.bands(@choices).all(band => ages_spanned(band) <= 50) { return none }
-  "too little data in the whole file"
+  if @everywhere.bands(@choices).any(band => ages_spanned(band) > 50) {
+    return "too little data in the whole file"
+  }
+
+  if (@expected_deaths(all_groups()) + 0.5).floor() >= F64(3 * @choices.min_deaths) { return none }
+  "too small a population"
+}
+
+// Returns each group's rate in all regions, which is that of its band there.
+fn Case.pattern(self) -> List<F64> {
+  @everywhere.bands(@choices).flat_map(band => band.map(_ => @everywhere.rate_in(band)))
+}
+
+fn Case.expected_deaths(self, band: [Int]) -> F64 {
+  pattern = @pattern()
+  var expected = 0.0
+  for group in band { expected += pattern[group] * @counts.years_in([group]) }
+  expected
 }
 
 // Returns each group's rate: that of all regions, times the band's deaths over those expected.
 fn Case.rates(self) -> List<F64> {
-  pattern = @everywhere.bands(@choices).flat_map(band => band.map(_ => @everywhere.rate_in(band)))
+  pattern = @pattern()
   @bands.flat_map(band => {
-    var expected = 0.0
-    for group in band { expected += pattern[group] * @counts.years_in([group]) }
+    expected = @expected_deaths(band)
     band.map(group => pattern[group] * F64(@counts.deaths_in(band)) / expected)
   })
 }

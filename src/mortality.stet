@@ -23,6 +23,7 @@ pub type Gap =
   | nobody_aged(Band)
   | too_few_very_old
   | too_little_in_whole_file
+  | too_small_a_population
 
 pub Gap is Shown {
   fn text(self) -> Text {
@@ -32,6 +33,7 @@ pub Gap is Shown {
       :nobody_aged(band) => "nobody aged {band}"
       :too_few_very_old => "too few aged {very_old} in all regions"
       :too_little_in_whole_file => "too little data in the whole file"
+      :too_small_a_population => "too small a population"
     }
   }
 }
@@ -64,9 +66,34 @@ spec fn are_narrow(bands: [Band]) -> Bool {
   }
 }
 
+spec data Fraction { numerator: Int, denominator: Int }
+
+// Returns the deaths that the days lived in `groups` would give at the reference's rate in each of
+// these bands. The area's own deaths play no part.
+spec fn expected_in(bands: [Band], groups: [Tally], reference: [Tally]) -> Fraction {
+  nothing = Fraction { numerator: 0, denominator: 1 }
+  band = bands.last() else return nothing
+  if band.end > groups.size or band.end > reference.size { return nothing }
+
+  days = groups[band.first..band.end].sum(group => group.days)
+  all_days = reference[band.first..band.end].sum(group => group.days)
+  all_deaths = reference[band.first..band.end].sum(group => group.deaths)
+  younger = expected_in(bands[..bands.size - 1], groups, reference)
+  Fraction {
+    numerator: younger.numerator * all_days + younger.denominator * days * all_deaths,
+    denominator: younger.denominator * all_days,
+  }
+}
+
+// Says whether the expected deaths are at most a half short of three times the minimum.
+spec fn expects_enough(groups: [Tally], reference: [Tally], minimum: Minimum) -> Bool {
+  expected = expected_in(widen(reference, minimum), groups, reference)
+  2 * expected.numerator >= (6 * minimum.deaths - 1) * expected.denominator
+}
+
 // Says whether there's enough data from age 70 up, somebody lived in each group below the last
-// band, which starts at `last`, and all regions together have enough time lived from age 90 up, and
-// narrow bands.
+// band, which starts at `last`, all regions together have enough time lived from age 90 up, and
+// narrow bands, and enough deaths are expected.
 pub spec fn supports_figures(
   groups: [Tally],
   reference: [Tally],
@@ -80,6 +107,7 @@ pub spec fn supports_figures(
     // The last two groups are 90 to 94 and 95+.
     and 100 * (reference[19].days + reference[20].days) >= 36_525 * minimum.years
     and are_narrow(widen(reference, minimum))
+    and expects_enough(groups, reference, minimum)
 }
 
 // Fails with a Gap if the area's data can't support a life table. `reference` is all regions

@@ -139,6 +139,27 @@ test "a last band of all regions together may be 50+, and not 45+" {
   expect Mortality.of(groups, reference, usual) fails :too_little_in_whole_file
 }
 
+// All regions have six times the area's days at each age, and 177 deaths. So 29.5 are expected,
+// which floating-point numbers may miss.
+test "29.5 expected deaths are enough and a day less isn't, however many died in the area" (
+  extra_days: [u16; group_count],
+  deaths_in_middle_age: u8,
+  is_unlucky: Bool,
+) {
+  var groups = List.filled_by(group_count, group => Tally { days: 10_000 + Int(extra_days[group]) })
+  var reference = groups.map(group => Tally { days: 6 * group.days })
+  middle = 10 + Int(deaths_in_middle_age) % 100
+  for (group, deaths) in [(8, 10), (12, middle), (16, 157 - middle), (20, 10)] {
+    reference[group].deaths = deaths
+    groups[group].deaths = if is_unlucky { deaths } else if group > 12 { 10 } else { 0 }
+  }
+
+  expect Mortality.of(groups, reference, usual).bands.size >= 2
+
+  groups[each(0, 12, 20)].days -= 1
+  expect Mortality.of(groups, reference, usual) fails :too_small_a_population
+}
+
 // A few stray residents may be left at the ages that the register leaves out.
 test "cutting a register off at any age gives no life expectancy, or one within a year" (
   sizes: [u8; group_count],
