@@ -28,6 +28,7 @@ None.
     for "All regions". No other figure of "All regions", or of a region outside the groups, depends on
     `--group`.
 15. Unless `--to` is given, no life expectancy or adjusted rate rests on years whose deaths jump.
+16. No region gets a life expectancy or an adjusted rate with too few expected deaths.
 
 ## Other rules
 - Besides the brief's births, moves, emigrations and deaths, there are two more events: `resident`,

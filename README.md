@@ -208,6 +208,13 @@ deaths in `changes` first. An extract that ends during December passes too, and 
   period, and for "All regions". "0 to 49" passes and "1 to 54" doesn't, and the last band counts as
   ending at 99. A region's own bands may be wider. With `--each-year`, each year is judged by itself.
   A file that only just passes can still be off by half a year or more.
+- If none of those applies either, they're blank with "too small a population" if the region's
+  expected deaths are under three times `--min-deaths`. Those are the deaths that its days lived would
+  give at the rates that widened bands borrow from all regions, for the same period and sex. Their
+  total is rounded to a whole number, halves up. The region's own deaths don't lift this. A tiny region
+  has enough deaths for a life table only when it's been unlucky, so you'd only ever see its bad years.
+  A region just over the limit can still come out a little low. A group is judged as a region, and
+  with `--by-sex` and `--each-year`, each sex and year is judged by itself.
 - The 95% margins are approximate. They take each band's deaths as a Poisson count, and the pattern
   of all regions as exact, so they're too narrow for a region with few old people.
 
@@ -256,8 +263,9 @@ Proved:
   enough data unless all ages together have too little, and none could have ended sooner. A life
   table has a row for each band, with its deaths, which says "widened" exactly if it was. A
   comparison that gives figures says "widened" exactly if some band was.
-- **Blank figures.** Life expectancy and the adjusted rate are blank if one of the five reasons under
-  Method applies. That they're printed otherwise, and which reason is given for a blank, are only
+- **Blank figures.** Life expectancy and the adjusted rate are blank if one of the six reasons under
+  Method applies. The expected deaths are an exact fraction, so no rounding error lets a region
+  through. That the figures are printed otherwise, and which reason is given for a blank, are only
   tested.
 - **The years** follow `--from` and `--to`, and never start before a `resident` entry's year. Without
   `--to`, they end with the last entry's, and a life table or a comparison is made only if each has

@@ -334,7 +334,7 @@ test "nobody gets figures if a band of all regions together is 0 to 54" with sce
   })
 }
 
-test "a band of 0 to 49 passes, and a region's own bands may be wider" with scenarios {
+test "a band of 0 to 49 passes, and a region with two expected deaths is too small" with scenarios {
   input = header + one_in_each_group("n", "Norr") + one_in_each_group("s", "Söder") + """
     n72,2020-09-01,death,,
     n87,2020-12-10,death,,
@@ -345,7 +345,7 @@ test "a band of 0 to 49 passes, and a region's own bands may be wider" with scen
     expect run_command("compare - --region Norr --region 'All regions' {any_data}", input: input)
       == printed("""
         region,period,years_lived,deaths,crude_rate,adjusted_rate,adjusted_rate_margin,life_expectancy,life_expectancy_margin,note
-        Norr,2020,20.6,2,9685.8,8050.3,12380.5,20.21,33.97,"widened: 0 to 74, 75+"
+        Norr,2020,20.6,2,9685.8,,,,,no life table: too small a population
         All regions,2020,40.9,4,9788.3,8085.1,8944.5,20.27,32.58,"widened: 0 to 49, 50 to 74, 75 to 84, 85+"
         """)
   })
@@ -1142,8 +1142,8 @@ test "table --by-sex widens each sex's bands, and judges each by itself" with sc
     expect run_command("table - --by-sex --region Söder {any_data}", input: few_men_in_the_south())
       == printed("""
         region,sex,period,ages,years_lived,deaths,death_rate,risk_of_dying,survivors,life_expectancy,life_expectancy_margin,note
-        Söder,women,2020,0 to 69,16.5,1,6049.2,0.98647,100000,22.66,35.50,widened
-        Söder,women,2020,70+,6.8,1,14787.4,1.00000,1353,6.52,13.11,widened
+        Söder,women,2020,0 to 69,16.5,1,6049.2,,,,,"widened, and no life table: too small a population"
+        Söder,women,2020,70+,6.8,1,14787.4,,,,,"widened, and no life table: too small a population"
         Söder,men,2020,0+,2.8,1,35221.8,,,,,"widened, and no life table: too little data in old age"
         Söder,both,2020,0 to 54,14.9,1,6727.8,0.97210,100000,22.86,28.15,widened
         Söder,both,2020,55 to 69,4.5,1,22190.2,0.96415,2790,4.62,9.26,widened
@@ -1176,7 +1176,7 @@ test "compare --by-sex gives the gap where both sexes have a life expectancy" wi
         Norr,women,2020,23.2,3,12912.4,11008.3,13941.1,12.12,22.97,,,"widened: 0 to 49, 50 to 79, 80+"
         Norr,men,2020,23.9,4,16725.8,18075.8,18978.1,7.21,13.42,,,"widened: 0 to 24, 25 to 49, 50 to 69, 70+"
         Norr,both,2020,47.1,7,14846.7,14620.7,12071.6,12.74,17.89,4.91,26.60,"widened: 0 to 24, 25 to 49, 50 to 69, 70 to 79, 85+"
-        Söder,women,2020,23.3,2,8586.0,7442.9,11224.3,22.66,35.50,,,"widened: 0 to 69, 70+"
+        Söder,women,2020,23.3,2,8586.0,,,,,,,no life table: too small a population
         Söder,men,2020,2.8,1,35221.8,,,,,,,no life table: too little data in old age
         Söder,both,2020,26.1,3,11479.8,10601.1,12622.2,22.86,28.15,,,"widened: 0 to 54, 55 to 69, 70+"
         All regions,women,2020,46.5,5,10746.4,8572.1,8759.4,22.17,33.22,,,"widened: 0 to 49, 50 to 69, 70 to 79, 80 to 89, 90+"

@@ -1,6 +1,7 @@
 // Works out life expectancy and adjusted death rates from an area's deaths and time lived.
 //
 // The variances treat each band's deaths as a Poisson count, and all else as exact.
+import big { Integer }
 import ./bands { Band, Minimum, ages_in, first_age, group_count, has_enough, total, widen }
 import ./ledger { Tally }
 
@@ -15,6 +16,10 @@ const very_old = Band { first: 19, end: group_count }
 // A band of all regions together has no pattern to borrow, so it has one rate for all its ages.
 // Over more years of age than this, that rate says too much about how old the residents are.
 const widest_flat_band = 50
+
+// An area that can expect fewer than this many times the minimum of deaths only has enough of them
+// in its worst years, so the figures that it got would be too bad.
+const minimums_to_expect = 3
 
 // Why an area gets no life expectancy or adjusted rate.
 pub type Gap =
@@ -68,6 +73,11 @@ spec fn are_narrow(bands: [Band]) -> Bool {
 
 spec data Fraction { numerator: Int, denominator: Int }
 
+// Halves are rounded up.
+spec fn Fraction.rounds_to_at_least(self, least: Int) -> Bool {
+  2 * @numerator + @denominator >= 2 * least * @denominator
+}
+
 // Returns the deaths that the days lived in `groups` would give at the reference's rate in each of
 // these bands. The area's own deaths play no part.
 spec fn expected_in(bands: [Band], groups: [Tally], reference: [Tally]) -> Fraction {
@@ -83,12 +93,6 @@ spec fn expected_in(bands: [Band], groups: [Tally], reference: [Tally]) -> Fract
     numerator: younger.numerator * all_days + younger.denominator * days * all_deaths,
     denominator: younger.denominator * all_days,
   }
-}
-
-// Says whether the expected deaths are at most a half short of three times the minimum.
-spec fn expects_enough(groups: [Tally], reference: [Tally], minimum: Minimum) -> Bool {
-  expected = expected_in(widen(reference, minimum), groups, reference)
-  2 * expected.numerator >= (6 * minimum.deaths - 1) * expected.denominator
 }
 
 // Says whether there's enough data from age 70 up, somebody lived in each group below the last
@@ -107,7 +111,8 @@ pub spec fn supports_figures(
     // The last two groups are 90 to 94 and 95+.
     and 100 * (reference[19].days + reference[20].days) >= 36_525 * minimum.years
     and are_narrow(widen(reference, minimum))
-    and expects_enough(groups, reference, minimum)
+    and expected_in(widen(reference, minimum), groups, reference)
+      .rounds_to_at_least(3 * minimum.deaths)
 }
 
 // Fails with a Gap if the area's data can't support a life table. `reference` is all regions
@@ -135,11 +140,11 @@ pub fn Mortality.of(groups: [Tally], reference: [Tally], minimum: Minimum) -> Mo
 
   if find_gap(groups, minimum) is some(gap) { fail gap }
   if not minimum.has_enough_time(total(reference[very_old.first..])) { fail Gap.too_few_very_old }
-  if widen(reference, minimum).any(band => band.span() > widest_flat_band) {
-    fail Gap.too_little_in_whole_file
-  }
+  flat_bands = widen(reference, minimum)
+  if flat_bands.any(band => band.span() > widest_flat_band) { fail Gap.too_little_in_whole_file }
+  if is_too_small(groups, reference, flat_bands, minimum) { fail Gap.too_small_a_population }
 
-  pattern = rates_by_group(reference, minimum)
+  pattern = rates_by_group(reference, flat_bands)
   fitted = widen(groups, minimum).map(band => fit(band, groups, pattern))
   Mortality { bands: fitted }
 }
@@ -153,9 +158,32 @@ fn find_gap(groups: [Tally], minimum: Minimum) -> Gap? {
   :nobody_aged(Band { first: empty, end: empty + 1 })
 }
 
+// `bands` are the reference's. The expected deaths are kept as a fraction, since floating-point
+// numbers could put an exact half on the wrong side.
+fn is_too_small(groups: [Tally], reference: [Tally], bands: [Band], minimum: Minimum) -> Bool {
+  proved require every band in bands { band.end <= groups.size and band.end <= reference.size }
+  claim result != expected_in(bands, groups, reference).rounds_to_at_least(3 * minimum.deaths)
+
+  var numerator = Integer.from_int(0), denominator = Integer.from_int(1)
+  for at, band in bands {
+    invariant numerator.value() == expected_in(bands[..at], groups, reference).numerator
+    invariant denominator.value() == expected_in(bands[..at], groups, reference).denominator
+
+    days = total(groups[band.first..band.end]).days
+    everywhere = total(reference[band.first..band.end])
+    numerator =
+      numerator.mul_int(everywhere.days).add(denominator.mul_int(days).mul_int(everywhere.deaths))
+    denominator = denominator.mul_int(everywhere.days)
+  }
+
+  // A half is rounded up, so the total may be that much short.
+  least_halves = 2 * minimums_to_expect * minimum.deaths - 1
+  numerator.mul_int(2).compare(denominator.mul_int(least_halves)) < 0
+}
+
 // Gives each group the rate of its band.
-fn rates_by_group(groups: [Tally], minimum: Minimum) -> List<F64> {
-  widen(groups, minimum).flat_map(band => {
+fn rates_by_group(groups: [Tally], bands: [Band]) -> List<F64> {
+  bands.flat_map(band => {
     rate = total(groups[band.first..band.end]).rate() else panic("a band has enough time lived")
     List.filled(band.end - band.first, rate)
   })

@@ -126,7 +126,7 @@ test "a last band of all regions together may be 50+, and not 45+" {
   // The region's own bands are 0 to 69 and 70+, since hardly anybody there is under 65.
   var groups = List.filled(group_count, Tally { days: 1 })
   groups[14] = Tally { days: unit_days }
-  groups[15] = Tally { days: unit_days, deaths: 10 }
+  groups[15] = Tally { days: unit_days, deaths: 400 }
   var reference = groups.map(group => group.plus(Tally { days: unit_days }))
 
   (groups[10].deaths, reference[10].deaths) = (10, 10)
