@@ -91,7 +91,7 @@ pub spec fn counted_anywhere(stays: [Stay], year: Int, figure: Figure) -> Int {
   stays.sum(stay => share(stay, year, figure))
 }
 
-proof fn regions_add_up(stays: [Stay], regions: [Size], year: Int, figure: Figure) {
+pub proof fn regions_add_up(stays: [Stay], regions: [Size], year: Int, figure: Figure) {
   require every stay in stays { regions.count_of(stay.region) == 1 }
   claim regions.sum(region => counted(stays, region, year, figure))
     == counted_anywhere(stays, year, figure)

@@ -276,3 +276,16 @@ pub fn Ledger.total(self, regions: [Size], years: Period) -> Sheet {
 
   total
 }
+
+// This is much quicker than `total`, since it doesn't go through the ages.
+pub fn Ledger.deaths(self, regions: [Size], year: Year) -> Int {
+  claim if @period.first <= year <= @period.last {
+    result == regions.sum(region => counted(@stays, region, year, :deaths))
+  }
+
+  regions.sum(region => if @sheets.get((region, year)) is some(sheet) {
+    sheet.balance.deaths
+  } else {
+    0
+  })
+}

@@ -124,9 +124,9 @@ pub spec fn supports_figures(
 pub fn Mortality.of(groups: [Tally], reference: [Tally], minimum: Minimum) -> Mortality {
   require groups.size == group_count and reference.size == group_count
 
-  spec bands = widen(groups, minimum)
-  claim succeeds == supports_figures(groups, reference, bands[bands.size - 1], minimum)
-  claim if succeeds { result.has_bands(bands) }
+  spec widened = widen(groups, minimum)
+  claim succeeds == supports_figures(groups, reference, widened[widened.size - 1], minimum)
+  claim if succeeds { result.has_bands(widened) }
 
   // Nobody's life expectancy is made up from the young alone.
   claim if succeeds {
@@ -138,20 +138,21 @@ pub fn Mortality.of(groups: [Tally], reference: [Tally], minimum: Minimum) -> Mo
     any end in 1..=11 { has_enough(reference[..end], minimum) }
   }
 
-  if find_gap(groups, minimum) is some(gap) { fail gap }
+  if not minimum.is_met_by(groups) { fail Gap.too_little_data }
+  bands = widen(groups, minimum)
+  if find_gap(groups, bands) is some(gap) { fail gap }
   if not minimum.has_enough_time(total(reference[very_old.first..])) { fail Gap.too_few_very_old }
   flat_bands = widen(reference, minimum)
   if flat_bands.any(band => band.span() > widest_flat_band) { fail Gap.too_little_in_whole_file }
   if is_too_small(groups, reference, flat_bands, minimum) { fail Gap.too_small_a_population }
 
   pattern = rates_by_group(reference, flat_bands)
-  fitted = widen(groups, minimum).map(band => fit(band, groups, pattern))
+  fitted = bands.map(band => fit(band, groups, pattern))
   Mortality { bands: fitted }
 }
 
-fn find_gap(groups: [Tally], minimum: Minimum) -> Gap? {
-  if not minimum.is_met_by(groups) { return :too_little_data }
-  last_band = widen(groups, minimum).last() else panic("there's always a band")
+fn find_gap(groups: [Tally], bands: [Band]) -> Gap? {
+  last_band = bands.last() else panic("there's always a band")
   if first_age(last_band.first) < earliest_last_band { return :too_little_in_old_age }
 
   empty = try groups[..last_band.first].find_where(group => group.days == 0)

@@ -3,7 +3,7 @@ import time { Year }
 import unicode
 import ./bands { ages_in, by_group, group_count }
 import ./figures {
-  Figure, counted, counted_anywhere, counted_in, counted_over, regions_add_up_over,
+  Figure, counted, counted_anywhere, counted_in, counted_over, regions_add_up, regions_add_up_over,
 }
 import ./groups { Group, Groups }
 import ./ledger { Ledger, Period, Sheet, Tally }
@@ -569,9 +569,8 @@ fn deaths_in(ledger: Ledger, everywhere: [Size], year: Year) -> Int {
   proved require ledger.period.first <= year <= ledger.period.last
   claim result == counted_anywhere(ledger.stays, year, :deaths)
 
-  years = Period { first: year, last: year }
-  proof regions_add_up_over(ledger.stays, everywhere, years, :deaths)
-  ledger.total(everywhere, years).balance.deaths
+  proof regions_add_up(ledger.stays, everywhere, year, :deaths)
+  ledger.deaths(everywhere, year)
 }
 
 fn first_without_december(entries: [Entry], period: Period) -> Year? {
