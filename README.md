@@ -183,8 +183,8 @@ then print no table, name the earliest jump and exit with 2, even with `--from` 
 
 A file can't show for certain what's missing. Smaller losses, such as one region's deaths, still pass,
 and so does a loss that all the table's years share, or any in a table of one year. So look at the
-deaths in `changes` first. An extract that ends during December passes too, and where a year has under
-100 deaths, so does a stray date in the December after the last real year.
+deaths in `changes` first. An extract that ends during December passes too. So does a stray date in
+the December after the last real year, if that year has under 100 deaths.
 
 ## Method
 
@@ -301,5 +301,7 @@ Only tested:
   expectancy. That it's taken from the right two rows, and its value, are only tested.
 - The European weights. Each is compared with a second copy that names its ages
   (src/eurostat.tests). That copy was written from memory, and not checked against Eurostat's report.
+- That the rule on expected deaths keeps out the bad years. test/unlucky.sh tries it on a region of 300
+  people, in 200 made-up registers.
 - Messages, warnings and exit codes, the list of contradictions that's printed, and which refusal
   comes first.

@@ -17,8 +17,8 @@ const very_old = Band { first: 19, end: group_count }
 // Over more years of age than this, that rate says too much about how old the residents are.
 const widest_flat_band = 50
 
-// An area that can expect fewer than this many times the minimum of deaths only has enough of them
-// in its worst years, so the figures that it got would be too bad.
+// An area has to expect this many times the minimum of deaths. A smaller one would mostly get its
+// figures in its unlucky years.
 const minimums_to_expect = 3
 
 // Why an area gets no life expectancy or adjusted rate.

@@ -318,7 +318,7 @@ pub spec fn Study.has_groups(self, area: Area, years: Period, groups: [Tally]) -
 }
 
 // Every life expectancy and adjusted rate is worked out from these, so they're refused if the file
-// may not cover a year. Its residents would be counted for the rest of it, and its deaths wouldn't.
+// may not cover a year in full. Its residents would be counted, and some of its deaths wouldn't.
 pub fn Study.age_groups(self, area: Area, years: Period) -> List<Tally> {
   proved require @period().covers(years)
   claim succeeds == @is_covered()
