@@ -1,9 +1,10 @@
+import ./helpers { header_without_born }
 import ./register { Reader }
 
 // Lund is region 0, Malmö 1, Ystad 2 and Halmstad 3.
 fn groups_of(options: [Str]) -> Groups {
   var reader = Reader.new()
-  reader.add_line("person,date,event,region")
+  reader.add_line(header_without_born)
   for region in ["Lund", "Malmö", "Ystad", "Halmstad"] {
     reader.add_line("{region},2020-01-01,birth,{region}")
   }

@@ -1,10 +1,10 @@
 // These tests run the real main on a simulated machine.
 import csv
 import server/scenarios { CommandResult, run_command }
+import ./helpers { header, header_with_sex, header_without_born }
 import ./model { Cell, Choices, World }
 
-const small = """
-  person,date,event,region,born
+const small = header + """
   ann,2020-01-01,resident,Norr,1940-07-01
   bo,2020-01-01,resident,Söder,2000-02-29
   ann,2020-10-01,move,Söder,
@@ -17,7 +17,7 @@ const small = """
 // Norr has one resident of each age up to 99, and Söder one of every other age. Four die in each.
 // The figures that the tests expect were worked out by a separate program.
 fn two_regions() -> Text {
-  var text = "person,date,event,region,born\n"
+  var text = copy header
   for (region, step, dying) in [("Norr", 1, [60, 80, 81, 97]), ("Söder", 2, [30, 72, 90, 92])] {
     for age in 0..100 {
       if age % step != 0 { continue }
@@ -279,7 +279,7 @@ test "the register's own age mix has every region in it, whichever are printed" 
 
 test "compare leaves figures blank where nobody lived" with scenarios {
   with_tool(() => {
-    input = "person,date,event,region\na,2020-12-31,birth,X\na,2020-12-31,death,X\n"
+    input = "{header_without_born}a,2020-12-31,birth,X\na,2020-12-31,death,X\n"
     expect run_command("compare - --age-mix register --csv", input: input).stdout.lines()[1]
       == "X,2020,0.0,1,,,,,,no life table: too little data"
   })
@@ -287,7 +287,7 @@ test "compare leaves figures blank where nobody lived" with scenarios {
 
 // Norr has 100 residents of each age up to 74, and two of each age from 65 die.
 fn without_the_old() -> Text {
-  var text = "person,date,event,region,born\n"
+  var text = copy header
   for age in 0..75 {
     for i in 0..100 {
       text.add("{age}-{i},2020-01-01,resident,Norr,{2019 - age}-12-31\n")
@@ -304,8 +304,6 @@ test "a file that leaves out the old gets no life expectancy or adjusted rate" w
       == "Norr,2020,7514.5,20,266.2,,,,,no life table: too few aged 90+ in all regions"
   })
 }
-
-const header = "person,date,event,region,born\n"
 
 // Returns the rows of 21 residents, whose ids are the prefix and their age as 2020 begins.
 fn one_in_each_group(prefix: Str, region: Str) -> Text {
@@ -381,8 +379,7 @@ test "each year's bands are judged by themselves, and 1 to 54 is too wide" with 
 
 test "a file that may not cover the years gets warnings, and still gets its table" with scenarios {
   with_tool(() => {
-    input = """
-      person,date,event,region
+    input = header_without_born + """
       a,1900-06-01,birth,X
       b,1950-01-01,birth,X
       b,1960-01-01,emigration,
@@ -409,7 +406,7 @@ test "the years aren't guessed from a stray date" with scenarios {
     )
     expect run_command("changes - --to 2021", input: input) == run_command("changes small.csv")
 
-    early = "person,date,event,region\na,0202-01-01,birth,X\nb,2020-01-01,birth,X"
+    early = "{header_without_born}a,0202-01-01,birth,X\nb,2020-01-01,birth,X"
     expect run_command("changes -", input: early).exit_code == 2
     expect run_command("changes - --from 2020", input: early).exit_code == 0
   })
@@ -432,7 +429,7 @@ test "the years aren't guessed from a stray date in a resident entry" with scena
 
 test "the years are guessed across 115 years, and no more" with scenarios {
   with_tool(() => {
-    start = "person,date,event,region\na,1900-01-01,birth,X\n"
+    start = "{header_without_born}a,1900-01-01,birth,X\n"
     expect run_command("changes -", input: "{start}b,2015-12-31,birth,X").exit_code == 0
     expect run_command("changes -", input: "{start}b,2016-01-01,birth,X") == refused(
       2,
@@ -441,8 +438,7 @@ test "the years are guessed across 115 years, and no more" with scenarios {
   })
 }
 
-const late_residents = """
-  person,date,event,region,born
+const late_residents = header + """
   a,2020-01-01,resident,Norr,1940-03-01
   b,2020-01-01,resident,Norr,1950-03-01
   a,2020-12-05,death,,
@@ -513,8 +509,7 @@ test "--from can't be before the latest resident entry" with scenarios {
 
 test "warnings are about the chosen years, in every region" with scenarios {
   with_tool(() => {
-    input = """
-      person,date,event,region,born
+    input = header + """
       a,2020-01-01,resident,Söder,1906-06-01
       b,2020-01-01,resident,Norr,1950-01-01
       b,2020-02-01,emigration,,
@@ -530,7 +525,7 @@ test "warnings are about the chosen years, in every region" with scenarios {
 
 test "a region's name can't run as a spreadsheet's formula" with scenarios {
   with_tool(() => {
-    input = "person,date,event,region\na,2020-12-01,birth,=1+1"
+    input = "{header_without_born}a,2020-12-01,birth,=1+1"
     rows = csv.rows(run_command("changes - --csv", input: input).stdout, ',') catch _ {
       panic("the output isn't CSV")
     }
@@ -989,11 +984,8 @@ test "table and compare agree with a plain model, whatever the options" (
   with_tool(() => { _ = check_against_model(world, choices) })
 }
 
-const sex_header = "person,date,event,region,born,sex\n"
-
 // Person 2 is a man whose later entries say F.
-const both_sexes = """
-  person,date,event,region,born,sex
+const both_sexes = header_with_sex + """
   1,2020-01-01,resident,Skåne,1941-07-01,F
   2,2020-01-01,resident,Skåne,1990-02-03, m 
   3,2020-03-15,birth,Skåne,,k
@@ -1040,7 +1032,7 @@ test "changes --by-sex has rows for women, men and both, even where there's nobo
 
 test "one warning counts the people whose sex changes, in any year and region" with scenarios {
   // Neither the first person in the file nor the earliest such entry has the lowest line.
-  input = sex_header + """
+  input = header_with_sex + """
     a,2020-01-01,resident,Norr,1950-01-01,F
     b,2022-06-01,move,Norr,,F
     a,2020-03-01,move,Söder,,M
@@ -1060,8 +1052,7 @@ test "one warning counts the people whose sex changes, in any year and region" w
 }
 
 test "lived --by-sex leaves out a sex that a region doesn't have" with scenarios {
-  input = """
-    person,date,event,region,born,sex
+  input = header_with_sex + """
     1,2020-12-02,death,,,
     1,2020-01-01,resident,Skåne,1941-07-01,F
     2,2020-01-01,resident,Skåne,1941-03-01,M
@@ -1091,7 +1082,7 @@ test "lived --by-sex leaves out a sex that a region doesn't have" with scenarios
 test "--by-sex refuses an unknown sex, a first entry with none and a file with no such column"
     with scenarios {
   command = each("changes", "lived", "table", "compare")
-  start = "{sex_header}1,2020-01-01,resident,Skåne,1941-07-01,F\n"
+  start = "{header_with_sex}1,2020-01-01,resident,Skåne,1941-07-01,F\n"
   with_tool(() => {
     expect run_command("{command} - --by-sex", input: "{start}1,2020-12-02,death,,,X")
       == refused(1, "line 3: the sex has to be F, K or 2 for a woman, or M or 1 for a man")
@@ -1108,7 +1099,7 @@ fn with_sex(rows: Str, sex: Str) -> Text { rows.replace("\n", ",{sex}\n") }
 
 // Söder has few men. Only a man's entry is dated in December.
 fn few_men_in_the_south() -> Text {
-  var text = copy sex_header
+  var text = copy header_with_sex
   for (prefix, region, sex) in [("a", "Norr", "F"), ("b", "Norr", "M"), ("c", "Söder", "F")] {
     for id in ["x", "y"] {
       text.add("{prefix}{id},2020-01-01,resident,{region},2019-12-20,{sex}\n")
@@ -1153,7 +1144,7 @@ test "table --by-sex widens each sex's bands, and judges each by itself" with sc
 }
 
 test "a sex that the file doesn't have has too little data" with scenarios {
-  input = sex_header + with_sex(two_regions().trim_prefix(header), "M")
+  input = header_with_sex + with_sex(two_regions().trim_prefix(header), "M")
   with_tool(() => {
     expect run_command("table - --by-sex --region Norr {any_data}", input: input).stdout.lines()[1]
       == `Norr,women,2020,0+,0.0,0,,,,,,"widened, and no life table: too little data"`
@@ -1162,7 +1153,7 @@ test "a sex that the file doesn't have has too little data" with scenarios {
 
 test "the sex column changes nothing without --by-sex, whatever it holds" with scenarios {
   command = each("changes", "lived", "table", "compare")
-  input = sex_header + with_sex(two_regions().trim_prefix(header), each("F", "", "?"))
+  input = header_with_sex + with_sex(two_regions().trim_prefix(header), each("F", "", "?"))
   with_tool(() => {
     expect run_command("{command} -", input: input) == run_command("{command} two.csv")
   })
@@ -1220,7 +1211,7 @@ test "the gap is negative if men live longer" with scenarios {
 
 test "a both row has the gap even if its own figures are blank" with scenarios {
   // Together, the six deaths at 62 end a band, and the two at 67 are too few to end another.
-  var input = sex_header
+  var input = header_with_sex
     + with_sex(one_in_each_group("f", "Norr"), "F")
     + with_sex(one_in_each_group("m", "Norr"), "M")
   for sex in ["F", "M"] {
@@ -1243,7 +1234,7 @@ test "sample --by-sex ends each row with the person's one sex" with scenarios {
   with_tool(() => {
     register = run_command("sample --people 500 --by-sex").stdout
     rows = register.lines()
-    expect "{rows[0]}\n" == sex_header
+    expect "{rows[0]}\n" == header_with_sex
     expect Set.of(rows[1..].map(row => copy row.last_bytes(2))) == Set.of<Text>([",F", ",M"])
 
     result = run_command("changes - --by-sex", input: register)
@@ -1265,8 +1256,7 @@ test "without --by-sex, a seed makes the register that it always has" with scena
   })
 }
 
-const municipalities = """
-  person,date,event,region,born
+const municipalities = header + """
   1,2020-01-01,resident,Lund,1941-07-01
   2,2020-01-01,resident,Malmö,1990-02-03
   3,2020-01-01,resident,Halmstad,1975-05-05
@@ -1302,8 +1292,7 @@ test "a move within a group is neither in nor out, for the group or for all regi
 }
 
 test "--region chooses a group, which has each sex's days and deaths" with scenarios {
-  input = """
-    person,date,event,region,born,sex
+  input = header_with_sex + """
     1,2020-01-01,resident,Lund,1941-07-01,F
     2,2020-01-01,resident,Malmö,1941-03-01,M
     3,2020-01-01,resident,Halmstad,1980-01-01,M
@@ -1326,8 +1315,7 @@ test "--region chooses a group, which has each sex's days and deaths" with scena
 }
 
 test "a group may have one region, or the name of one of its own" with scenarios {
-  input = """
-    person,date,event,region,born
+  input = header + """
     1,2020-01-01,resident,UPPSALA,1960-04-04
     2,2020-01-01,resident,Knivsta,1985-08-08
     3,2020-01-01,resident,Visby,1999-09-09
@@ -1506,7 +1494,7 @@ test "the chosen rows are those of the whole table, each once and in the options
     if not wanted.has(choice) { wanted.push(choice) }
   }
 
-  input = sex_header + with_sex("{municipalities.trim_prefix(header)}\n", "F")
+  input = header_with_sex + with_sex("{municipalities.trim_prefix(header)}\n", "F")
   options = "--csv --to 2021 --group Lund=Lund,Malmö {if is_by_sex { "--by-sex" } else { "" }}"
   with_tool(() => {
     for command in ["changes", "lived", "table", "compare --each-year"] {
@@ -1665,7 +1653,7 @@ test "the earliest jump in the table's years is refused or warned of, whatever i
   view: View,
 ) with scenarios {
   // Each year also has a death abroad, which doesn't count, and a sex that changes.
-  var input = copy sex_header
+  var input = copy header_with_sex
   for at, toll in tolls {
     year = 2020 + at
     input.add("a{at},2020-01-01,resident,Ö{at},1950-01-01,F\n")

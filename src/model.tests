@@ -4,6 +4,7 @@
 // Everything happens on the first of a month, so that it can count a month at a time.
 import random
 import ./eurostat { standard_groups }
+import ./helpers { header_with_sex }
 
 // The regions differ in age, and the years in mortality, so that a figure changes if it rests on
 // the wrong ones. Few people live in Holm. The women are older than the men.
@@ -18,7 +19,7 @@ data Counts { days: List<Int> = List.filled(21, 0), deaths: List<Int> = List.fil
 
 pub type World {
   young_risk: F64,  // This scales the risk of dying before 50.
-  pub readonly file: Text = "person,date,event,region,born,sex\n",
+  pub readonly file: Text = header_with_sex,
   counts: Map<(Int, Text, Int), Counts> = Map(),  // The key is a region, a sex and a year.
 }
 

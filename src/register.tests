@@ -1,7 +1,5 @@
-import ./helpers { date }
+import ./helpers { date, header, header_with_sex }
 import ./sexes { Sex }
-
-const header = "person,date,event,region,born\n"
 
 fn read(text: Str, is_by_sex: Bool = false) -> Register {
   var reader = Reader.new(is_by_sex)
@@ -218,8 +216,6 @@ test "there has to be one sex column, if it's read" {
   expect problems_in(twice, is_by_sex: true) == ["1: the header has more than one sex column"]
   expect problems_in(twice) == []
 }
-
-const header_with_sex = "person,date,event,region,born,sex\n"
 
 test "a person's first entry in time has to give their sex" {
   first = each("birth,X,", "resident,X,1950-01-01", "immigration,X,1950-01-01")

@@ -3,7 +3,7 @@
 import random
 import time { Date }
 import ./groups { Group }
-import ./helpers { date }
+import ./helpers { date, header_with_sex }
 import ./register { Reader }
 import ./study { Request }
 
@@ -201,7 +201,7 @@ fn check_days(take model: Model, people: [Person], seed: u8) {
 
   // The dates are shuffled, and rows with the same date stay in order.
   var reader = Reader.new(model.is_by_sex)
-  reader.add_line("person,date,event,region,born,sex")
+  reader.add_line(header_with_sex)
   shuffled = model.rows.sorted_by(((day, _)) => {
     var rng = random.stream(seed, day.day_number())
     rng.next()
