@@ -305,11 +305,19 @@ test "a file that leaves out the old gets no life expectancy or adjusted rate" w
   })
 }
 
-// Returns the rows of 21 residents, whose ids are the prefix and their age as 2020 begins.
-fn one_in_each_group(prefix: Str, region: Str) -> Text {
-  var text = "{prefix}0,2020-01-01,resident,{region},2019-12-01\n"
-  for age in 2..100 by 5 {
-    text.add("{prefix}{age},2020-01-01,resident,{region},{2019 - age}-12-01\n")
+table Birthdays | infant: Str | others: Str {
+  december      | "12-01"     | "12-01"
+  june          | "12-20"     | "06-15"
+}
+
+// Returns the rows of 21 residents, who are 0, 2, 7 and so on up to 97 as 2020 begins. Each one's
+// id is the prefix and that age, and they live in the regions by turns.
+fn one_in_each_age_group(prefix: Str, regions: [Str], birthdays: Birthdays = :december) -> Text {
+  var text = ""
+  for at in 0..21 {
+    (age, birthday) = if at == 0 { (0, birthdays.infant) } else { (5 * at - 3, birthdays.others) }
+    region = regions[at % regions.size]
+    text.add("{prefix}{age},2020-01-01,resident,{region},{2019 - age}-{birthday}\n")
   }
 
   text
@@ -318,7 +326,7 @@ fn one_in_each_group(prefix: Str, region: Str) -> Text {
 const any_data = "--csv --min-deaths 1 --min-years 1"
 
 test "nobody gets figures if a band of all regions together is 0 to 54" with scenarios {
-  input = header + one_in_each_group("n", "Norr") + """
+  input = header + one_in_each_age_group("n", ["Norr"]) + """
     n52,2020-06-01,death,,
     n72,2020-09-01,death,,
     n87,2020-12-10,death,,
@@ -333,12 +341,13 @@ test "nobody gets figures if a band of all regions together is 0 to 54" with sce
 }
 
 test "a band of 0 to 49 passes, and a region with two expected deaths is too small" with scenarios {
-  input = header + one_in_each_group("n", "Norr") + one_in_each_group("s", "Söder") + """
-    n72,2020-09-01,death,,
-    n87,2020-12-10,death,,
-    s47,2020-06-01,death,,
-    s82,2020-10-05,death,,
-    """
+  input =
+    header + one_in_each_age_group("n", ["Norr"]) + one_in_each_age_group("s", ["Söder"]) + """
+      n72,2020-09-01,death,,
+      n87,2020-12-10,death,,
+      s47,2020-06-01,death,,
+      s82,2020-10-05,death,,
+      """
   with_tool(() => {
     expect run_command("compare - --region Norr --region 'All regions' {any_data}", input: input)
       == printed("""
@@ -350,7 +359,7 @@ test "a band of 0 to 49 passes, and a region with two expected deaths is too sma
 }
 
 test "each year's bands are judged by themselves, and 1 to 54 is too wide" with scenarios {
-  input = header + one_in_each_group("n", "Norr") + """
+  input = header + one_in_each_age_group("n", ["Norr"]) + """
     n48,2020-01-01,resident,Norr,1971-12-01
     n73,2020-01-01,resident,Norr,1946-12-01
     n47,2020-06-01,death,,
@@ -552,7 +561,7 @@ test "a damaged file is reported on or refused, and never crashes the program" (
 // entry is dated in a December, unless it's in `rows`.
 fn extract(rows: [Text]) -> Text {
   header
-    + one_in_each_group("p", "Norr")
+    + one_in_each_age_group("p", ["Norr"])
     + "p72,2020-06-01,death,,\np87,2020-09-01,death,Norr,\n"
     + rows.join("\n")
 }
@@ -1101,13 +1110,8 @@ fn with_sex(rows: Str, sex: Str) -> Text { rows.replace("\n", ",{sex}\n") }
 fn few_men_in_the_south() -> Text {
   var text = copy header_with_sex
   for (prefix, region, sex) in [("a", "Norr", "F"), ("b", "Norr", "M"), ("c", "Söder", "F")] {
-    for id in ["x", "y"] {
-      text.add("{prefix}{id},2020-01-01,resident,{region},2019-12-20,{sex}\n")
-    }
-
-    for age in 2..100 by 5 {
-      text.add("{prefix}{age},2020-01-01,resident,{region},{2019 - age}-06-15,{sex}\n")
-    }
+    text.add("{prefix}-twin,2020-01-01,resident,{region},2019-12-20,{sex}\n")
+    text.add(with_sex(one_in_each_age_group(prefix, [region], :june), sex))
   }
 
   for id, (region, sex, born, died) in [
@@ -1212,8 +1216,8 @@ test "the gap is negative if men live longer" with scenarios {
 test "a both row has the gap even if its own figures are blank" with scenarios {
   // Together, the six deaths at 62 end a band, and the two at 67 are too few to end another.
   var input = header_with_sex
-    + with_sex(one_in_each_group("f", "Norr"), "F")
-    + with_sex(one_in_each_group("m", "Norr"), "M")
+    + with_sex(one_in_each_age_group("f", ["Norr"]), "F")
+    + with_sex(one_in_each_age_group("m", ["Norr"]), "M")
   for sex in ["F", "M"] {
     for id, age in [47, 47, 47, 47, 62, 62, 62, 67, 97, 97, 97, 97] {
       input.add("{sex}{id},2020-01-01,resident,Norr,{2020 - age}-01-01,{sex}\n")
@@ -1347,22 +1351,16 @@ test "a group may have one region, or the name of one of its own" with scenarios
 
 // Skåne has a resident in each age group, in Malmö and Lund by turns, and so has Halmstad.
 fn two_counties() -> Text {
-  var text = copy header
-  for group in 0..21 {
-    born = if group == 0 { "2019-12-20" } else { "{2022 - 5 * group}-06-15" }
-    town = if group % 2 == 0 { "Malmö" } else { "Lund" }
-    text.add("{2 * group + 1},2020-01-01,resident,{town},{born}\n")
-    text.add("{2 * group + 2},2020-01-01,resident,Halmstad,{born}\n")
-  }
-
-  text + """
-    21,2020-09-01,death,,
-    31,2020-10-01,death,,
-    37,2020-11-01,death,,
-    20,2020-08-01,death,Halmstad,
-    34,2020-07-01,death,Halmstad,
-    38,2020-05-01,death,Halmstad,
-    11,2020-12-10,move,Malmö,
+  residents = one_in_each_age_group("s", ["Malmö", "Lund"], :june)
+    + one_in_each_age_group("h", ["Halmstad"], :june)
+  header + residents + """
+    s47,2020-09-01,death,,
+    s72,2020-10-01,death,,
+    s87,2020-11-01,death,,
+    h42,2020-08-01,death,Halmstad,
+    h77,2020-07-01,death,Halmstad,
+    h87,2020-05-01,death,Halmstad,
+    s22,2020-12-10,move,Malmö,
     """
 }
 
@@ -1515,17 +1513,9 @@ test "a group of every region and the totals are both printed" with scenarios {
   })
 }
 
-// Returns the rows of `count` residents in each age group.
-fn in_each_group(count: Int, region: Str) -> Text {
-  var text = ""
-  for group in 0..21 {
-    born = if group == 0 { "2019-12-20" } else { "{2022 - 5 * group}-06-15" }
-    for i in 0..count {
-      text.add("{region}{group}-{i},2020-01-01,resident,{region},{born}\n")
-    }
-  }
-
-  text
+// Returns the rows of `count` residents in each age group, none of whom dies.
+fn survivors(count: Size, region: Str) -> Text {
+  List.filled_by(count, i => one_in_each_age_group("{region}{i}-", [region], :june)).join("")
 }
 
 // Returns the rows of residents who die at these ages, early in the December of `year`.
@@ -1541,7 +1531,7 @@ fn dying(ages: [Int], region: Str, year: Int = 2020) -> Text {
 
 // Norr has this many deaths in each year from 2020 on. A year with none has a birth in December.
 fn with_deaths(deaths: [Size]) -> Text {
-  var text = header + in_each_group(1, "Norr")
+  var text = header + survivors(1, "Norr")
   for at, count in deaths {
     text.add(dying(List.filled_by(count, i => [47, 72, 87, 82, 92][i % 5]), "Norr", 2020 + at))
     if count == 0 { text.add("b{at},{2020 + at}-12-10,birth,Norr,\n") }
@@ -1703,11 +1693,11 @@ fn expected_jump(tolls: [Toll], first: Int, last: Int) -> Text? {
 
 test "a region with too few expected deaths is blank, however many died there" with scenarios {
   input = header
-    + in_each_group(1, "Holmen")
+    + survivors(1, "Holmen")
     + dying([47, 72, 87], "Holmen")
-    + in_each_group(6, "Staden")
+    + survivors(6, "Staden")
     + dying([47, 47, 72, 72, 87, 87], "Staden")
-    + in_each_group(3, "Viken")
+    + survivors(3, "Viken")
     + dying([47, 77], "Viken")
   with_tool(() => {
     expect run_command("compare - {any_data}", input: input) == printed("""
