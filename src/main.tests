@@ -3,50 +3,13 @@ import csv
 import server/scenarios { CommandResult, run_command }
 import ./helpers { header, header_with_sex, header_without_born }
 import ./model { Cell, Choices, World }
-
-const small = header + """
-  ann,2020-01-01,resident,Norr,1940-07-01
-  bo,2020-01-01,resident,Söder,2000-02-29
-  ann,2020-10-01,move,Söder,
-  cia,2020-12-31,birth,Norr,
-  dag,2021-02-01,immigration,Norr,1990-01-01
-  bo,2021-03-02,emigration,,
-  ann,2021-12-02,death,Söder,
-  """
-
-// Norr has one resident of each age up to 99, and Söder one of every other age. Four die in each.
-// The figures that the tests expect were worked out by a separate program.
-fn two_regions() -> Text {
-  var text = copy header
-  for (region, step, dying) in [("Norr", 1, [60, 80, 81, 97]), ("Söder", 2, [30, 72, 90, 92])] {
-    for age in 0..100 {
-      if age % step != 0 { continue }
-      text.add("{region}{age},2020-01-01,resident,{region},{2019 - age}-07-01\n")
-      if dying.has(age) { text.add("{region}{age},2020-12-15,death,,\n") }
-    }
-  }
-
-  text
+import ./end_to_end/registers {
+  NearYear, death_before_50, december_2020, dying, extract, february_2021, late_residents,
+  municipalities, one_in_each_age_group, small, survivors, two_regions, with_deaths, with_sex,
 }
-
-fn with_tool(scene: fn()) {
-  scenarios.run(
-    main,
-    autostart: false,
-    files: [("small.csv", small), ("two.csv", two_regions())],
-    scene,
-  )
-}
-
-// Nobody in small.csv dies in its first year.
-const no_early_deaths = "lifetables: warning: no death is recorded before 2021. If the file leaves out earlier ones, use --from 2021\n"
-
-fn printed(lines: Str, stderr: Str = "") -> CommandResult {
-  CommandResult { stdout: "{lines}\n", stderr }
-}
-
-fn refused(exit_code: u8, message: Str) -> CommandResult {
-  CommandResult { exit_code, stderr: "lifetables: {message}\n" }
+import ./end_to_end/tool {
+  any_data, deaths_jump, no_december, no_early_deaths, printed, refused, run_on_extract,
+  two_openings, with_tool,
 }
 
 test "changes prints each region's years, and their totals" with scenarios {
@@ -305,26 +268,6 @@ test "a file that leaves out the old gets no life expectancy or adjusted rate" w
   })
 }
 
-table Birthdays | infant: Str | others: Str {
-  december      | "12-01"     | "12-01"
-  june          | "12-20"     | "06-15"
-}
-
-// Returns the rows of 21 residents, who are 0, 2, 7 and so on up to 97 as 2020 begins. Each one's
-// id is the prefix and that age, and they live in the regions by turns.
-fn one_in_each_age_group(prefix: Str, regions: [Str], birthdays: Birthdays = :december) -> Text {
-  var text = ""
-  for at in 0..21 {
-    (age, birthday) = if at == 0 { (0, birthdays.infant) } else { (5 * at - 3, birthdays.others) }
-    region = regions[at % regions.size]
-    text.add("{prefix}{age},2020-01-01,resident,{region},{2019 - age}-{birthday}\n")
-  }
-
-  text
-}
-
-const any_data = "--csv --min-deaths 1 --min-years 1"
-
 test "nobody gets figures if a band of all regions together is 0 to 54" with scenarios {
   input = header + one_in_each_age_group("n", ["Norr"]) + """
     n52,2020-06-01,death,,
@@ -447,23 +390,6 @@ test "the years are guessed across 115 years, and no more" with scenarios {
   })
 }
 
-const late_residents = header + """
-  a,2020-01-01,resident,Norr,1940-03-01
-  b,2020-01-01,resident,Norr,1950-03-01
-  a,2020-12-05,death,,
-  c,2021-12-01,birth,Norr,
-  d,2022-01-01,resident,Söder,1980-05-05
-  e,2022-01-01,resident,Söder,1982-07-07
-  b,2022-12-09,move,Söder,
-  """
-
-fn two_openings(earliest: Str, latest: Str) -> CommandResult {
-  refused(
-    2,
-    "the resident entries are of more than one year, from {earliest} to {latest}. Correct them, or give --from",
-  )
-}
-
 test "resident entries of more than one year are refused, unless there's a --from" with scenarios {
   with_tool(() => {
     for command in ["changes", "lived", "table", "compare"] {
@@ -555,30 +481,6 @@ test "a damaged file is reported on or refused, and never crashes the program" (
     result = run_command("compare damaged.csv --from 2020 --to 2021 --min-deaths 1 --min-years 1")
     expect result.exit_code <= 2 and result.stdout.is_empty() == (result.exit_code != 0)
   })
-}
-
-// Norr has a resident in each age group, all born in December, and two of them die in 2020. No
-// entry is dated in a December, unless it's in `rows`.
-fn extract(rows: [Text]) -> Text {
-  header
-    + one_in_each_age_group("p", ["Norr"])
-    + "p72,2020-06-01,death,,\np87,2020-09-01,death,Norr,\n"
-    + rows.join("\n")
-}
-
-const december_2020 = "s,2020-12-01,immigration,Söder,1990-05-05"
-const february_2021 = "p82,2021-02-15,death,,"
-const death_before_50 = "p47,2020-06-01,death,,"  // Without one, an extract's figures are blank.
-
-fn run_on_extract(command: Str, rows: [Text]) -> CommandResult {
-  run_command("{command} - --min-deaths 1 --min-years 1", input: extract(rows))
-}
-
-fn no_december(year: Int) -> CommandResult {
-  refused(
-    2,
-    "no entry is dated in December {year}, so the file may not cover that year. Give --from and --to, with the first and last years that it covers in full",
-  )
 }
 
 test "table and compare refuse the earliest year that has no entry in December" with scenarios {
@@ -740,8 +642,6 @@ fn Happening.rows(self, id: Str, date: Str) -> List<Text> {
     :death_abroad => [resident, "{id},2020-01-01,emigration,,", "{id},{date},death,,"]
   }
 }
-
-type NearYear = Int where 2020 <= it <= 2022
 
 test "without --to, the tables are those of --to if every year has a December, and else refused" (
   happenings: List<(NearYear, Day, Happening)>,
@@ -1104,8 +1004,6 @@ test "--by-sex refuses an unknown sex, a first entry with none and a file with n
   })
 }
 
-fn with_sex(rows: Str, sex: Str) -> Text { rows.replace("\n", ",{sex}\n") }
-
 // Söder has few men. Only a man's entry is dated in December.
 fn few_men_in_the_south() -> Text {
   var text = copy header_with_sex
@@ -1259,20 +1157,6 @@ test "without --by-sex, a seed makes the register that it always has" with scena
       """)
   })
 }
-
-const municipalities = header + """
-  1,2020-01-01,resident,Lund,1941-07-01
-  2,2020-01-01,resident,Malmö,1990-02-03
-  3,2020-01-01,resident,Halmstad,1975-05-05
-  4,2020-03-15,birth,Lund,
-  1,2020-10-01,move,Malmö,
-  3,2020-11-05,move,Lund,
-  2,2021-02-01,move,Lund,
-  2,2021-06-01,move,Varberg,
-  4,2021-05-20,emigration,Lund,
-  4,2021-09-01,immigration,Malmö,
-  1,2021-12-02,death,Malmö,
-  """
 
 test "a move within a group is neither in nor out, for the group or for all regions"
     with scenarios {
@@ -1511,40 +1395,6 @@ test "a group of every region and the totals are both printed" with scenarios {
     expect run_command("changes small.csv {chosen}").stdout.lines()[1..]
       == ["Riket,2020,2,1,0,0,0,0,0,3", "All regions,2020,2,1,0,0,0,0,0,3"]
   })
-}
-
-// Returns the rows of `count` residents in each age group, none of whom dies.
-fn survivors(count: Size, region: Str) -> Text {
-  List.filled_by(count, i => one_in_each_age_group("{region}{i}-", [region], :june)).join("")
-}
-
-// Returns the rows of residents who die at these ages, early in the December of `year`.
-fn dying(ages: [Int], region: Str, year: Int = 2020) -> Text {
-  var text = ""
-  for i, age in ages {
-    text.add("{region}{year}-{i},2020-01-01,resident,{region},{year - 1 - age}-12-25\n")
-    text.add("{region}{year}-{i},{year}-12-0{i % 9 + 1},death,,\n")
-  }
-
-  text
-}
-
-// Norr has this many deaths in each year from 2020 on. A year with none has a birth in December.
-fn with_deaths(deaths: [Size]) -> Text {
-  var text = header + survivors(1, "Norr")
-  for at, count in deaths {
-    text.add(dying(List.filled_by(count, i => [47, 72, 87, 82, 92][i % 5]), "Norr", 2020 + at))
-    if count == 0 { text.add("b{at},{2020 + at}-12-10,birth,Norr,\n") }
-  }
-
-  text
-}
-
-fn deaths_jump(change: Str) -> CommandResult {
-  refused(
-    2,
-    "the deaths go from {change}, so the file may be missing some. Give --from and --to, with the first and last years that it covers in full",
-  )
 }
 
 test "a sample whose last year's deaths haven't been delivered is refused" with scenarios {
