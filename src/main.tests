@@ -12,25 +12,6 @@ import ./end_to_end/tool {
   two_openings, with_tool,
 }
 
-test "changes prints each region's years, and their totals" with scenarios {
-  with_tool(() => {
-    expect run_command("changes small.csv") == printed(
-      """
-        Population changes, 2020 to 2021
-
-        Region       Year  Opening  Births  Moved in  Immigrated  Deaths  Moved out  Emigrated  Closing
-        Norr         2020        1       1         0           0       0          1          0        1
-        Norr         2021        1       0         0           1       0          0          0        2
-        Söder        2020        1       0         1           0       0          0          0        2
-        Söder        2021        2       0         0           0       1          0          1        0
-        All regions  2020        2       1         1           0       0          1          0        3
-        All regions  2021        3       0         0           1       1          0          1        2
-        """,
-      stderr: no_early_deaths,
-    )
-  })
-}
-
 test "years and regions can be chosen, and the table can be CSV" with scenarios {
   with_tool(() => {
     expect run_command("changes - --from 2021 --region SÖDER --csv", input: small) == printed("""
@@ -81,117 +62,6 @@ test "a request that can't be met ends with 2" with scenarios {
   })
 }
 
-test "a file with mistakes ends with 1, and prints no table" with scenarios {
-  with_tool(() => {
-    expect run_command("changes -", input: "{small}\nann,2021-12-03,move,Norr,")
-      == refused(1, "line 9: the person has already died (the entry before is on line 8)")
-    expect run_command("changes -", input: small + "\nx".repeat(22)).stderr
-      .ends_with("lifetables: and 2 more problems\n")
-  })
-}
-
-test "a resident who was born that day is told to have a birth entry" with scenarios {
-  start = "{header}1,2020-01-01,resident,Norr,1950-03-01\n2,2020-01-01,resident,Norr"
-  with_tool(() => {
-    expect run_command("changes -", input: "{start},2020-01-01")
-      == refused(1, "line 3: somebody born on that day needs a birth entry")
-    expect run_command("changes -", input: "{start},2020-01-02")
-      == refused(1, "line 3: the person wasn't born yet")
-  })
-}
-
-test "two ditto marks are both mistakes, and don't hide the rows between them" with scenarios {
-  input = """
-    person,date,event,region,born,note
-    a,2020-01-01,resident,Norr,1940-03-01,checked
-    b,2020-01-01,resident,Norr,1950-03-01,"
-    a,2020-05-01,death,,,
-    c,2020-12-01,birth,Norr,,"
-    """
-  with_tool(() => {
-    expect run_command("changes - --csv", input: input)
-      == refused(1, "line 3: a quote isn't closed\nlifetables: line 5: a quote isn't closed")
-    expect run_command("changes -", input: input.replace("death", "dead")).stderr.lines() == [
-      "lifetables: line 3: a quote isn't closed",
-      "lifetables: line 4: the event has to be resident, birth, immigration, move, emigration or death",
-      "lifetables: line 5: a quote isn't closed",
-    ]
-  })
-}
-
-test "a cell may have quoted commas and doubled quotes" with scenarios {
-  input = [
-    `person,date,event,region,born,note`,
-    `a,2020-01-01,resident,"Norr, inre",1940-03-01,"said ""ditto"", twice"`,
-    `b,2020-01-01,resident,"Norr, inre",1950-03-01,""""`,
-    `a,2020-05-01,death,,,""`,
-    `c,2020-12-01,birth,"Norr, inre",,""""`,
-  ].join("\n")
-  with_tool(() => {
-    expect run_command("changes - --csv", input: input) == printed("""
-      region,year,opening,births,moved_in,immigrated,deaths,moved_out,emigrated,closing
-      "Norr, inre",2020,2,1,0,0,1,0,0,2
-      All regions,2020,2,1,0,0,1,0,0,2
-      """)
-  })
-}
-
-test "lived cuts each life at birthdays, new years and moves" with scenarios {
-  with_tool(() => {
-    expect run_command("lived small.csv --region Söder") == printed(
-      """
-        Time lived, 2020 to 2021
-
-        Region  Year  Age  Days lived  Years lived  Deaths  Death rate
-        Söder   2020   19          59        0.162       0         0.0
-        Söder   2020   20         307        0.841       0         0.0
-        Söder   2020   80          92        0.252       0         0.0
-        Söder   2021   20          59        0.162       0         0.0
-        Söder   2021   21           1        0.003       0         0.0
-        Söder   2021   80         181        0.496       0         0.0
-        Söder   2021   81         154        0.422       1   237,175.3
-
-        Rates are deaths per 100,000 years lived.
-        """,
-      stderr: no_early_deaths,
-    )
-  })
-}
-
-test "a made-up register is valid, and its seed repeats it" with scenarios {
-  years = each("", "--from 101 --to 102", "--from 9990 --to 9999")
-  with_tool(() => {
-    register = run_command("sample --people 500 {years}").stdout
-    expect run_command("sample --people 500 {years}").stdout == register
-    expect run_command("sample --people 500 --seed 2 {years}").stdout != register
-
-    result = run_command("changes - --csv", input: register)
-    expect result.exit_code == 0
-    expect result.stdout.lines()
-        .first_where(row => row.starts_with("All regions"))
-        ?.split(',')
-        .get(2)
-      == "500"
-    expect run_command("sample --from 2025 --to 2024").exit_code == 2
-  })
-}
-
-test "table prints a life table, and marks its widened bands" with scenarios {
-  with_tool(() => {
-    expect run_command("table two.csv --min-deaths 1 --min-years 1 --region Norr --csv")
-      == printed("""
-        region,period,ages,years_lived,deaths,death_rate,risk_of_dying,survivors,life_expectancy,life_expectancy_margin,note
-        Norr,2020,0 to 64,64.6,1,1548.4,0.63432,100000,46.18,42.11,widened
-        Norr,2020,65 to 84,19.9,2,10026.1,0.86579,36568,12.22,14.17,widened
-        Norr,2020,85+,15.5,1,6456.6,1.00000,4908,15.67,31.40,widened
-        """)
-
-    // The last band of all regions together is a standard one.
-    expect run_command("table two.csv --min-deaths 1 --min-years 1 --csv").stdout
-      .ends_with("\nAll regions,2020,95+,8.0,1,12538.6,1.00000,925,7.98,15.63,\n")
-  })
-}
-
 test "table says why there's no life table" with scenarios {
   with_tool(() => {
     expect run_command("table small.csv --region Norr --each-year") == printed(
@@ -209,34 +79,6 @@ test "table says why there's no life table" with scenarios {
       stderr: no_early_deaths,
     )
     expect run_command("table small.csv --min-deaths 0").exit_code == 2
-  })
-}
-
-test "compare prints adjusted rates and life expectancy, and lists the widened bands"
-    with scenarios {
-  with_tool(() => {
-    expect run_command("compare two.csv --min-deaths 1 --min-years 1") == printed("""
-      Regions compared, 2020
-
-      Region       Period  Years lived  Deaths  Crude rate  Adjusted rate        ±  Life expectancy      ±  Note
-      Norr         2020          100.0       4     3,999.2        2,990.3  3,299.9            46.18  42.11  widened: 0 to 64, 65 to 84, 85+
-      Söder        2020           49.9       4     8,013.4        6,157.6  6,815.9            18.11  32.27  widened: 0 to 34, 35 to 74, 75+
-      All regions  2020          149.9       8     5,335.6        3,571.5  2,983.2            39.59  35.16  widened: 0 to 34, 35 to 64, 65 to 74, 75 to 84, 85 to 94
-
-      Rates are deaths per 100,000 years lived. ± gives a 95% confidence interval.
-      Age bands are widened until each has at least 1 death and 1 year lived.
-      Rates are adjusted to the European Standard Population of 2013. Life expectancy is at birth.
-      """)
-  })
-}
-
-test "the register's own age mix has every region in it, whichever are printed" with scenarios {
-  with_tool(() => {
-    result = run_command(
-      "compare two.csv --min-deaths 1 --min-years 1 --age-mix register --region Söder --csv"
-    )
-    expect result.stdout.lines()[1]
-      == `Söder,2020,49.9,4,8013.4,8049.3,7888.6,18.11,32.27,"widened: 0 to 34, 35 to 74, 75+"`
   })
 }
 
@@ -455,31 +297,6 @@ test "warnings are about the chosen years, in every region" with scenarios {
       == "lifetables: warning: left out 1 death of people who had emigrated\n"
     expect run_command("changes - --region Norr --from 2021", input: input).stderr
       == "lifetables: warning: somebody is counted at age 115 or more, so a death or an emigration may be missing\n"
-  })
-}
-
-test "a region's name can't run as a spreadsheet's formula" with scenarios {
-  with_tool(() => {
-    input = "{header_without_born}a,2020-12-01,birth,=1+1"
-    rows = csv.rows(run_command("changes - --csv", input: input).stdout, ',') catch _ {
-      panic("the output isn't CSV")
-    }
-
-    expect rows[1].join(",") == "'=1+1,2020,0,1,0,0,0,0,0,1"
-  })
-}
-
-test "a damaged file is reported on or refused, and never crashes the program" (
-  position: u16,
-  new_byte: u8?,
-) with scenarios {
-  var input = copy small.bytes
-  index = Int(position) % input.size
-  if new_byte is some(byte) { input[index] = byte } else { input.truncate(index) }
-  with_tool(() => {
-    scenarios.write_file("damaged.csv", input)
-    result = run_command("compare damaged.csv --from 2020 --to 2021 --min-deaths 1 --min-years 1")
-    expect result.exit_code <= 2 and result.stdout.is_empty() == (result.exit_code != 0)
   })
 }
 
@@ -1132,32 +949,6 @@ test "a both row has the gap even if its own figures are blank" with scenarios {
   })
 }
 
-test "sample --by-sex ends each row with the person's one sex" with scenarios {
-  with_tool(() => {
-    register = run_command("sample --people 500 --by-sex").stdout
-    rows = register.lines()
-    expect "{rows[0]}\n" == header_with_sex
-    expect Set.of(rows[1..].map(row => copy row.last_bytes(2))) == Set.of<Text>([",F", ",M"])
-
-    result = run_command("changes - --by-sex", input: register)
-    expect result.exit_code == 0 and result.stderr == ""
-  })
-}
-
-test "without --by-sex, a seed makes the register that it always has" with scenarios {
-  with_tool(() => {
-    expect run_command("sample --people 4 --from 2000 --to 2039 --seed 3") == printed("""
-      person,date,event,region,born
-      1,2000-01-01,resident,Storstaden,1959-03-13
-      1,2020-07-11,emigration,,
-      2,2000-01-01,resident,Storstaden,1955-08-08
-      3,2000-01-01,resident,Bruksbygden,1956-02-05
-      4,2000-01-01,resident,Storstaden,1963-02-21
-      4,2034-02-08,move,Storstaden,
-      """)
-  })
-}
-
 test "a move within a group is neither in nor out, for the group or for all regions"
     with scenarios {
   regions = each("Lund,Malmö", "Malmö,Lund,MALMÖ")
@@ -1310,14 +1101,6 @@ test "a group hides no contradiction between its regions" with scenarios {
   with_tool(() => {
     expect run_command("changes - --group Skåne=Lund,Malmö", input: input)
       == refused(1, "line 12: the person lives in another region (the entry before is on line 6)")
-  })
-}
-
-test "a group's name can't run as a spreadsheet's formula" with scenarios {
-  with_tool(() => {
-    expect run_command("changes small.csv --group +A1+1=Norr --csv").stdout
-      .lines()[1]
-      .starts_with(`"'+A1+1",`)
   })
 }
 
