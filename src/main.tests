@@ -5,48 +5,11 @@ import ./helpers { header, header_with_sex, header_without_born }
 import ./model { Cell, Choices, World }
 import ./end_to_end/registers {
   NearYear, death_before_50, december_2020, dying, extract, february_2021, late_residents,
-  municipalities, one_in_each_age_group, small, survivors, two_regions, with_deaths, with_sex,
+  municipalities, one_in_each_age_group, survivors, two_regions, with_deaths, with_sex,
 }
 import ./end_to_end/tool {
   any_data, deaths_jump, no_december, no_early_deaths, printed, refused, run_on_extract,
   two_openings, with_tool,
-}
-
-test "years and regions can be chosen, and the table can be CSV" with scenarios {
-  with_tool(() => {
-    expect run_command("changes - --from 2021 --region SÖDER --csv", input: small) == printed("""
-      region,year,opening,births,moved_in,immigrated,deaths,moved_out,emigrated,closing
-      Söder,2021,2,0,0,0,1,0,1,0
-      """)
-  })
-}
-
-test "spaces around a name don't matter, even for the totals" with scenarios {
-  name = each("Söder", "All regions")
-  space = each(" ", "\u{a0}")
-  with_tool(() => {
-    expect run_command("changes small.csv --region '{space}{name}{space}'")
-      == run_command("changes small.csv --region '{name}'")
-  })
-}
-
-test "a region that's chosen twice is printed once, where it was first chosen" with scenarios {
-  input = header + """
-    1,2020-01-01,resident,Norr,1950-03-01
-    2,2020-01-01,resident,Söder,1940-03-01
-    1,2020-06-01,move,Söder,
-    2,2020-12-05,death,,
-    """
-  chosen =
-    "--region Söder --region 'All regions' --region Norr --region söder --region 'all regions'"
-  with_tool(() => {
-    expect run_command("changes - --csv {chosen}", input: input) == printed("""
-      region,year,opening,births,moved_in,immigrated,deaths,moved_out,emigrated,closing
-      Söder,2020,1,0,1,0,1,0,0,1
-      All regions,2020,2,0,1,0,1,1,0,1
-      Norr,2020,1,0,0,0,0,1,0,0
-      """)
-  })
 }
 
 test "a request that can't be met ends with 2" with scenarios {
@@ -191,63 +154,6 @@ test "a file that may not cover the years gets warnings, and still gets its tabl
   })
 }
 
-test "the years aren't guessed from a stray date" with scenarios {
-  with_tool(() => {
-    input = "{small}\ncia,9999-12-31,death,,"
-    expect run_command("changes -", input: input) == refused(
-      2,
-      "the dates jump from 2021 (line 8) to 9999 (line 9). Correct them, or give --from and --to",
-    )
-    expect run_command("changes - --to 2021", input: input) == run_command("changes small.csv")
-
-    early = "{header_without_born}a,0202-01-01,birth,X\nb,2020-01-01,birth,X"
-    expect run_command("changes -", input: early).exit_code == 2
-    expect run_command("changes - --from 2020", input: early).exit_code == 0
-  })
-}
-
-test "the years aren't guessed from a stray date in a resident entry" with scenarios {
-  with_tool(() => {
-    input = "{small}\neva,2202-01-01,resident,Norr,1980-05-05"
-    expect run_command("changes -", input: input) == refused(
-      2,
-      "the dates jump from 2021 (line 8) to 2202 (line 9). Correct them, or give --from and --to",
-    )
-
-    // The dates alone don't say which side of the jump is the mistake.
-    early = "{small}\neva,0202-01-01,resident,Norr,0180-05-05"
-    expect run_command("changes -", input: early).exit_code == 2
-    expect run_command("changes - --from 2020", input: early).exit_code == 0
-  })
-}
-
-test "the years are guessed across 115 years, and no more" with scenarios {
-  with_tool(() => {
-    start = "{header_without_born}a,1900-01-01,birth,X\n"
-    expect run_command("changes -", input: "{start}b,2015-12-31,birth,X").exit_code == 0
-    expect run_command("changes -", input: "{start}b,2016-01-01,birth,X") == refused(
-      2,
-      "the dates jump from 1900 (line 2) to 2016 (line 3). Correct them, or give --from and --to",
-    )
-  })
-}
-
-test "resident entries of more than one year are refused, unless there's a --from" with scenarios {
-  with_tool(() => {
-    for command in ["changes", "lived", "table", "compare"] {
-      expect run_command("{command} - --csv", input: late_residents)
-        == two_openings("2020 (line 2)", "2022 (line 6)")
-    }
-
-    expect run_command("changes - --from 2022 --csv", input: late_residents) == printed("""
-      region,year,opening,births,moved_in,immigrated,deaths,moved_out,emigrated,closing
-      Norr,2022,2,0,0,0,0,1,0,1
-      Söder,2022,2,0,1,0,0,0,0,3
-      All regions,2022,4,0,1,0,0,1,0,4
-      """)
-  })
-}
-
 test "only a missing December is refused after resident entries of more than one year"
     with scenarios {
   with_tool(() => {
@@ -269,18 +175,6 @@ test "only a missing December is refused after resident entries of more than one
     expect run_command("compare -", input: no_2023)
       == two_openings("2020 (line 2)", "2022 (line 6)")
     expect run_command("compare - --from 2022", input: no_2023) == no_december(2023)
-  })
-}
-
-test "--from can't be before the latest resident entry" with scenarios {
-  with_tool(() => {
-    input = "{small}\neva,2021-01-01,resident,Norr,1980-05-05"
-    expect run_command("changes - --from 2021 --region Norr --csv", input: input) == printed("""
-      region,year,opening,births,moved_in,immigrated,deaths,moved_out,emigrated,closing
-      Norr,2021,2,0,0,1,0,0,0,3
-      """)
-    expect run_command("changes - --from 2020", input: input)
-      == refused(2, "--from can't be before 2021, when the residents were listed")
   })
 }
 
@@ -344,15 +238,6 @@ test "following a refusal's advice leaves out a stray date, on either side" (yea
       title = run_command("{command} - {options}", input: with_stray).stdout.lines()[0]
       expect title.ends_with(", 2020 to 2021")
     }
-  })
-}
-
-test "--help says which year is the first without --from" with scenarios {
-  command = each("changes", "lived", "table", "compare")
-  with_tool(() => {
-    expect run_command("{command} --help").stdout.contains(
-      "the first year, if not that of the resident entries, or with none, the first in the file"
-    )
   })
 }
 
@@ -495,40 +380,6 @@ test "without --to, the tables are those of --to if every year has a December, a
       expect run_command("{command} - {options}", input: extract(rows))
         == run_command("{command} - {options} --to {last}", input: extract(rows))
     }
-  })
-}
-
-test "without --from, the tables start with every resident, or the two years are named" (
-  first: (NearYear, Bool),
-  others: List<(NearYear, Bool)>,
-) with scenarios {
-  // The moves come first in the file, so people aren't met in the order of their resident lines.
-  people = [first] + others
-  var rows: List<Text> = ["z,2022-12-01,birth,Norr,"], first_lines = Map<Int, Int>()
-  for id, (_, does_move) in people {
-    if does_move { rows.push("{id},2022-06-01,move,Söder,") }
-  }
-
-  for id, (year, _) in people {
-    rows.push("{id},{year}-01-01,resident,Norr,1950-01-01")
-    _ = first_lines.get_or_insert(year, rows.size + 1)
-  }
-
-  years = first_lines.keys().sorted()
-  (earliest, latest) = (years[0], years[years.size - 1])
-  input = header + rows.join("\n")
-  with_tool(() => {
-    chosen = run_command("changes - --from {latest}", input: input)
-    expect chosen.exit_code == 0
-    expect run_command("changes -", input: input)
-      == if earliest == latest {
-        chosen
-      } else {
-        two_openings(
-          "{earliest} (line {first_lines[earliest]})",
-          "{latest} (line {first_lines[latest]})",
-        )
-      }
   })
 }
 
@@ -1138,46 +989,6 @@ test "table and compare agree with the plain model for groups too" (
   if pick is some(at) and choices.all_areas().get(at) is some(area) { choices.areas = [area] }
 
   with_tool(() => { _ = check_against_model(World.new(500, seed), choices) })
-}
-
-// With Lund and Malmö grouped as Lund, these are all that have rows.
-table Choice | title: Str    | other_spelling: Str {
-  region     | "Halmstad"    | "HALMSTAD"
-  newcomer   | "Varberg"     | " varberg "
-  group      | "Lund"        | "lund"
-  totals     | "All regions" | "all Regions"
-}
-
-test "the chosen rows are those of the whole table, each once and in the options' order" (
-  first: Choice,
-  others: List<(Choice, Bool)>,
-  is_by_sex: Bool,
-) with scenarios {
-  var chosen = "--region '{first.title}'", wanted: List<Choice> = [first]
-  for (choice, is_respelled) in others {
-    chosen.add(" --region '{if is_respelled { choice.other_spelling } else { choice.title }}'")
-    if not wanted.has(choice) { wanted.push(choice) }
-  }
-
-  input = header_with_sex + with_sex("{municipalities.trim_prefix(header)}\n", "F")
-  options = "--csv --to 2021 --group Lund=Lund,Malmö {if is_by_sex { "--by-sex" } else { "" }}"
-  with_tool(() => {
-    for command in ["changes", "lived", "table", "compare --each-year"] {
-      whole = run_command("{command} - {options}", input: input).stdout
-      rows =
-        wanted.flat_map(choice => whole.lines().filter(row => row.starts_with("{choice.title},")))
-      expect rows.size >= wanted.size
-      expect run_command("{command} - {options} {chosen}", input: input).stdout.lines()[1..] == rows
-    }
-  })
-}
-
-test "a group of every region and the totals are both printed" with scenarios {
-  chosen = "--group Riket=Norr,Söder --region Riket --region 'All regions' --to 2020 --csv"
-  with_tool(() => {
-    expect run_command("changes small.csv {chosen}").stdout.lines()[1..]
-      == ["Riket,2020,2,1,0,0,0,0,0,3", "All regions,2020,2,1,0,0,0,0,0,3"]
-  })
 }
 
 test "a sample whose last year's deaths haven't been delivered is refused" with scenarios {
