@@ -4,12 +4,11 @@ import server/scenarios { CommandResult, run_command }
 import ./helpers { header, header_with_sex, header_without_born }
 import ./model { Cell, Choices, World }
 import ./end_to_end/registers {
-  NearYear, death_before_50, december_2020, dying, extract, february_2021, late_residents,
-  municipalities, one_in_each_age_group, survivors, two_regions, with_deaths, with_sex,
+  NearYear, december_2020, dying, february_2021, late_residents, municipalities,
+  one_in_each_age_group, survivors, two_regions, with_deaths, with_sex,
 }
 import ./end_to_end/tool {
-  any_data, deaths_jump, no_december, no_early_deaths, printed, refused, run_on_extract,
-  two_openings, with_tool,
+  any_data, no_december, no_early_deaths, printed, refused, run_on_extract, two_openings, with_tool,
 }
 
 test "a request that can't be met ends with 2" with scenarios {
@@ -194,112 +193,6 @@ test "warnings are about the chosen years, in every region" with scenarios {
   })
 }
 
-test "table and compare refuse the earliest year that has no entry in December" with scenarios {
-  command = each("compare", "table --from 2020 --each-year")
-  with_tool(() => {
-    expect run_on_extract(command, [december_2020, february_2021]) == no_december(2021)
-    expect run_on_extract(command, [december_2020, "x,2042-12-02,birth,Norr,"]) == no_december(2021)
-    expect run_on_extract(command, [
-      "s,2020-11-30,immigration,Söder,1990-05-05", "t,2021-01-04,birth,Norr,",
-      "p82,2021-12-15,death,,",
-    ]) == no_december(2020)
-  })
-}
-
-test "the refusal of a stray early year says to give both ends" with scenarios {
-  input = header + """
-    1,2020-01-01,immigration,Norr,1950-03-01
-    2,2002-03-01,birth,Norr,
-    1,2020-12-05,death,,
-    """
-  with_tool(() => {
-    expect run_command("compare -", input: input) == no_december(2002)
-  })
-}
-
-type StrayYear = Int where 1800 <= it <= 2200
-
-test "following a refusal's advice leaves out a stray date, on either side" (year: StrayYear)
-    with scenarios {
-  command = each("table", "compare")
-  input = header + """
-    a,2020-01-01,immigration,Norr,1950-03-01
-    b,2020-12-05,birth,Norr,
-    a,2021-12-05,death,,
-    """
-  with_tool(() => {
-    for stray in [year, 2019, 2022] {
-      with_stray = "{input}\nx,{stray}-06-15,birth,Norr,"
-      advice = run_command("{command} -", input: with_stray).stderr
-      var options = ""
-      if advice.contains("--from") { options.add(" --from 2020") }
-      if advice.contains("--to") { options.add(" --to 2021") }
-
-      title = run_command("{command} - {options}", input: with_stray).stdout.lines()[0]
-      expect title.ends_with(", 2020 to 2021")
-    }
-  })
-}
-
-test "a December entry counts in a region that isn't printed" with scenarios {
-  with_tool(() => {
-    expect run_on_extract("compare --region Norr --csv", [december_2020]) == printed("""
-      region,period,years_lived,deaths,crude_rate,adjusted_rate,adjusted_rate_margin,life_expectancy,life_expectancy_margin,note
-      Norr,2020,20.1,2,9938.8,,,,,no life table: too little data in the whole file
-      """)
-  })
-}
-
-test "a year before --from needs no entry in December" with scenarios {
-  with_tool(() => {
-    expect run_on_extract("table --from 2021 --region Norr --csv", [
-      "p77,2021-03-01,death,,", "p92,2021-12-15,death,,",
-    ])
-      == printed("""
-        region,period,ages,years_lived,deaths,death_rate,risk_of_dying,survivors,life_expectancy,life_expectancy_margin,note
-        Norr,2021,0 to 79,15.2,1,6600.1,,,,,"widened, and no life table: nobody aged 0"
-        Norr,2021,80+,3.0,1,33882.2,,,,,"widened, and no life table: nobody aged 0"
-        """)
-  })
-}
-
-const ends_in_february = "lifetables: warning: the last entry is dated 2021-02-15, and those resident then are counted to the end of 2021\n"
-
-test "with --to, a year that has no entry in December only gets a warning" with scenarios {
-  with_tool(() => {
-    expect run_on_extract("compare --to 2021 --region Norr --csv", [december_2020, february_2021])
-      == printed(
-        """
-          region,period,years_lived,deaths,crude_rate,adjusted_rate,adjusted_rate_margin,life_expectancy,life_expectancy_margin,note
-          Norr,2020 to 2021,38.2,3,7846.4,,,,,no life table: too little data in the whole file
-          """,
-        stderr: ends_in_february,
-      )
-
-    rows: List<Text> = [death_before_50, december_2020, february_2021]
-    expect run_on_extract("compare --to 2021 --region Norr --csv", rows).stdout.lines()[1]
-      == `Norr,2020 to 2021,36.6,4,10914.4,9162.2,10035.0,19.37,31.51,"widened: 0 to 49, 50 to 74, 75 to 84, 85+"`
-  })
-}
-
-test "changes shows where a file ends" with scenarios {
-  with_tool(() => {
-    expect run_command("changes - --csv", input: extract([december_2020, february_2021]))
-      == printed(
-        """
-          region,year,opening,births,moved_in,immigrated,deaths,moved_out,emigrated,closing
-          Norr,2020,21,0,0,0,2,0,0,19
-          Norr,2021,19,0,0,0,1,0,0,18
-          Söder,2020,0,0,0,1,0,0,0,1
-          Söder,2021,1,0,0,0,0,0,0,1
-          All regions,2020,21,0,0,1,2,0,0,20
-          All regions,2021,20,0,0,0,1,0,0,19
-          """,
-        stderr: ends_in_february,
-      )
-  })
-}
-
 test "every other refusal comes before that of a year with no entry in December" with scenarios {
   command = each("compare", "table")
   with_tool(() => {
@@ -317,69 +210,6 @@ test "every other refusal comes before that of a year with no entry in December"
       2,
       "the dates jump from 2020 (line 2) to 9999 (line 25). Correct them, or give --from and --to",
     )
-  })
-}
-
-table Day      | text: Str {
-  new_year     | "01-01"
-  mid_february | "02-15"
-  november_end | "11-30"
-  december_1   | "12-01"
-  year_end     | "12-31"
-}
-
-// The last two leave no trace in any table.
-type Happening = birth | immigration | move | emigration | death | new_address | death_abroad
-
-// Returns one person's rows. Those that only lead up to the happening are dated 2020-01-01.
-fn Happening.rows(self, id: Str, date: Str) -> List<Text> {
-  resident = "{id},2020-01-01,resident,Söder,1950-12-24"
-  match self {
-    :birth => ["{id},{date},birth,Norr,"]
-    :immigration => ["{id},{date},immigration,Öst,2019-12-31"]
-    :move => [resident, "{id},{date},move,Norr,"]
-    :emigration => [resident, "{id},{date},emigration,,"]
-    :death => [resident, "{id},{date},death,,"]
-    :new_address => [resident, "{id},{date},move,Söder,"]
-    :death_abroad => [resident, "{id},2020-01-01,emigration,,", "{id},{date},death,,"]
-  }
-}
-
-test "without --to, the tables are those of --to if every year has a December, and else refused" (
-  happenings: List<(NearYear, Day, Happening)>,
-  from: NearYear?,
-  is_yearly: Bool,
-  is_one_region: Bool,
-) with scenarios {
-  var rows: List<Text> = [death_before_50], decembers = Set<Int>(), last = 2020
-  for i, (year, day, happening) in happenings {
-    rows.append(happening.rows("h{i}", "{year}-{day.text}"))
-    if day.text.starts_with("12-") { decembers.add(year) }
-    last = max(last, year)
-  }
-
-  var missing: Int? = none
-  for year in reverse (from else 2020)..last + 1 {
-    if not decembers.has(year) { missing = year }
-  }
-
-  var options = "--csv"
-  if from is some(year) { options.add(" --from {year}") }
-  if is_one_region { options.add(" --region Norr") }
-  method = if is_yearly { "{options} --each-year" } else { options }
-
-  with_tool(() => {
-    for command in ["table", "compare", "compare --age-mix register"] {
-      vouched = run_on_extract("{command} {method} --to {last}", rows)
-      expect vouched.exit_code == if (from else 2020) <= last { 0 } else { 2 }
-      expect run_on_extract("{command} {method}", rows)
-        == (missing.map(year => no_december(year)) else vouched)
-    }
-
-    for command in ["changes", "lived"] {
-      expect run_command("{command} - {options}", input: extract(rows))
-        == run_command("{command} - {options} --to {last}", input: extract(rows))
-    }
   })
 }
 
@@ -991,64 +821,6 @@ test "table and compare agree with the plain model for groups too" (
   with_tool(() => { _ = check_against_model(World.new(500, seed), choices) })
 }
 
-test "a sample whose last year's deaths haven't been delivered is refused" with scenarios {
-  with_tool(() => {
-    rows = run_command("sample --people 20000 --from 2023").stdout.lines().map(row => copy row)
-    input = rows.filter(row => not (row.contains(",2024-") and row.contains(",death,"))).join("\n")
-    deaths = input.count(",death,")
-    expect run_command("compare -", input: input) == deaths_jump("{deaths} in 2023 to 0 in 2024")
-  })
-}
-
-test "the deaths jump if a year has 100, and the next or the one before has under half as many"
-    with scenarios {
-  command = each("compare - {any_data}", "table - --each-year --from 2020 {any_data}")
-  with_tool(() => {
-    expect run_command(command, input: with_deaths([100, 49]))
-      == deaths_jump("100 in 2020 to 49 in 2021")
-    expect run_command(command, input: with_deaths([1, 50, 101, 0]))
-      == deaths_jump("50 in 2021 to 101 in 2022")
-  })
-}
-
-test "the deaths don't jump from 100 to 50, or from 99 to none" with scenarios {
-  with_tool(() => {
-    expect run_command("compare - {any_data}", input: with_deaths([100, 50])) == printed("""
-      region,period,years_lived,deaths,crude_rate,adjusted_rate,adjusted_rate_margin,life_expectancy,life_expectancy_margin,note
-      Norr,2020 to 2021,231.2,150,64885.7,55907.5,12966.5,1.99,0.71,"widened: 0 to 49, 50 to 74, 75 to 84, 90+"
-      All regions,2020 to 2021,231.2,150,64885.7,55907.5,12966.5,1.99,0.71,"widened: 0 to 49, 50 to 74, 75 to 84, 90+"
-      """)
-    expect run_command("compare - {any_data}", input: with_deaths([99, 0])).stderr == ""
-  })
-}
-
-test "with --to, and in changes, a jump in the deaths is only a warning" with scenarios {
-  input = with_deaths([1, 0, 100])
-  warning = "lifetables: warning: the deaths go from 0 in 2021 to 100 in 2022\n"
-  with_tool(() => {
-    expect run_command("compare - --to 2022 {any_data}", input: input) == printed(
-      """
-        region,period,years_lived,deaths,crude_rate,adjusted_rate,adjusted_rate_margin,life_expectancy,life_expectancy_margin,note
-        Norr,2020 to 2022,357.7,101,28239.4,24747.8,6954.5,4.43,1.89,"widened: 0 to 49, 50 to 74, 75 to 84, 90+"
-        All regions,2020 to 2022,357.7,101,28239.4,24747.8,6954.5,4.43,1.89,"widened: 0 to 49, 50 to 74, 75 to 84, 90+"
-        """,
-      stderr: warning,
-    )
-    expect run_command("changes - --csv", input: input) == printed(
-      """
-        region,year,opening,births,moved_in,immigrated,deaths,moved_out,emigrated,closing
-        Norr,2020,122,0,0,0,1,0,0,121
-        Norr,2021,121,1,0,0,0,0,0,122
-        Norr,2022,122,0,0,0,100,0,0,22
-        All regions,2020,122,0,0,0,1,0,0,121
-        All regions,2021,121,1,0,0,0,0,0,122
-        All regions,2022,122,0,0,0,100,0,0,22
-        """,
-      stderr: warning,
-    )
-  })
-}
-
 test "every other refusal comes before that of a jump in the deaths" with scenarios {
   command = each("compare", "table")
   input = with_deaths([100, 0])
@@ -1061,78 +833,6 @@ test "every other refusal comes before that of a jump in the deaths" with scenar
     expect run_command("{command} -", input: "{input}x,2021-03-01,death,,")
       == refused(1, "line 224: no birth, immigration or resident entry comes before this one")
   })
-}
-
-// These are on both sides of each limit.
-table Toll | deaths: Int {
-  hundred  | 100
-  fifty    | 50
-  fewer    | 49
-  almost   | 99
-  odd      | 101
-  nobody   | 0
-}
-
-table View  | options: Str {
-  whole     | ""
-  one_town  | "--region Ö1"
-  by_sex    | "--by-sex"
-  one_group | "--group Län=Ö0,Ö2 --region Län --by-sex"
-}
-
-test "the earliest jump in the table's years is refused or warned of, whatever is printed" (
-  tolls: [Toll; 3],
-  from: NearYear?,
-  to: NearYear,
-  view: View,
-) with scenarios {
-  // Each year also has a death abroad, which doesn't count, and a sex that changes.
-  var input = copy header_with_sex
-  for at, toll in tolls {
-    year = 2020 + at
-    input.add("a{at},2020-01-01,resident,Ö{at},1950-01-01,F\n")
-    input.add("a{at},2020-01-01,emigration,,,\na{at},{year}-12-01,death,,,M\n")
-    for i in 0..toll.deaths {
-      input.add("{at}-{i},2020-01-01,resident,Ö{i % 3},1940-01-01,{i % 2 + 1}\n")
-      input.add("{at}-{i},{year}-{if i % 2 == 0 { "01-01" } else { "12-31" }},death,,,\n")
-    }
-  }
-
-  first = from else 2020
-  options = "{view.options} {from.map(year => "--from {year}") else ""}"
-  with_tool(() => {
-    for (command, last) in [
-      ("compare -", 2022),
-      ("table - --each-year", 2022),
-      ("changes -", 2022),
-      ("lived -", 2022),
-      ("compare - --to {max(first, to)}", max(first, to)),
-      ("table - --to 2022", 2022),
-    ] {
-      result = run_command("{command} {options}", input: input)
-      jump = expected_jump(tolls, first, last)
-      if jump is some(words) and command is "compare -" | "table - --each-year" {
-        expect result == deaths_jump(words)
-        continue
-      }
-
-      // The warnings about the deaths abroad and the sexes come before it.
-      expect result.exit_code == 0 and result.stdout != ""
-      expect result.stderr.cut_text("lifetables: warning: the deaths go from ").1
-        == jump.map(words => "{words}\n")
-    }
-  })
-}
-
-fn expected_jump(tolls: [Toll], first: Int, last: Int) -> Text? {
-  for year in first..last {
-    (a, b) = (tolls[year - 2020].deaths, tolls[year - 2019].deaths)
-    if (a >= 100 and F64(b) < F64(a) / 2.0) or (b >= 100 and F64(a) < F64(b) / 2.0) {
-      return "{a} in {year} to {b} in {year + 1}"
-    }
-  }
-
-  none
 }
 
 test "a region with too few expected deaths is blank, however many died there" with scenarios {

@@ -2,7 +2,6 @@
 import csv
 import server/scenarios { run_command }
 import /src/helpers { header_without_born }
-import ./registers { survivors }
 import ./tool { no_early_deaths, printed, with_tool }
 
 test "changes prints each region's years, and their totals" with scenarios {
