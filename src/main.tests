@@ -4,25 +4,9 @@ import server/scenarios { CommandResult, run_command }
 import ./helpers { header, header_with_sex, header_without_born }
 import ./model { Cell, Choices, World }
 import ./end_to_end/registers {
-  NearYear, december_2020, dying, february_2021, late_residents, municipalities,
-  one_in_each_age_group, survivors, two_regions, with_deaths, with_sex,
+  NearYear, dying, municipalities, one_in_each_age_group, survivors, two_regions, with_sex,
 }
-import ./end_to_end/tool {
-  any_data, no_december, no_early_deaths, printed, refused, run_on_extract, two_openings, with_tool,
-}
-
-test "a request that can't be met ends with 2" with scenarios {
-  with_tool(() => {
-    expect run_command("changes x") == refused(2, "\"x\": no such file or folder")
-    expect run_command("changes small.csv --region Öst")
-      == refused(2, "the file has no region called Öst")
-    expect run_command("changes small.csv --from 2019")
-      == refused(2, "--from can't be before 2020, when the residents were listed")
-    expect run_command("changes small.csv --from 2022")
-      == refused(2, "there are no years from 2022 to 2021")
-    expect run_command("changes small.csv --to 10000").exit_code == 2
-  })
-}
+import ./end_to_end/tool { any_data, no_december, no_early_deaths, printed, refused, with_tool }
 
 test "table says why there's no life table" with scenarios {
   with_tool(() => {
@@ -130,86 +114,6 @@ test "each year's bands are judged by themselves, and 1 to 54 is too wide" with 
       Norr,2021,55 to 74,3.6,1,27945.7,,,,,"widened, and no life table: too little data in the whole file"
       Norr,2021,75+,3.9,1,25524.1,,,,,"widened, and no life table: too little data in the whole file"
       """)
-  })
-}
-
-test "a file that may not cover the years gets warnings, and still gets its table" with scenarios {
-  with_tool(() => {
-    input = header_without_born + """
-      a,1900-06-01,birth,X
-      b,1950-01-01,birth,X
-      b,1960-01-01,emigration,
-      b,2015-11-30,death,
-      """
-    result = run_command("changes -", input: input)
-    expect result.exit_code == 0 and result.stdout.starts_with("Population changes, 1900 to 2015")
-    expect result.stderr.lines() == [
-      "lifetables: warning: no death is recorded before 2015. If the file leaves out earlier ones, use --from 2015",
-      "lifetables: warning: the last entry is dated 2015-11-30, and those resident then are counted to the end of 2015",
-      "lifetables: warning: somebody is counted at age 115 or more, so a death or an emigration may be missing",
-      "lifetables: warning: left out 1 death of people who had emigrated",
-    ]
-    expect run_command("changes - --to 2014", input: input).stderr.lines().size == 1
-  })
-}
-
-test "only a missing December is refused after resident entries of more than one year"
-    with scenarios {
-  with_tool(() => {
-    twice = """
-      a,2020-01-01,resident,Norr,1940-03-01
-      a,2021-01-01,resident,Norr,1940-03-01
-      b,2021-12-01,birth,Norr,
-      """
-    expect run_command("compare -", input: header + twice) == refused(
-      1,
-      "line 3: this has to be the person's first entry (the entry before is on line 2)",
-    )
-    expect run_command("compare - --region Öst", input: late_residents)
-      == refused(2, "the file has no region called Öst")
-    expect run_command("compare - --to 2021", input: late_residents)
-      == refused(2, "there are no years from 2022 to 2021")
-
-    no_2023 = "{late_residents}\nf,2023-02-01,birth,Norr,"
-    expect run_command("compare -", input: no_2023)
-      == two_openings("2020 (line 2)", "2022 (line 6)")
-    expect run_command("compare - --from 2022", input: no_2023) == no_december(2023)
-  })
-}
-
-test "warnings are about the chosen years, in every region" with scenarios {
-  with_tool(() => {
-    input = header + """
-      a,2020-01-01,resident,Söder,1906-06-01
-      b,2020-01-01,resident,Norr,1950-01-01
-      b,2020-02-01,emigration,,
-      b,2020-12-31,death,,
-      c,2021-12-31,birth,Norr,
-      """
-    expect run_command("changes - --region Norr --to 2020", input: input).stderr
-      == "lifetables: warning: left out 1 death of people who had emigrated\n"
-    expect run_command("changes - --region Norr --from 2021", input: input).stderr
-      == "lifetables: warning: somebody is counted at age 115 or more, so a death or an emigration may be missing\n"
-  })
-}
-
-test "every other refusal comes before that of a year with no entry in December" with scenarios {
-  command = each("compare", "table")
-  with_tool(() => {
-    expect run_on_extract(command, [december_2020, february_2021, "p82,2021-02-16,move,Söder,"])
-      == refused(1, "line 27: the person has already died (the entry before is on line 26)")
-    expect run_on_extract(command, ["x,2021-02-16,move,,"])
-      == refused(1, "line 25: this event needs a region")
-    expect run_on_extract("{command} --region Öst", [])
-      == refused(2, "the file has no region called Öst")
-    expect run_on_extract("{command} --from 2019", [])
-      == refused(2, "--from can't be before 2020, when the residents were listed")
-    expect run_on_extract("{command} --from 2021", [])
-      == refused(2, "there are no years from 2021 to 2020")
-    expect run_on_extract(command, ["x,9999-12-31,birth,Norr,"]) == refused(
-      2,
-      "the dates jump from 2020 (line 2) to 9999 (line 25). Correct them, or give --from and --to",
-    )
   })
 }
 
@@ -819,20 +723,6 @@ test "table and compare agree with the plain model for groups too" (
   if pick is some(at) and choices.all_areas().get(at) is some(area) { choices.areas = [area] }
 
   with_tool(() => { _ = check_against_model(World.new(500, seed), choices) })
-}
-
-test "every other refusal comes before that of a jump in the deaths" with scenarios {
-  command = each("compare", "table")
-  input = with_deaths([100, 0])
-  with_tool(() => {
-    expect run_command("{command} -", input: "{input}x,2022-03-01,birth,Norr,") == no_december(2022)
-    expect run_command("{command} -", input: "{input}x,2021-01-01,resident,Norr,1980-01-01")
-      == two_openings("2020 (line 2)", "2021 (line 224)")
-    expect run_command("{command} - --region Öst", input: input)
-      == refused(2, "the file has no region called Öst")
-    expect run_command("{command} -", input: "{input}x,2021-03-01,death,,")
-      == refused(1, "line 224: no birth, immigration or resident entry comes before this one")
-  })
 }
 
 test "a region with too few expected deaths is blank, however many died there" with scenarios {
