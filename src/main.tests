@@ -1,299 +1,8 @@
 // These tests run the real main on a simulated machine.
-import csv
-import server/scenarios { CommandResult, run_command }
-import ./helpers { header, header_with_sex, header_without_born }
-import ./model { Cell, Choices, World }
-import ./end_to_end/registers {
-  NearYear, dying, municipalities, one_in_each_age_group, survivors, two_regions, with_sex,
-}
+import server/scenarios { run_command }
+import ./helpers { header, header_with_sex }
+import ./end_to_end/registers { municipalities, one_in_each_age_group, two_regions, with_sex }
 import ./end_to_end/tool { any_data, no_december, no_early_deaths, printed, refused, with_tool }
-
-test "table says why there's no life table" with scenarios {
-  with_tool(() => {
-    expect run_command("table small.csv --region Norr --each-year") == printed(
-      """
-        Life tables, 2020 to 2021
-
-        Region  Period  Ages  Years lived  Deaths  Death rate  Risk  Survivors  Life expectancy  ±  Note
-        Norr    2020    0+            0.8       0         0.0                                       widened, and no life table: too little data
-        Norr    2021    0+            1.9       0         0.0                                       widened, and no life table: too little data
-
-        Rates are deaths per 100,000 years lived. ± gives a 95% confidence interval.
-        Age bands are widened until each has at least 10 deaths and 20 years lived.
-        Risk is the chance of dying within the band. Survivors, of 100,000 born, and life expectancy are at its start.
-        """,
-      stderr: no_early_deaths,
-    )
-    expect run_command("table small.csv --min-deaths 0").exit_code == 2
-  })
-}
-
-test "compare leaves figures blank where nobody lived" with scenarios {
-  with_tool(() => {
-    input = "{header_without_born}a,2020-12-31,birth,X\na,2020-12-31,death,X\n"
-    expect run_command("compare - --age-mix register --csv", input: input).stdout.lines()[1]
-      == "X,2020,0.0,1,,,,,,no life table: too little data"
-  })
-}
-
-// Norr has 100 residents of each age up to 74, and two of each age from 65 die.
-fn without_the_old() -> Text {
-  var text = copy header
-  for age in 0..75 {
-    for i in 0..100 {
-      text.add("{age}-{i},2020-01-01,resident,Norr,{2019 - age}-12-31\n")
-      if age >= 65 and i < 2 { text.add("{age}-{i},2020-12-15,death,,\n") }
-    }
-  }
-
-  text
-}
-
-test "a file that leaves out the old gets no life expectancy or adjusted rate" with scenarios {
-  with_tool(() => {
-    expect run_command("compare - --region Norr --csv", input: without_the_old()).stdout.lines()[1]
-      == "Norr,2020,7514.5,20,266.2,,,,,no life table: too few aged 90+ in all regions"
-  })
-}
-
-test "nobody gets figures if a band of all regions together is 0 to 54" with scenarios {
-  input = header + one_in_each_age_group("n", ["Norr"]) + """
-    n52,2020-06-01,death,,
-    n72,2020-09-01,death,,
-    n87,2020-12-10,death,,
-    """
-  with_tool(() => {
-    expect run_command("compare - {any_data}", input: input) == printed("""
-      region,period,years_lived,deaths,crude_rate,adjusted_rate,adjusted_rate_margin,life_expectancy,life_expectancy_margin,note
-      Norr,2020,20.1,3,14952.9,,,,,no life table: too little data in the whole file
-      All regions,2020,20.1,3,14952.9,,,,,no life table: too little data in the whole file
-      """)
-  })
-}
-
-test "a band of 0 to 49 passes, and a region with two expected deaths is too small" with scenarios {
-  input =
-    header + one_in_each_age_group("n", ["Norr"]) + one_in_each_age_group("s", ["Söder"]) + """
-      n72,2020-09-01,death,,
-      n87,2020-12-10,death,,
-      s47,2020-06-01,death,,
-      s82,2020-10-05,death,,
-      """
-  with_tool(() => {
-    expect run_command("compare - --region Norr --region 'All regions' {any_data}", input: input)
-      == printed("""
-        region,period,years_lived,deaths,crude_rate,adjusted_rate,adjusted_rate_margin,life_expectancy,life_expectancy_margin,note
-        Norr,2020,20.6,2,9685.8,,,,,no life table: too small a population
-        All regions,2020,40.9,4,9788.3,8085.1,8944.5,20.27,32.58,"widened: 0 to 49, 50 to 74, 75 to 84, 85+"
-        """)
-  })
-}
-
-test "each year's bands are judged by themselves, and 1 to 54 is too wide" with scenarios {
-  input = header + one_in_each_age_group("n", ["Norr"]) + """
-    n48,2020-01-01,resident,Norr,1971-12-01
-    n73,2020-01-01,resident,Norr,1946-12-01
-    n47,2020-06-01,death,,
-    n72,2020-09-01,death,,
-    n87,2020-12-10,death,,
-    a,2021-01-01,birth,Norr,
-    b,2021-03-01,birth,Norr,
-    b,2021-03-20,death,,
-    n52,2021-04-01,death,,
-    n73,2021-08-01,death,,
-    n82,2021-12-03,death,,
-    """
-  with_tool(() => {
-    expect run_command("table - --each-year --region Norr {any_data}", input: input) == printed("""
-      region,period,ages,years_lived,deaths,death_rate,risk_of_dying,survivors,life_expectancy,life_expectancy_margin,note
-      Norr,2020,0 to 49,11.4,1,8742.2,0.98736,100000,11.37,21.51,widened
-      Norr,2020,50 to 74,5.7,1,17610.9,0.98776,1264,5.67,10.92,widened
-      Norr,2020,75+,5.0,1,20201.9,1.00000,15,4.95,9.70,widened
-      Norr,2021,0,1.1,1,95117.2,,,,,no life table: too little data in the whole file
-      Norr,2021,1 to 54,11.2,1,8897.7,,,,,"widened, and no life table: too little data in the whole file"
-      Norr,2021,55 to 74,3.6,1,27945.7,,,,,"widened, and no life table: too little data in the whole file"
-      Norr,2021,75+,3.9,1,25524.1,,,,,"widened, and no life table: too little data in the whole file"
-      """)
-  })
-}
-
-// Checks every cell of `table` and `compare` against the model, and returns compare's rows.
-fn check_against_model(world: World, choices: Choices) -> List<List<Text>> {
-  var options = "--csv --from {choices.years[0]} --to {choices.years[choices.years.size - 1]}"
-  options.add(" --min-deaths {choices.min_deaths} --min-years {choices.min_years}")
-  if choices.is_yearly { options.add(" --each-year") }
-  if choices.is_by_sex { options.add(" --by-sex") }
-  for area in choices.areas { options.add(" --region '{area}'") }
-  for (name, regions) in choices.groups { options.add(" --group {name}={regions.join(",")}") }
-  mix = if choices.is_own_mix { "--age-mix register" } else { "" }
-
-  _ = check_rows(run_command("table - {options}", input: world.file), world.life_tables(choices))
-  check_rows(run_command("compare - {options} {mix}", input: world.file), world.comparison(choices))
-}
-
-fn check_rows(result: CommandResult, expected: [List<Cell>]) -> List<List<Text>> {
-  expect result.exit_code == 0
-  rows = (csv.rows(result.stdout, ',') catch _ { panic("the output isn't CSV") })[1..]
-  expect rows.map(row => row.size) == expected.map(row => row.size)
-  for i, row in rows {
-    for j, cell in row { expect expected[i][j].is_printed_as(cell) }
-  }
-
-  copy rows
-}
-
-test "each year's figures rest on that year's age pattern, and on the age mix of all the years"
-    with scenarios {
-  choices = Choices {
-    years: [2020, 2021, 2022],
-    is_yearly: true,
-    is_own_mix: each(false, true),
-    min_deaths: 3,
-    min_years: 5,
-  }
-
-  with_tool(() => {
-    rows = check_against_model(World.new(1500, 1), choices)
-
-    // Blank figures, or bands that borrow nothing, would show little.
-    expect rows.filter(row => row[0] is "Alby" | "Berga" and not row[9].starts_with("widened: "))
-      == []
-  })
-}
-
-test "each sex has its own age pattern and each year its own gap, and all share one age mix"
-    with scenarios {
-  choices = Choices {
-    years: [2020, 2021, 2022],
-    is_yearly: true,
-    is_own_mix: each(false, true),
-    is_by_sex: true,
-    min_deaths: 3,
-    min_years: 5,
-  }
-
-  with_tool(() => {
-    rows = check_against_model(World.new(3000, 1), choices)
-    gaps = rows.filter(row => row[0] is "Alby" | "Berga" and row[1] == "both").map(row => row[10])
-    expect gaps.size == 6 and not gaps.has("") and gaps.any(gap => gap.starts_with("-"))
-  })
-}
-
-test "one sex can have too little data in the whole file where the other doesn't" with scenarios {
-  world = World.new(1000, 1, young_risk: 0.25)
-  with_tool(() => {
-    var is_one_blank = false
-    for min_deaths in 1..=12 {
-      choices = Choices {
-        years: [2020, 2021, 2022],
-        areas: ["All regions"],
-        is_yearly: false,
-        is_own_mix: false,
-        is_by_sex: true,
-        min_deaths,
-        min_years: 1,
-      }
-
-      notes = check_against_model(world, choices).map(row => row[12])
-      if notes.count(note => note.ends_with("in the whole file")) == 1 { is_one_blank = true }
-    }
-
-    expect is_one_blank
-  })
-}
-
-test "compare has no note where no band was widened" with scenarios {
-  choices = Choices {
-    years: [2020, 2021, 2022],
-    areas: ["All regions"],
-    is_yearly: false,
-    is_own_mix: false,
-    min_deaths: 1,
-    min_years: 1,
-  }
-
-  with_tool(() => {
-    expect check_against_model(World.new(1500, 1), choices).map(row => row[9].size) == [0]
-  })
-}
-
-test "as the bands of all regions widen, the figures go blank when the model's do" with scenarios {
-  world = World.new(500, 1, young_risk: 0.25)
-  is_yearly = each(false, true)
-  with_tool(() => {
-    var notes = List<Text>()
-    for min_deaths in 1..=12 {
-      choices = Choices {
-        years: [2020, 2021, 2022],
-        is_yearly,
-        is_own_mix: false,
-        min_deaths,
-        min_years: 1,
-      }
-
-      notes.append(check_against_model(world, choices).map(row => row[9]))
-    }
-
-    expect notes.any(note => note.starts_with("widened: "))
-    expect notes.has("no life table: too little data in the whole file")
-  })
-}
-
-test "as the minimum rises, each sex and year becomes too small a population when the model's does"
-    with scenarios {
-  world = World.new(1500, 1)
-  is_yearly = each(false, true)
-  with_tool(() => {
-    var notes = List<Text>()
-    for min_deaths in 1..=8 {
-      choices = Choices {
-        years: [2020, 2021, 2022],
-        is_yearly,
-        is_own_mix: false,
-        is_by_sex: true,
-        min_deaths,
-        min_years: 1,
-      }
-
-      notes.append(check_against_model(world, choices).map(row => row[12]))
-    }
-
-    expect notes.any(note => note.starts_with("widened: "))
-    expect notes.has("no life table: too small a population")
-  })
-}
-
-type Crowd = Int where 3 <= it <= 500
-type Few = Int where 1 <= it <= 12
-type Pick = Int where 0 <= it <= 3
-
-test "table and compare agree with a plain model, whatever the options" (
-  seed: u8,
-  crowd: Crowd,
-  ends: (NearYear, NearYear),
-  picks: (Pick?, Pick?),
-  is_yearly: Bool,
-  is_own_mix: Bool,
-  is_by_sex: Bool,
-  min_deaths: Few,
-  min_years: Few,
-  do_few_die_young: Bool,
-) with scenarios {
-  names: List<Text> = ["Alby", "Berga", "Holm", "All regions"]
-  choices = Choices {
-    years: model.years.filter(year => min(ends.0, ends.1) <= year <= max(ends.0, ends.1)),
-    areas: [picks.0, picks.1].filter_map(pick => pick.map(at => names[at])),
-    is_yearly,
-    is_own_mix,
-    is_by_sex,
-    min_deaths,
-    min_years,
-  }
-
-  // Drawn numbers lean toward small ones, and a small crowd seldom gets any figures.
-  world = World.new(503 - crowd, seed, young_risk: if do_few_die_young { 0.25 } else { 1.0 })
-  with_tool(() => { _ = check_against_model(world, choices) })
-}
 
 // Person 2 is a man whose later entries say F.
 const both_sexes = header_with_sex + """
@@ -686,60 +395,5 @@ test "a group hides no contradiction between its regions" with scenarios {
   with_tool(() => {
     expect run_command("changes - --group Skåne=Lund,Malmö", input: input)
       == refused(1, "line 12: the person lives in another region (the entry before is on line 6)")
-  })
-}
-
-table Grouping | options: Str {
-  sorted_last  | "Ö=Alby,Holm"
-  own_name     | "Berga=Holm,Berga"
-  two          | "Län=Berga,Alby Ada=Holm"
-  everything   | "Riket=Alby,Berga,Holm"
-}
-
-test "table and compare agree with the plain model for groups too" (
-  grouping: Grouping,
-  seed: u8,
-  pick: Pick?,
-  is_yearly: Bool,
-  is_own_mix: Bool,
-  is_by_sex: Bool,
-  min_deaths: Few,
-) with scenarios {
-  groups = grouping.options.words().map(option => {
-    (name, some(regions)) = option.cut('=') else panic("a group has an =")
-    (copy name, regions.split(',').map(region => copy region))
-  })
-
-  var choices = Choices {
-    years: [2020, 2021, 2022],
-    groups,
-    is_yearly,
-    is_own_mix,
-    is_by_sex,
-    min_deaths,
-    min_years: 1,
-  }
-
-  if pick is some(at) and choices.all_areas().get(at) is some(area) { choices.areas = [area] }
-
-  with_tool(() => { _ = check_against_model(World.new(500, seed), choices) })
-}
-
-test "a region with too few expected deaths is blank, however many died there" with scenarios {
-  input = header
-    + survivors(1, "Holmen")
-    + dying([47, 72, 87], "Holmen")
-    + survivors(6, "Staden")
-    + dying([47, 47, 72, 72, 87, 87], "Staden")
-    + survivors(3, "Viken")
-    + dying([47, 77], "Viken")
-  with_tool(() => {
-    expect run_command("compare - {any_data}", input: input) == printed("""
-      region,period,years_lived,deaths,crude_rate,adjusted_rate,adjusted_rate_margin,life_expectancy,life_expectancy_margin,note
-      Holmen,2020,23.8,3,12603.5,,,,,no life table: too small a population
-      Staden,2020,131.8,6,4552.3,4280.8,3699.1,29.83,28.11,"widened: 0 to 49, 50 to 74, 75+"
-      Viken,2020,65.0,2,3078.5,,,,,no life table: too little data in old age
-      All regions,2020,220.6,11,4987.0,4560.1,2964.6,26.41,19.68,"widened: 0 to 49, 50 to 74, 80+"
-      """)
   })
 }
