@@ -1,8 +1,23 @@
-// These tests run the real main on a simulated machine.
+// What --group prints, and which groups are refused.
 import server/scenarios { run_command }
-import ./helpers { header, header_with_sex }
-import ./end_to_end/registers { municipalities, one_in_each_age_group }
-import ./end_to_end/tool { any_data, no_early_deaths, printed, refused, with_tool }
+import /src/helpers { header, header_with_sex }
+import ./registers { municipalities, one_in_each_age_group }
+import ./tool { any_data, no_early_deaths, printed, refused, with_tool }
+
+// Skåne has a resident in each age group, in Malmö and Lund by turns, and so has Halmstad.
+fn two_counties() -> Text {
+  residents = one_in_each_age_group("s", ["Malmö", "Lund"], :june)
+    + one_in_each_age_group("h", ["Halmstad"], :june)
+  header + residents + """
+    s47,2020-09-01,death,,
+    s72,2020-10-01,death,,
+    s87,2020-11-01,death,,
+    h42,2020-08-01,death,Halmstad,
+    h77,2020-07-01,death,Halmstad,
+    h87,2020-05-01,death,Halmstad,
+    s22,2020-12-10,move,Malmö,
+    """
+}
 
 test "a move within a group is neither in nor out, for the group or for all regions"
     with scenarios {
@@ -77,21 +92,6 @@ test "a group may have one region, or the name of one of its own" with scenarios
         .lines()[1..]
       == ["Uppsala,2020,2,0,1,0,0,0,0,3"]
   })
-}
-
-// Skåne has a resident in each age group, in Malmö and Lund by turns, and so has Halmstad.
-fn two_counties() -> Text {
-  residents = one_in_each_age_group("s", ["Malmö", "Lund"], :june)
-    + one_in_each_age_group("h", ["Halmstad"], :june)
-  header + residents + """
-    s47,2020-09-01,death,,
-    s72,2020-10-01,death,,
-    s87,2020-11-01,death,,
-    h42,2020-08-01,death,Halmstad,
-    h77,2020-07-01,death,Halmstad,
-    h87,2020-05-01,death,Halmstad,
-    s22,2020-12-10,move,Malmö,
-    """
 }
 
 test "a group's bands and figures come from its own days and deaths" with scenarios {
