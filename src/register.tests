@@ -41,6 +41,13 @@ test "spellings of one name are one region" {
   expect regions.sorted_by_name() == [1, 0]
 }
 
+test "a doubled or invisible space inside a name makes another region" {
+  space = each("  ", "\u{a0}", " \u{200b}")
+  var regions = Regions {}
+  expect regions.find_or_add("Upplands Väsby") == 0
+  expect regions.find_or_add("Upplands{space}Väsby") == 1
+}
+
 test "a file needs a header and an entry" {
   expect problems_in(each("", header)) == ["1: the file has no entries"]
   expect problems_in("a,2020-01-01,birth,X\nb,2020-01-01,birth,X")

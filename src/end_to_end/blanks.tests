@@ -52,6 +52,19 @@ test "a file that leaves out the old gets no life expectancy or adjusted rate" w
   })
 }
 
+test "too few aged 90+ is the reason, even if a band of all regions is also too wide"
+    with scenarios {
+  under_90 = one_in_each_age_group("n", ["Norr"]).lines()[..19].join("\n")
+  input = "{header}{under_90}\nn72,2020-06-01,death,,\nn82,2020-12-10,death,,"
+  with_tool(() => {
+    expect run_command("compare - {any_data}", input: input) == printed("""
+      region,period,years_lived,deaths,crude_rate,adjusted_rate,adjusted_rate_margin,life_expectancy,life_expectancy_margin,note
+      Norr,2020,18.4,2,10873.8,,,,,no life table: too few aged 90+ in all regions
+      All regions,2020,18.4,2,10873.8,,,,,no life table: too few aged 90+ in all regions
+      """)
+  })
+}
+
 test "nobody gets figures if a band of all regions together is 0 to 54" with scenarios {
   input = header + one_in_each_age_group("n", ["Norr"]) + """
     n52,2020-06-01,death,,

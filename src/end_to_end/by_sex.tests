@@ -202,6 +202,55 @@ test "compare --by-sex gives the gap where both sexes have a life expectancy" wi
   })
 }
 
+test "with --each-year, each year has its own gap" with scenarios {
+  women = with_sex(one_in_each_age_group("f", ["Norr"]), "F")
+  men = with_sex(one_in_each_age_group("m", ["Norr"]), "M")
+  input = header_with_sex + women + men + """
+    fb,2021-01-01,birth,Norr,,F
+    mb,2021-01-01,birth,Norr,,M
+    d0,2020-01-01,resident,Norr,1973-01-01,F
+    d0,2020-06-01,death,,,
+    d1,2020-01-01,resident,Norr,1948-01-01,F
+    d1,2020-09-01,death,,,
+    d2,2020-01-01,resident,Norr,1933-01-01,F
+    d2,2020-12-10,death,,,
+    d3,2020-01-01,resident,Norr,1998-01-01,M
+    d3,2020-03-01,death,,,
+    d4,2020-01-01,resident,Norr,1973-01-01,M
+    d4,2020-04-01,death,,,
+    d5,2020-01-01,resident,Norr,1953-01-01,M
+    d5,2020-05-01,death,,,
+    d6,2020-01-01,resident,Norr,1938-01-01,M
+    d6,2020-11-01,death,,,
+    d7,2020-01-01,resident,Norr,2004-01-01,F
+    d7,2021-02-01,death,,,
+    d8,2020-01-01,resident,Norr,1979-01-01,F
+    d8,2021-04-01,death,,,
+    d9,2020-01-01,resident,Norr,1954-01-01,F
+    d9,2021-07-01,death,,,
+    d10,2020-01-01,resident,Norr,1939-01-01,F
+    d10,2021-12-03,death,,,
+    d11,2020-01-01,resident,Norr,1974-01-01,M
+    d11,2021-08-01,death,,,
+    d12,2020-01-01,resident,Norr,1944-01-01,M
+    d12,2021-10-01,death,,,
+    d13,2020-01-01,resident,Norr,1929-01-01,M
+    d13,2021-11-01,death,,,
+    """
+  with_tool(() => {
+    expect run_command("compare - --by-sex --each-year --region Norr {any_data}", input: input)
+      == printed("""
+        region,sex,period,years_lived,deaths,crude_rate,adjusted_rate,adjusted_rate_margin,life_expectancy,life_expectancy_margin,sex_gap,sex_gap_margin,note
+        Norr,women,2020,27.1,3,11079.4,10322.7,12767.6,13.28,24.52,,,"widened: 0 to 49, 50 to 74, 75+"
+        Norr,women,2021,23.7,4,16855.1,17585.4,18487.7,6.05,11.28,,,"widened: 0 to 19, 20 to 44, 45 to 69, 70+"
+        Norr,men,2020,25.6,4,15607.3,17145.2,17978.5,6.18,11.90,,,"widened: 0 to 24, 25 to 49, 50 to 69, 70+"
+        Norr,men,2021,24.1,3,12424.9,10929.3,13864.2,12.46,23.33,,,"widened: 0 to 49, 50 to 79, 80+"
+        Norr,both,2020,52.7,7,13281.1,13173.0,10723.7,12.17,18.22,7.10,27.25,"widened: 0 to 24, 25 to 49, 50 to 69, 75 to 84, 85+"
+        Norr,both,2021,47.9,7,14620.9,13732.6,11386.0,11.61,17.89,-6.41,25.91,"widened: 0 to 19, 20 to 44, 50 to 69, 70 to 79, 85+"
+        """)
+  })
+}
+
 test "the gap is negative if men live longer" with scenarios {
   input = few_men_in_the_south().replace(",F\n", ",1\n").replace(",M\n", ",2\n")
   command = "compare - --by-sex --region Norr --min-deaths 1 --min-years 1"

@@ -41,6 +41,18 @@ test "resident entries of more than one year are refused, unless there's a --fro
   })
 }
 
+test "two opening years are each named by their lowest resident line" with scenarios {
+  input = header + """
+    a,2022-12-01,move,Söder,
+    b,2020-01-01,resident,Norr,1950-03-01
+    a,2020-01-01,resident,Norr,1960-03-01
+    c,2022-01-01,resident,Norr,1970-03-01
+    """
+  with_tool(() => {
+    expect run_command("lived -", input: input) == two_openings("2020 (line 3)", "2022 (line 5)")
+  })
+}
+
 test "without --from, the tables start with every resident, or the two years are named" (
   first: (NearYear, Bool),
   others: List<(NearYear, Bool)>,
@@ -112,6 +124,22 @@ test "the years are guessed across 115 years, and no more" with scenarios {
     expect run_command("changes -", input: "{start}b,2016-01-01,birth,X") == refused(
       2,
       "the dates jump from 1900 (line 2) to 2016 (line 3). Correct them, or give --from and --to",
+    )
+  })
+}
+
+test "a stray date's refusal names the line of a year's first person, and not its lowest"
+    with scenarios {
+  input = header + """
+    a,2020-01-01,resident,Norr,1950-03-01
+    b,2021-05-01,birth,Norr,
+    a,2021-12-01,move,Söder,
+    b,9999-12-31,death,,
+    """
+  with_tool(() => {
+    expect run_command("changes -", input: input) == refused(
+      2,
+      "the dates jump from 2021 (line 4) to 9999 (line 5). Correct them, or give --from and --to",
     )
   })
 }

@@ -19,6 +19,18 @@ fn two_counties() -> Text {
     """
 }
 
+// Person 2 goes from Malmö to Lund by way of Halmstad, in one day.
+const day_trip = header_with_sex + """
+  1,2020-01-01,resident,Lund,1941-07-01,F
+  2,2020-01-01,resident,Malmö,1990-02-03,M
+  3,2020-01-01,resident,Halmstad,1975-05-05,M
+  1,2020-04-01,move,Malmö,,
+  2,2020-06-01,move,Halmstad,,
+  2,2020-06-01,move,Lund,,
+  3,2020-08-01,emigration,,,
+  3,2020-12-05,death,,,
+  """
+
 test "a move within a group is neither in nor out, for the group or for all regions"
     with scenarios {
   regions = each("Lund,Malmö", "Malmö,Lund,MALMÖ")
@@ -37,6 +49,36 @@ test "a move within a group is neither in nor out, for the group or for all regi
         """,
       stderr: no_early_deaths,
     )
+  })
+}
+
+test "leaving a group and coming back on one day is a move out and a move in" with scenarios {
+  chosen = "--region 'All regions' --region skåne --region Skåne"
+  with_tool(() => {
+    expect run_command(
+      "changes - --by-sex --group Skåne=Lund,Malmö {chosen} --csv",
+      input: day_trip,
+    )
+      == printed(
+        """
+          region,sex,year,opening,births,moved_in,immigrated,deaths,moved_out,emigrated,closing
+          All regions,women,2020,1,0,0,0,0,0,0,1
+          All regions,men,2020,2,0,2,0,0,2,1,1
+          All regions,both,2020,3,0,2,0,0,2,1,2
+          Skåne,women,2020,1,0,0,0,0,0,0,1
+          Skåne,men,2020,1,0,1,0,0,1,0,1
+          Skåne,both,2020,2,0,1,0,0,1,0,2
+          """,
+        stderr: "lifetables: warning: left out 1 death of people who had emigrated\n",
+      )
+  })
+}
+
+test "a region in two groups is refused, wherever it's listed" with scenarios {
+  groups = "--group Skåne=Lund,Malmö --group Kust=Halmstad,Malmö"
+  with_tool(() => {
+    expect run_command("changes - {groups}", input: day_trip)
+      == refused(2, "Malmö can't be in two groups, Skåne and Kust")
   })
 }
 

@@ -1,7 +1,8 @@
 // What each command prints for a file that's in order.
 import csv
 import server/scenarios { run_command }
-import /src/helpers { header_without_born }
+import /src/helpers { header, header_without_born }
+import ./registers { dying, one_in_each_age_group }
 import ./tool { no_early_deaths, printed, with_tool }
 
 test "changes prints each region's years, and their totals" with scenarios {
@@ -45,6 +46,28 @@ test "lived cuts each life at birthdays, new years and moves" with scenarios {
   })
 }
 
+test "somebody born on 29 February turns a year older on 1 March" with scenarios {
+  input = """
+    Event,note,born,Region,date,person
+    death,,,,2021-12-02,a
+    resident,x,1940-02-29,Norr,2021-01-01,a
+    move,,,Söder,2021-03-01,a
+    """
+  with_tool(() => {
+    expect run_command("lived -", input: input) == printed("""
+      Time lived, 2021
+
+      Region       Year  Age  Days lived  Years lived  Deaths  Death rate
+      Norr         2021   80          59        0.162       0         0.0
+      Söder        2021   81         276        0.756       1   132,337.0
+      All regions  2021   80          59        0.162       0         0.0
+      All regions  2021   81         276        0.756       1   132,337.0
+
+      Rates are deaths per 100,000 years lived.
+      """)
+  })
+}
+
 test "table prints a life table, and marks its widened bands" with scenarios {
   with_tool(() => {
     expect run_command("table two.csv --min-deaths 1 --min-years 1 --region Norr --csv")
@@ -58,6 +81,29 @@ test "table prints a life table, and marks its widened bands" with scenarios {
     // The last band of all regions together is a standard one.
     expect run_command("table two.csv --min-deaths 1 --min-years 1 --csv").stdout
       .ends_with("\nAll regions,2020,95+,8.0,1,12538.6,1.00000,925,7.98,15.63,\n")
+  })
+}
+
+test "a life table in a terminal has commas and footnotes" with scenarios {
+  input = header + one_in_each_age_group("n", ["Norr"]) + """
+    n47,2020-06-01,death,,
+    n72,2020-09-01,death,,
+    n87,2020-12-10,death,,
+    """
+  with_tool(() => {
+    expect run_command("table - --region Norr --min-deaths 1 --min-years 1", input: input)
+      == printed("""
+        Life tables, 2020
+
+        Region  Period  Ages      Years lived  Deaths  Death rate     Risk  Survivors  Life expectancy      ±  Note
+        Norr    2020    0 to 49          10.4       1     9,581.6  0.99169    100,000            10.39  19.84  widened
+        Norr    2020    50 to 74          4.7       1    21,384.7  0.99523        831             4.68   9.14  widened
+        Norr    2020    75+               5.0       1    20,201.9  1.00000          4             4.95   9.70  widened
+
+        Rates are deaths per 100,000 years lived. ± gives a 95% confidence interval.
+        Age bands are widened until each has at least 1 death and 1 year lived.
+        Risk is the chance of dying within the band. Survivors, of 100,000 born, and life expectancy are at its start.
+        """)
   })
 }
 
