@@ -1,29 +1,7 @@
-// Reads the groups of regions that the user asks for, and finds their regions in the file.
+// Finds the regions of each --group in the file, and refuses a group that doesn't fit it.
 import unicode
 import ./register { Regions, all_regions, means_all_regions }
-import ./study { BadRequest, region_called }
-
-// One --group option, without the spaces around its names.
-pub data Group { name: Text, regions: List<Text> }
-
-pub Group is Shown {
-  fn text(self) -> Text { "{@name}={@regions.join(",")}" }
-}
-
-pub Group is FromText {
-  misfit = "must be NAME=REGION,REGION,... with no name blank"
-
-  fn read(text: Str) -> Group? {
-    (name, list) = text.cut('=')
-    group = Group {
-      name: unicode.trim(name),
-      regions: (try list).split(',').map(region => copy unicode.trim(region)),
-    }
-
-    if group.name.is_empty() or group.regions.any(region => region.is_empty()) { return none }
-    group
-  }
-}
+import ./request { BadRequest, Group, region_called }
 
 // Says which group each of the file's regions is in, if any. A group is its position in `names`.
 pub type Groups {

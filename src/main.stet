@@ -4,12 +4,12 @@ import io
 import system
 import time { Year }
 import ./bands { AtLeastOne, Minimum }
-import ./groups { Group }
 import ./ledger { Period }
 import ./register { Problems, Reader, Register }
 import ./reports
+import ./request { BadRequest, Group, Request }
 import ./sample
-import ./study { BadRequest, Request, Study }
+import ./study { Study }
 import ./tables { Table }
 
 // Turns population register entries into years lived, death rates and life expectancy by region.

@@ -2,10 +2,9 @@
 // The model calls none of the program's code.
 import random
 import time { Date }
-import ./groups { Group }
 import ./helpers { date, header_with_sex }
 import ./register { Reader }
-import ./study { Request }
+import ./request { Group, Request }
 
 type Place = a | b | c | d
 type County = east | west

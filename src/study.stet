@@ -5,27 +5,18 @@ import ./bands { ages_in, by_group, group_count }
 import ./figures {
   Figure, counted, counted_anywhere, counted_in, counted_over, regions_add_up, regions_add_up_over,
 }
-import ./groups { Group, Groups }
+import ./groups { Groups }
 import ./ledger { Ledger, Period, Sheet, Tally }
 import ./lives { Entry, Life, are_consistent }
 import ./moves { InnerMoves, each_has_one_sex, none_outside_groups }
 import ./register { Regions, Register, all_regions, means_all_regions, people_in }
+import ./request { BadRequest, Request, region_called }
 import ./sexes { Sex, Sexes }
 import ./stays { Stay }
 import ./warnings {
   DeathJump, about_ages, about_coverage, about_death_jump, about_deaths_abroad, about_other_sex,
   doubtful_age, is_death_jump,
 }
-
-// An empty list of regions means all of them.
-pub data Request {
-  from: Year? = none,
-  to: Year? = none,
-  regions: List<Text> = [],
-  groups: List<Group> = [],
-}
-
-pub data BadRequest { message: Text }
 
 // The women, the men or everybody in a region, in a group, or in all regions together.
 pub data Area { name: Text, regions: List<Size>, sexes: Sexes = :both }
@@ -700,10 +691,6 @@ proof fn each_in_its_group(areas: [Area], groups: Groups, region: Size) {
     == Int(groups.group_of(region) is some(group) and group < areas.size)
 
   if not areas.is_empty() { each_in_its_group(areas[..areas.size - 1], groups, region) }
-}
-
-pub fn region_called(regions: Regions, name: Str) -> Size {
-  regions.find(name) else fail BadRequest { message: "the file has no region called {name}" }
 }
 
 fn area_of(regions: Regions, region: Size) -> Area {
