@@ -1,10 +1,11 @@
 // The tables that the commands print.
+import ./areas { Area }
 import ./bands { Band, Minimum, ages_in, group_count, total, widen }
 import ./figures { Figure, only }
 import ./ledger { Period, Tally }
 import ./mortality { Estimate, Gap, Mortality, european_standard, supports_figures }
 import ./sexes { Sexes }
-import ./study { Area, Study }
+import ./study { Study }
 import ./tables { Column, Table }
 
 const region_column = Column { heading: "Region", name: "region", kind: :label }
