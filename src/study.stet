@@ -3,20 +3,19 @@ import time { Year }
 import ./areas { Area, choose_areas, is_one_place }
 import ./bands { ages_in, by_group, group_count }
 import ./census { Census, are_lives_of, have_sexes, sexes_add_up }
+import ./coverage { find_doubt, first_death_jump, seems_complete }
 import ./figures {
-  Figure, counted, counted_anywhere, counted_in, counted_over, regions_add_up, regions_add_up_over,
+  Figure, counted, counted_anywhere, counted_in, counted_over, regions_add_up_over,
 }
 import ./groups { Groups }
-import ./ledger { Ledger, Period, Sheet, Tally }
+import ./ledger { Period, Sheet, Tally }
 import ./lives { Entry }
 import ./moves { each_has_one_sex, none_outside_groups }
 import ./register { Register, all_regions, people_in }
 import ./request { BadRequest, Request }
 import ./sexes { Sexes }
-import ./stays { Stay }
 import ./warnings {
-  DeathJump, about_ages, about_coverage, about_death_jump, about_deaths_abroad, about_other_sex,
-  doubtful_age, is_death_jump,
+  about_ages, about_both_ends, about_death_jump, about_deaths_abroad, about_other_sex, doubtful_age,
 }
 
 pub type Study {
@@ -50,23 +49,8 @@ pub type Study {
   }
   claim (@doubt is none) == @is_covered()
 
-spec fn has_december(entries: [Entry], year: Int) -> Bool {
-  any entry in entries { entry.date.year == year and entry.date.month == 12 }
-}
-
-// Says whether no year with 100 deaths or more is next to one with under half as many.
-spec fn has_steady_deaths(stays: [Stay], period: Period) -> Bool {
-  every year in period.first..period.last {
-    are_steady(counted_anywhere(stays, year, :deaths), counted_anywhere(stays, year + 1, :deaths))
-  }
-}
-
-spec fn are_steady(a: Int, b: Int) -> Bool { (a < 100 or 2 * b >= a) and (b < 100 or 2 * a >= b) }
-
 pub spec fn Study.is_covered(self) -> Bool {
-  @is_vouched_for
-    or (has_steady_deaths(@census.both.stays, @period())
-      and every year in @period().first..=@period().last { has_december(@entries, year) })
+  @is_vouched_for or seems_complete(@entries, @census.both.stays, @period())
 }
 
 pub fn Study.of(register: Register, request: Request) -> Study {
@@ -102,7 +86,7 @@ pub fn Study.of(register: Register, request: Request) -> Study {
   if request.from is none { check_one_opening(register.entries) }
 
   death_jump = first_death_jump(census.both, everywhere.regions)
-  warnings = about_coverage(register.entries, period)
+  warnings = about_both_ends(register.entries, period)
     + about_ages(census.both.total(everywhere.regions, period))
     + about_deaths_abroad(census.deaths_abroad)
     + about_other_sex(census.other_sex_lines)
@@ -394,63 +378,4 @@ fn line_for_each_year(entries: [Entry]) -> Map<Year, Size> {
   var lines = Map<Year, Size>()
   for entry in entries { _ = lines.get_or_insert(entry.date.year, entry.line) }
   lines
-}
-
-fn find_doubt(entries: [Entry], period: Period, death_jump: DeathJump?) -> Text? {
-  claim (result is none)
-    == (death_jump is none
-      and every year in period.first..=period.last { has_december(entries, year) })
-
-  if first_without_december(entries, period) is some(year) {
-    return "no entry is dated in December {year}, so the file may not cover that year"
-  }
-
-  death_jump.map(jump => "{jump}, so the file may be missing some")
-}
-
-fn first_death_jump(ledger: Ledger, everywhere: [Size]) -> DeathJump? {
-  proved require every stay in ledger.stays { everywhere.count_of(stay.region) == 1 }
-  claim (result is none) == has_steady_deaths(ledger.stays, ledger.period)
-
-  var before = deaths_in(ledger, everywhere, ledger.period.first)
-  for year in ledger.period.first..ledger.period.last {
-    invariant before == counted_anywhere(ledger.stays, year, :deaths)
-
-    after = deaths_in(ledger, everywhere, year + 1)
-    if is_death_jump(before, after) { return DeathJump { year, before, after } }
-    before = after
-  }
-
-  none
-}
-
-fn deaths_in(ledger: Ledger, everywhere: [Size], year: Year) -> Int {
-  proved require every stay in ledger.stays { everywhere.count_of(stay.region) == 1 }
-  proved require ledger.period.first <= year <= ledger.period.last
-  claim result == counted_anywhere(ledger.stays, year, :deaths)
-
-  proof regions_add_up(ledger.stays, everywhere, year, :deaths)
-  ledger.deaths(everywhere, year)
-}
-
-fn first_without_december(entries: [Entry], period: Period) -> Year? {
-  claim match result {
-    some(found) => period.first <= found <= period.last
-      and not has_december(entries, found)
-      and every year in period.first..found { has_december(entries, year) }
-    none => every year in period.first..=period.last { has_december(entries, year) }
-  }
-
-  var decembers = Set<Year>()
-  for at, entry in entries {
-    invariant every year: Year { decembers.has(year) == has_december(entries[..at], year) }
-
-    if entry.date.month == 12 { decembers.add(entry.date.year) }
-  }
-
-  for year in period.first..=period.last {
-    if not decembers.has(year) { return year }
-  }
-
-  none
 }

@@ -1,12 +1,13 @@
-// Notices signs that a file doesn't cover the years that were asked for. Its entries can't show
-// what's missing, and missing deaths would make everyone seem to live longer.
+// The warnings that are printed with a table. Nothing here refuses one.
+import ./coverage { DeathJump }
 import ./ledger { Period, Sheet }
 import ./lives { Entry }
 
 // Hardly anybody has reached this age, so such a resident has probably died or left unrecorded.
 pub const doubtful_age = 115
 
-pub fn about_coverage(entries: [Entry], period: Period) -> List<Text> {
+// Warns if the deaths start after the period does, or the entries stop before it does.
+pub fn about_both_ends(entries: [Entry], period: Period) -> List<Text> {
   var warnings = List<Text>()
   first_death = entries
     .filter_map(entry => if entry.event is :death(_) { some(entry.date.year) } else { none })
@@ -44,23 +45,6 @@ pub fn about_other_sex(lines: [Size]) -> List<Text> {
   [
     "{people} a later entry with the other sex, first on line {lowest}. The sex in a person's first entry is used",
   ]
-}
-
-// Fewer deaths than this can halve from one year to the next by chance.
-const many_deaths = 100
-
-// The deaths in `year` and in the year after it.
-pub data DeathJump { year: Int, before: Int, after: Int }
-
-pub DeathJump is Shown {
-  fn text(self) -> Text {
-    "the deaths go from {@before} in {@year} to {@after} in {@year + 1}"
-  }
-}
-
-pub fn is_death_jump(before: Int, after: Int) -> Bool {
-  most = max(before, after)
-  most >= many_deaths and 2 * min(before, after) < most
 }
 
 pub fn about_death_jump(jump: DeathJump?) -> List<Text> {
