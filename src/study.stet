@@ -1,5 +1,4 @@
-// Settles which years and regions the user asked about, and counts the register for them.
-import time { Year }
+// Puts the chosen years and areas together with the census, and gives the tables their counts.
 import ./areas { Area, choose_areas, is_one_place }
 import ./bands { ages_in, by_group, group_count }
 import ./census { Census, are_lives_of, have_sexes, sexes_add_up }
@@ -15,8 +14,9 @@ import ./register { Register, all_regions, people_in }
 import ./request { BadRequest, Request }
 import ./sexes { Sexes }
 import ./warnings {
-  about_ages, about_both_ends, about_death_jump, about_deaths_abroad, about_other_sex, doubtful_age,
+  about_ages, about_both_ends, about_death_jump, about_deaths_abroad, about_other_sex,
 }
+import ./years { FileYears, check_one_opening, choose_period, fits }
 
 pub type Study {
   pub readonly is_by_sex: Bool,
@@ -53,6 +53,7 @@ pub spec fn Study.is_covered(self) -> Bool {
   @is_vouched_for or seems_complete(@entries, @census.both.stays, @period())
 }
 
+// The order of these steps settles which refusal the user sees, if several apply.
 pub fn Study.of(register: Register, request: Request) -> Study {
   claim if succeeds {
     result.entries == register.entries and result.is_vouched_for == (request.to is not none)
@@ -80,10 +81,11 @@ pub fn Study.of(register: Register, request: Request) -> Study {
     chosen
   }
 
-  period = choose_period(register, request)
+  file_years = FileYears.of(register.entries)
+  period = choose_period(file_years, request)
 
   census = Census.of(register, period, groups)
-  if request.from is none { check_one_opening(register.entries) }
+  if request.from is none { check_one_opening(file_years) }
 
   death_jump = first_death_jump(census.both, everywhere.regions)
   warnings = about_both_ends(register.entries, period)
@@ -223,159 +225,4 @@ pub proof fn everywhere_misses_no_stay(study: Study, years: Period, figure: Figu
       .sum(year => counted_anywhere(study.census.both.stays, year, figure))
 
   regions_add_up_over(study.census.both.stays, study.everywhere.regions, years, figure)
-}
-
-spec fn fits(period: Period, entries: [Entry], request: Request) -> Bool {
-  (request.from is none or request.from == period.first)
-    and (request.to is none or request.to == period.last)
-    // The day on which a resident is taken to have arrived is never reported.
-    and (every entry in entries {
-      entry.event is not :resident(_) or entry.date.year <= period.first
-    })
-    // Unless the user ends it sooner, it reaches the last entry, and goes no further.
-    and (request.to is not none
-      or ((every entry in entries { entry.date.year <= period.last })
-        and any entry in entries { entry.date.year == period.last }))
-}
-
-// Says whether no more than 115 years pass from one entry to the next, between these years.
-spec fn has_no_jump(entries: [Entry], from: Int, to: Int) -> Bool {
-  opaque
-  every early in entries, late in entries {
-    if early.date.year < to and from < late.date.year and late.date.year - early.date.year > 115 {
-      any entry in entries { early.date.year < entry.date.year < late.date.year }
-    }
-  }
-}
-
-spec fn are_close(years: [Year], count: Int, from: Int, to: Int) -> Bool {
-  count <= years.size and every i in 1..count {
-    if years[i - 1] < to and from < years[i] { years[i] - years[i - 1] <= 115 }
-  }
-}
-
-proof fn a_year_is_between(years: [Year], early: Int, late: Int, from: Int, to: Int) {
-  require years.is_sorted() and are_close(years, years.size, from, to)
-  require 0 <= early < late < years.size
-  require years[early] < to and from < years[late] and years[late] - years[early] > 115
-  decreases late - early
-  claim any year in years { years[early] < year < years[late] }
-
-  if years[early + 1] == years[early] { a_year_is_between(years, early + 1, late, from, to) }
-}
-
-proof fn close_years_leave_no_jump(entries: [Entry], years: [Year], from: Int, to: Int) {
-  require years.is_sorted() and are_close(years, years.size, from, to)
-  require every entry in entries { years.has(entry.date.year) }
-  require every year in years {
-    any entry in entries { entry.date.year == year }
-  }
-
-  claim has_no_jump(entries, from, to)
-
-  prove every early in 0..years.size, late in 0..years.size {
-    if years[early] < to and from < years[late] and years[late] - years[early] > 115 {
-      any year in years { years[early] < year < years[late] }
-    }
-  } by {
-    a_year_is_between(years, early, late, from, to)
-  }
-}
-
-fn choose_period(register: Register, request: Request) -> Period {
-  claim if succeeds { fits(result, register.entries, request) }
-
-  // An end that the user didn't give is never taken from a file with a stray date on that side.
-  claim if succeeds and request.from is none { has_no_jump(register.entries, 0, result.last) }
-  claim if succeeds and request.to is none { has_no_jump(register.entries, result.first, 9999) }
-
-  example_lines = line_for_each_year(register.entries)
-  years = example_lines.keys().sorted()
-
-  // Before the residents were listed, the file knows only part of the population.
-  opening_year = register.entries
-    .filter_map(entry => if entry.event is :resident(_) { some(entry.date.year) } else { none })
-    .max()
-
-  first = request.from else opening_year else years[0]
-  last = request.to else years[years.size - 1]
-  if opening_year is some(year) and first < year {
-    fail BadRequest { message: "--from can't be before {year}, when the residents were listed" }
-  }
-
-  if first > last {
-    fail BadRequest { message: "there are no years from {first} to {last}" }
-  }
-
-  // A stray date such as 9999-12-31 would have everyone counted for thousands of years.
-  for i in 1..years.size {
-    invariant request.from is not none or are_close(years, i, 0, last)
-    invariant request.to is not none or are_close(years, i, first, 9999)
-
-    (before, after) = (years[i - 1], years[i])
-    is_guessed = (request.from is none and before < last) or (request.to is none and first < after)
-    if is_guessed and after - before > doubtful_age {
-      fail BadRequest {
-        message: "the dates jump from {before} (line {example_lines[before]}) to {after} (line {example_lines[after]}). Correct them, or give --from and --to",
-      }
-    }
-  }
-
-  prove if request.from is none { has_no_jump(register.entries, 0, last) } by {
-    close_years_leave_no_jump(register.entries, years, 0, last)
-  }
-
-  prove if request.to is none { has_no_jump(register.entries, first, 9999) } by {
-    close_years_leave_no_jump(register.entries, years, first, 9999)
-  }
-
-  Period { first, last }
-}
-
-// The years start with the latest resident entry, so one that's dated late would drop those before.
-fn check_one_opening(entries: [Entry]) {
-  claim succeeds == every a in entries, b in entries {
-    a.event is not :resident(_) or b.event is not :resident(_) or a.date.year == b.date.year
-  }
-
-  lines = first_resident_lines(entries)
-  earliest = lines.keys().min() else return
-  latest = lines.keys().max() else return
-  if earliest != latest {
-    fail BadRequest {
-      message: "the resident entries are of more than one year, from {earliest} (line {lines[earliest]}) to {latest} (line {lines[latest]}). Correct them, or give --from",
-    }
-  }
-}
-
-fn first_resident_lines(entries: [Entry]) -> Map<Year, Size> {
-  claim every entry in entries {
-    entry.event is not :resident(_) or result.has(entry.date.year)
-  }
-
-  claim every year, _ in result {
-    any entry in entries { entry.event is :resident(_) and entry.date.year == year }
-  }
-
-  var lines = Map<Year, Size>()
-  for entry in entries {
-    if entry.event is not :resident(_) { continue }
-
-    // The entries are in the order of their people, which needn't be that of these lines.
-    edit line = lines.get_or_insert(entry.date.year, entry.line)
-    line = min(line, entry.line)
-  }
-
-  lines
-}
-
-fn line_for_each_year(entries: [Entry]) -> Map<Year, Size> {
-  claim every entry in entries { result.has(entry.date.year) }
-  claim every year, _ in result {
-    any entry in entries { entry.date.year == year }
-  }
-
-  var lines = Map<Year, Size>()
-  for entry in entries { _ = lines.get_or_insert(entry.date.year, entry.line) }
-  lines
 }

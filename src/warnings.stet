@@ -4,7 +4,7 @@ import ./ledger { Period, Sheet }
 import ./lives { Entry }
 
 // Hardly anybody has reached this age, so such a resident has probably died or left unrecorded.
-pub const doubtful_age = 115
+const doubtful_age = 115
 
 // Warns if the deaths start after the period does, or the entries stop before it does.
 pub fn about_both_ends(entries: [Entry], period: Period) -> List<Text> {
