@@ -27,7 +27,7 @@ spec fn is_group(name: Text, regions: [Size], groups: Groups, group: Int) -> Boo
   }
 }
 
-pub spec fn has_every_group(regions: [Size], groups: Groups) -> Bool {
+pub spec fn has_each_grouped_region(regions: [Size], groups: Groups) -> Bool {
   every region: Size {
     groups.group_of(region) is none or regions.count_of(region) == 1
   }
@@ -39,7 +39,7 @@ pub fn choose_areas(
   everywhere: Area,
   wanted: [Text],
 ) -> List<Area> {
-  proved require has_every_group(everywhere.regions, groups)
+  proved require has_each_grouped_region(everywhere.regions, groups)
   claim if succeeds and everywhere.sexes == :both {
     every area in result { area.sexes == :both }
   }
@@ -77,7 +77,7 @@ pub fn choose_areas(
 
 // Returns the groups and the regions outside them, sorted by name.
 fn each_area(regions: Regions, groups: Groups, everywhere: Area) -> List<Area> {
-  proved require has_every_group(everywhere.regions, groups)
+  proved require has_each_grouped_region(everywhere.regions, groups)
   claim every area in result {
     area.sexes == :both and is_one_place(area.name, area.regions, groups)
   }
@@ -120,7 +120,7 @@ fn area_of(regions: Regions, region: Size) -> Area {
 }
 
 fn area_of_group(groups: Groups, group: Size, everywhere: Area) -> Area {
-  proved require has_every_group(everywhere.regions, groups)
+  proved require has_each_grouped_region(everywhere.regions, groups)
   claim is_group(result.name, result.regions, groups, group) and result.sexes == :both
 
   Area {

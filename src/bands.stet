@@ -1,56 +1,58 @@
-// Sorts ages into the standard groups, and joins groups that have too little data into wider bands.
+// Sorts ages into the standard age groups, and joins those with too little data into wider bands.
+// A list called `tallies` has one for each age group. A plain "group" is always a --group.
 import ./figures { Ages }
 import ./ledger { Sheet, Tally }
 
-// The groups are 0, 1 to 4, 5 to 9, and so on up to 95+.
-pub const group_count = 21
+// The age groups are 0, 1 to 4, 5 to 9, and so on up to 95+.
+pub const age_group_count = 21
 
-pub fn first_age(group: Int) -> Int {
-  if group <= 1 { group } else { 5 * (group - 1) }
+pub fn first_age(age_group: Int) -> Int {
+  if age_group <= 1 { age_group } else { 5 * (age_group - 1) }
 }
 
-fn group_of(age: Int) -> Int {
+fn age_group_of(age: Int) -> Int {
   require age >= 0
-  claim 0 <= result < group_count and first_age(result) <= age
-  claim result == group_count - 1 or age < first_age(result + 1)
+  claim 0 <= result < age_group_count and first_age(result) <= age
+  claim result == age_group_count - 1 or age < first_age(result + 1)
 
-  if age == 0 { 0 } else { min(age / 5 + 1, group_count - 1) }
+  if age == 0 { 0 } else { min(age / 5 + 1, age_group_count - 1) }
 }
 
-// The ages in a group, as README.md gives them.
-pub spec fn ages_in(group: Int) -> Ages {
-  match group {
+// The ages in a age group, as README.md gives them.
+pub spec fn ages_in(age_group: Int) -> Ages {
+  match age_group {
     0 => Ages { first: 0, end: 1 }
     1 => Ages { first: 1, end: 5 }
     20 => Ages { first: 95, end: none }
-    else => Ages { first: 5 * group - 5, end: 5 * group }
+    else => Ages { first: 5 * age_group - 5, end: 5 * age_group }
   }
 }
 
-pub fn by_group(sheet: Sheet) -> List<Tally> {
-  claim result.size == group_count
-  claim every group, tally in result {
-    tally.days == sheet.days_at(ages_in(group)) and tally.deaths == sheet.deaths_at(ages_in(group))
+pub fn by_age_group(sheet: Sheet) -> List<Tally> {
+  claim result.size == age_group_count
+  claim every age_group, tally in result {
+    tally.days == sheet.days_at(ages_in(age_group))
+      and tally.deaths == sheet.deaths_at(ages_in(age_group))
   }
 
   // So no day or death is lost.
-  claim result.sum(group => group.days) == sheet.by_age.values().sum(tally => tally.days)
-  claim result.sum(group => group.deaths) == sheet.by_age.values().sum(tally => tally.deaths)
+  claim result.sum(tally => tally.days) == sheet.by_age.values().sum(tally => tally.days)
+  claim result.sum(tally => tally.deaths) == sheet.by_age.values().sum(tally => tally.deaths)
 
-  var groups = List.filled(group_count, Tally {})
+  var tallies = List.filled(age_group_count, Tally {})
   for age, tally in sheet.by_age {
-    edit group = groups[group_of(age)]
-    group = group.plus(tally)
+    edit sum = tallies[age_group_of(age)]
+    sum = sum.plus(tally)
   }
 
-  groups
+  tallies
 }
 
-pub fn total(groups: [Tally]) -> Tally {
-  claim result.days == groups.sum(group => group.days)
-  claim result.deaths == groups.sum(group => group.deaths)
+pub fn total(tallies: [Tally]) -> Tally {
+  claim result.days == tallies.sum(tally => tally.days)
+  claim result.deaths == tallies.sum(tally => tally.deaths)
 
-  Tally { days: groups.sum(group => group.days), deaths: groups.sum(group => group.deaths) }
+  Tally { days: tallies.sum(tally => tally.days), deaths: tallies.sum(tally => tally.deaths) }
 }
 
 pub type AtLeastOne = Int where it >= 1
@@ -58,15 +60,15 @@ pub type AtLeastOne = Int where it >= 1
 // The least data that a band should have.
 pub data Minimum { deaths: AtLeastOne, years: AtLeastOne }
 
-pub spec fn has_enough(groups: [Tally], minimum: Minimum) -> Bool {
-  groups.sum(group => group.deaths) >= minimum.deaths
-    and 100 * groups.sum(group => group.days) >= 36_525 * minimum.years
+pub spec fn has_enough(tallies: [Tally], minimum: Minimum) -> Bool {
+  tallies.sum(tally => tally.deaths) >= minimum.deaths
+    and 100 * tallies.sum(tally => tally.days) >= 36_525 * minimum.years
 }
 
-pub fn Minimum.is_met_by(self, groups: [Tally]) -> Bool {
-  claim result == has_enough(groups, self)
+pub fn Minimum.is_met_by(self, tallies: [Tally]) -> Bool {
+  claim result == has_enough(tallies, self)
 
-  tally = total(groups)
+  tally = total(tallies)
   tally.deaths >= @deaths and @has_enough_time(tally)
 }
 
@@ -74,7 +76,7 @@ pub fn Minimum.has_enough_time(self, tally: Tally) -> Bool {
   tally.days * 4 / 1461 >= @years  // Four years have 1,461 days.
 }
 
-// The groups from `first` up to but not including `end`.
+// The age groups from `first` up to but not including `end`.
 pub data Band { first: Size, end: Size } where first < end
 
 pub fn Band.is_widened(self) -> Bool { @end - @first > 1 }
@@ -85,53 +87,53 @@ pub fn Band.span(self) -> Int { first_age(@end) - first_age(@first) }
 pub Band is Shown {
   fn text(self) -> Text {
     youngest = first_age(@first)
-    if @end == group_count { return "{youngest}+" }
+    if @end == age_group_count { return "{youngest}+" }
     oldest = first_age(@end) - 1
     if youngest == oldest { "{youngest}" } else { "{youngest} to {oldest}" }
   }
 }
 
 // Goes from young to old, and ends a band as soon as both it and the older ages have enough data.
-pub fn widen(groups: [Tally], minimum: Minimum) -> List<Band> {
-  require not groups.is_empty()
+pub fn widen(tallies: [Tally], minimum: Minimum) -> List<Band> {
+  require not tallies.is_empty()
 
-  // Every group is in exactly one band.
-  claim result.size > 0 and result[0].first == 0 and result[result.size - 1].end == groups.size
+  // Every age group is in exactly one band.
+  claim result.size > 0 and result[0].first == 0 and result[result.size - 1].end == tallies.size
   claim every i in 1..result.size { result[i - 1].end == result[i].first }
-  claim every band in result { band.end <= groups.size }
+  claim every band in result { band.end <= tallies.size }
 
   // So no day or death is lost.
-  claim result.sum(band => groups[band.first..band.end].sum(group => group.days))
-    == groups.sum(group => group.days)
-  claim result.sum(band => groups[band.first..band.end].sum(group => group.deaths))
-    == groups.sum(group => group.deaths)
+  claim result.sum(band => tallies[band.first..band.end].sum(tally => tally.days))
+    == tallies.sum(tally => tally.days)
+  claim result.sum(band => tallies[band.first..band.end].sum(tally => tally.deaths))
+    == tallies.sum(tally => tally.deaths)
 
   // Every band has enough data, unless all ages together have too little and are one band.
-  claim if result.size > 1 or has_enough(groups, minimum) {
-    every band in result { has_enough(groups[band.first..band.end], minimum) }
+  claim if result.size > 1 or has_enough(tallies, minimum) {
+    every band in result { has_enough(tallies[band.first..band.end], minimum) }
   }
 
   // No band is wider than it has to be.
   claim every band in result {
     every cut in band.first + 1..band.end {
-      not (has_enough(groups[band.first..cut], minimum) and has_enough(groups[cut..], minimum))
+      not (has_enough(tallies[band.first..cut], minimum) and has_enough(tallies[cut..], minimum))
     }
   }
 
   var bands = List<Band>(), first: Size = 0
-  for end in 1..groups.size {
-    invariant first < end and bands.all(band => band.end <= groups.size)
-    invariant bands.sum(band => groups[band.first..band.end].sum(group => group.days))
-      == groups[..first].sum(group => group.days)
-    invariant bands.sum(band => groups[band.first..band.end].sum(group => group.deaths))
-      == groups[..first].sum(group => group.deaths)
+  for end in 1..tallies.size {
+    invariant first < end and bands.all(band => band.end <= tallies.size)
+    invariant bands.sum(band => tallies[band.first..band.end].sum(tally => tally.days))
+      == tallies[..first].sum(tally => tally.days)
+    invariant bands.sum(band => tallies[band.first..band.end].sum(tally => tally.deaths))
+      == tallies[..first].sum(tally => tally.deaths)
 
-    if minimum.is_met_by(groups[first..end]) and minimum.is_met_by(groups[end..]) {
+    if minimum.is_met_by(tallies[first..end]) and minimum.is_met_by(tallies[end..]) {
       bands.push(Band { first, end })
       first = end
     }
   }
 
-  bands.push(Band { first, end: groups.size })
+  bands.push(Band { first, end: tallies.size })
   bands
 }

@@ -1,8 +1,8 @@
 // Turns one person's register entries into stays, and refuses entries that can't all be true.
 import time { Date }
 import ./histories {
-  are_possible, are_read_alike, arrival, arrivals, can_be_first, can_happen, is_possible,
-  date_of_birth, date_of_death, departure, departures, ends_of, first_day, home_after, home_on,
+  are_possible, are_read_alike, arrival, arrivals, can_be_first, can_happen, date_of_birth,
+  date_of_death, departure, departures, ends_of, first_day, home_after, home_on, is_possible,
   latest_home, sex_in, starts_of, times_counted,
 }
 import ./sexes { Sex, SexCell }

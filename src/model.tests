@@ -3,7 +3,7 @@
 //
 // Everything happens on the first of a month, so that it can count a month at a time.
 import random
-import ./eurostat { standard_groups }
+import ./eurostat { standard_ages }
 import ./helpers { header_with_sex }
 
 // The regions differ in age, and the years in mortality, so that a figure changes if it rests on
@@ -63,16 +63,16 @@ fn World.follow(edit self, id: Int, born: Int, first_region: Int, edit rng: rand
     }
 
     age = (month - born) / 12
-    group = group_at(age)
+    age_group = age_group_at(age)
     edit counts = @counts.get_or_insert_by((region, sex, month / 12), () => Counts {})
     risk = monthly_risks[month / 12 - 2020] * (1.0 + F64(age) / 40.0)
     if rng.chance(if age < 50 { risk * @young_risk } else { risk }) {
-      counts.deaths[group] += 1
+      counts.deaths[age_group] += 1
       @file.add("{id},{first_of(month)},death,,,\n")
       return
     }
 
-    counts.days[group] += days_in(month)
+    counts.days[age_group] += days_in(month)
   }
 }
 
@@ -81,9 +81,9 @@ fn World.counts_of(self, wanted: [Text], sexes: Str, period: [Int]) -> Counts {
   for (region, sex, year), counts in @counts {
     if sexes != "both" and sexes != sex { continue }
     if not period.has(year) or not wanted.has(regions[region]) { continue }
-    for group in 0..21 {
-      total.days[group] += counts.days[group]
-      total.deaths[group] += counts.deaths[group]
+    for age_group in 0..21 {
+      total.days[age_group] += counts.days[age_group]
+      total.deaths[age_group] += counts.deaths[age_group]
     }
   }
 
@@ -117,12 +117,16 @@ pub fn Choices.all_areas(self) -> List<Text> {
   names.sorted() + ["All regions"]
 }
 
-// A band is the list of its groups.
+// A band is the list of its age groups.
 type Band = List<Int>
 
-fn all_groups() -> Band { List.filled_by(21, group => group) }
-fn Counts.years_in(self, band: [Int]) -> F64 { F64(band.sum(group => @days[group])) / 365.25 }
-fn Counts.deaths_in(self, band: [Int]) -> Int { band.sum(group => @deaths[group]) }
+fn all_ages() -> Band { List.filled_by(21, age_group => age_group) }
+
+fn Counts.years_in(self, band: [Int]) -> F64 {
+  F64(band.sum(age_group => @days[age_group])) / 365.25
+}
+
+fn Counts.deaths_in(self, band: [Int]) -> Int { band.sum(age_group => @deaths[age_group]) }
 fn Counts.rate_in(self, band: [Int]) -> F64 { F64(@deaths_in(band)) / @years_in(band) }
 
 fn Counts.is_enough(self, band: [Int], choices: Choices) -> Bool {
@@ -131,8 +135,8 @@ fn Counts.is_enough(self, band: [Int], choices: Choices) -> Bool {
 
 fn Counts.bands(self, choices: Choices) -> List<Band> {
   var bands = List<Band>(), open = List<Int>()
-  for group in 0..21 {
-    open.push(group)
+  for age_group in 0..21 {
+    open.push(age_group)
     if @is_enough(open, choices) { bands.push(replace(edit open, [])) }
   }
 
@@ -141,34 +145,34 @@ fn Counts.bands(self, choices: Choices) -> List<Band> {
 }
 
 fn label(band: [Int]) -> Text {
-  youngest = standard_groups[band[0]]
+  youngest = standard_ages[band[0]]
   if band.size == 1 { return youngest.ages }
   if band.has(20) { return "{youngest.first_age}+" }
-  "{youngest.first_age} to {standard_groups[band[0] + band.size].first_age - 1}"
+  "{youngest.first_age} to {standard_ages[band[0] + band.size].first_age - 1}"
 }
 
-fn group_at(age: Int) -> Int {
-  standard_groups.count(standard => standard.first_age <= age) - 1
+fn age_group_at(age: Int) -> Int {
+  standard_ages.count(standard => standard.first_age <= age) - 1
 }
 
 // Counts the ages from 0 to 99 that are in the band.
 fn ages_spanned(band: [Int]) -> Int {
-  List.filled_by(100, age => age).count(age => band.has(group_at(age)))
+  List.filled_by(100, age => age).count(age => band.has(age_group_at(age)))
 }
 
-// Returns the chance of living from the start of the group `from` to that of `to`, and the years
-// lived on the way. Unlike the program, it goes from young to old.
+// Returns the chance of living from the start of the age group `from` to that of `to`, and the
+// years lived on the way. Unlike the program, it goes from young to old.
 fn live_through(rates: [F64], from: Int, to: Int) -> (F64, F64) {
   var alive = 1.0, lived = 0.0
-  for group in from..to {
-    left = if group == 20 {
+  for age_group in from..to {
+    left = if age_group == 20 {
       0.0
     } else {
-      width = standard_groups[group + 1].first_age - standard_groups[group].first_age
-      alive * (-rates[group] * F64(width)).exp()
+      width = standard_ages[age_group + 1].first_age - standard_ages[age_group].first_age
+      alive * (-rates[age_group] * F64(width)).exp()
     }
 
-    lived += (alive - left) / rates[group]
+    lived += (alive - left) / rates[age_group]
     alive = left
   }
 
@@ -222,14 +226,14 @@ fn World.case(self, area: Str, sexes: Str, period: List<Int>, choices: Choices) 
 }
 
 fn Case.gap(self) -> Text? {
-  if not @counts.is_enough(all_groups(), @choices) { return "too little data" }
+  if not @counts.is_enough(all_ages(), @choices) { return "too little data" }
   last = @bands[@bands.size - 1][0]
-  if standard_groups[last].first_age < 70 { return "too little data in old age" }
+  if standard_ages[last].first_age < 70 { return "too little data in old age" }
   if @counts.days[..last].find(0) is some(empty) {
-    return "nobody aged {standard_groups[empty].ages}"
+    return "nobody aged {standard_ages[empty].ages}"
   }
 
-  very_old = all_groups().filter(group => standard_groups[group].first_age >= 90)
+  very_old = all_ages().filter(age_group => standard_ages[age_group].first_age >= 90)
   if @everywhere.years_in(very_old) < F64(@choices.min_years) {
     return "too few aged 90+ in all regions"
   }
@@ -238,11 +242,11 @@ fn Case.gap(self) -> Text? {
     return "too little data in the whole file"
   }
 
-  if (@expected_deaths(all_groups()) + 0.5).floor() >= F64(3 * @choices.min_deaths) { return none }
+  if (@expected_deaths(all_ages()) + 0.5).floor() >= F64(3 * @choices.min_deaths) { return none }
   "too small a population"
 }
 
-// Returns each group's rate in all regions, which is that of its band there.
+// Returns each age group's rate in all regions, which is that of its band there.
 fn Case.pattern(self) -> List<F64> {
   @everywhere.bands(@choices).flat_map(band => band.map(_ => @everywhere.rate_in(band)))
 }
@@ -250,16 +254,19 @@ fn Case.pattern(self) -> List<F64> {
 fn Case.expected_deaths(self, band: [Int]) -> F64 {
   pattern = @pattern()
   var expected = 0.0
-  for group in band { expected += pattern[group] * @counts.years_in([group]) }
+  for age_group in band {
+    expected += pattern[age_group] * @counts.years_in([age_group])
+  }
+
   expected
 }
 
-// Returns each group's rate: that of all regions, times the band's deaths over those expected.
+// Returns each age group's rate: that of all regions, times the band's deaths over those expected.
 fn Case.rates(self) -> List<F64> {
   pattern = @pattern()
   @bands.flat_map(band => {
     expected = @expected_deaths(band)
-    band.map(group => pattern[group] * F64(@counts.deaths_in(band)) / expected)
+    band.map(age_group => pattern[age_group] * F64(@counts.deaths_in(band)) / expected)
   })
 }
 
@@ -269,9 +276,9 @@ fn Case.estimate(self, places: Int, figure: fn([F64]) -> F64) -> List<Cell> {
   var variance = 0.0
   for band in @bands {
     var higher = copy rates, lower = copy rates
-    for group in band {
-      higher[group] *= 1.00001
-      lower[group] *= 0.99999
+    for age_group in band {
+      higher[age_group] *= 1.00001
+      lower[age_group] *= 0.99999
     }
 
     slope = (figure(higher) - figure(lower)) / 0.00002
@@ -281,8 +288,8 @@ fn Case.estimate(self, places: Int, figure: fn([F64]) -> F64) -> List<Cell> {
   [:number(figure(rates), places), :number(1.96 * variance.sqrt(), places)]
 }
 
-fn Case.expectancy(self, group: Int) -> List<Cell> {
-  @estimate(2, rates => live_through(rates, group, 21).1)
+fn Case.expectancy(self, age_group: Int) -> List<Cell> {
+  @estimate(2, rates => live_through(rates, age_group, 21).1)
 }
 
 fn Case.heading(self) -> List<Cell> {
@@ -318,18 +325,18 @@ pub fn World.comparison(self, choices: Choices) -> List<List<Cell>> {
   mix = if choices.is_own_mix {
     @counts_of(choices.regions_of("All regions"), "both", choices.years).days
   } else {
-    standard_groups.map(standard => standard.people)
+    standard_ages.map(standard => standard.people)
   }
 
   @cases(choices).map(case => {
-    start = case.heading() + case.tally(all_groups())
+    start = case.heading() + case.tally(all_ages())
     if case.gap() is some(gap) {
       return start + blanks(4) + @sex_gap(case) + [Cell.words("no life table: {gap}")]
     }
 
     adjusted = case.estimate(1, rates => {
       var deaths = 0.0
-      for group, rate in rates { deaths += rate * F64(mix[group]) }
+      for age_group, rate in rates { deaths += rate * F64(mix[age_group]) }
       100_000.0 * deaths / F64(mix.sum())
     })
 

@@ -2,7 +2,7 @@
 //
 // The variances treat each band's deaths as a Poisson count, and all else as exact.
 import big { Integer }
-import ./bands { Band, Minimum, ages_in, first_age, group_count, has_enough, total, widen }
+import ./bands { Band, Minimum, age_group_count, ages_in, first_age, has_enough, total, widen }
 import ./ledger { Tally }
 
 // Most deaths come after this age, so a last band that starts before it would leave life expectancy
@@ -10,8 +10,8 @@ import ./ledger { Tally }
 const earliest_last_band = 70
 
 // An area's last band borrows the way that rates rise with age, so somewhere people have to reach
-// these ages, which are 90 and over. Otherwise a younger group's rate would last for ever.
-const very_old = Band { first: 19, end: group_count }
+// these ages, which are 90 and over. Otherwise a younger age group's rate would last for ever.
+const very_old = Band { first: 19, end: age_group_count }
 
 // A band of all regions together has no pattern to borrow, so it has one rate for all its ages.
 // Over more years of age than this, that rate says too much about how old the residents are.
@@ -53,7 +53,7 @@ pub fn Estimate.less(self, other: Estimate) -> Estimate {
   Estimate { value: @value - other.value, variance: @variance + other.variance }
 }
 
-// A band with its deaths, and a death rate for each of its groups.
+// A band with its deaths, and a death rate for each of its age groups.
 data FittedBand { band: Band, deaths: F64, rates: List<F64> }
 
 pub type Mortality { bands: List<FittedBand> }
@@ -78,59 +78,59 @@ spec fn Fraction.rounds_to_at_least(self, least: Int) -> Bool {
   2 * @numerator + @denominator >= 2 * least * @denominator
 }
 
-// Returns the deaths that the days lived in `groups` would give at the reference's rate in each of
-// these bands. The area's own deaths play no part.
-spec fn expected_in(bands: [Band], groups: [Tally], reference: [Tally]) -> Fraction {
+// Returns the deaths that the days lived in `tallies` would give at the reference's rate in each
+// of these bands. The area's own deaths play no part.
+spec fn expected_in(bands: [Band], tallies: [Tally], reference: [Tally]) -> Fraction {
   nothing = Fraction { numerator: 0, denominator: 1 }
   band = bands.last() else return nothing
-  if band.end > groups.size or band.end > reference.size { return nothing }
+  if band.end > tallies.size or band.end > reference.size { return nothing }
 
-  days = groups[band.first..band.end].sum(group => group.days)
-  all_days = reference[band.first..band.end].sum(group => group.days)
-  all_deaths = reference[band.first..band.end].sum(group => group.deaths)
-  younger = expected_in(bands[..bands.size - 1], groups, reference)
+  days = tallies[band.first..band.end].sum(tally => tally.days)
+  all_days = reference[band.first..band.end].sum(tally => tally.days)
+  all_deaths = reference[band.first..band.end].sum(tally => tally.deaths)
+  younger = expected_in(bands[..bands.size - 1], tallies, reference)
   Fraction {
     numerator: younger.numerator * all_days + younger.denominator * days * all_deaths,
     denominator: younger.denominator * all_days,
   }
 }
 
-// Says whether there's enough data from age 70 up, somebody lived in each group below the last
+// Says whether there's enough data from age 70 up, somebody lived in each age group below the last
 // band, which starts at `last`, all regions together have enough time lived from age 90 up, and
 // narrow bands, and enough deaths are expected.
 pub spec fn supports_figures(
-  groups: [Tally],
+  tallies: [Tally],
   reference: [Tally],
   last: Band,
   minimum: Minimum,
 ) -> Bool {
-  has_enough(groups, minimum)
+  has_enough(tallies, minimum)
     and ages_in(last.first).first >= 70
-    and (every i, group in groups { i >= last.first or group.days != 0 })
-    and reference.size == group_count
-    // The last two groups are 90 to 94 and 95+.
+    and (every i, tally in tallies { i >= last.first or tally.days != 0 })
+    and reference.size == age_group_count
+    // The last two age groups are 90 to 94 and 95+.
     and 100 * (reference[19].days + reference[20].days) >= 36_525 * minimum.years
     and are_narrow(widen(reference, minimum))
-    and expected_in(widen(reference, minimum), groups, reference)
+    and expected_in(widen(reference, minimum), tallies, reference)
       .rounds_to_at_least(3 * minimum.deaths)
 }
 
 // Fails with a Gap if the area's data can't support a life table. `reference` is all regions
-// together, so it includes `groups`.
+// together, so it includes `tallies`.
 //
 // One rate for a whole widened band would depend on which of its ages the residents happen to be,
 // and that's the bias that these tables exist to remove. So the band takes the reference's rate for
-// each group, scaled until it gives the band's own number of deaths.
-pub fn Mortality.of(groups: [Tally], reference: [Tally], minimum: Minimum) -> Mortality {
-  require groups.size == group_count and reference.size == group_count
+// each age group, scaled until it gives the band's own number of deaths.
+pub fn Mortality.of(tallies: [Tally], reference: [Tally], minimum: Minimum) -> Mortality {
+  require tallies.size == age_group_count and reference.size == age_group_count
 
-  spec widened = widen(groups, minimum)
-  claim succeeds == supports_figures(groups, reference, widened[widened.size - 1], minimum)
+  spec widened = widen(tallies, minimum)
+  claim succeeds == supports_figures(tallies, reference, widened[widened.size - 1], minimum)
   claim if succeeds { result.has_bands(widened) }
 
   // Nobody's life expectancy is made up from the young alone.
   claim if succeeds {
-    any group in 15..group_count { has_enough(groups[group..], minimum) }
+    any age_group in 15..age_group_count { has_enough(tallies[age_group..], minimum) }
   }
 
   // Nor are the death rates of the young made up from the old: the file has enough data under 50.
@@ -138,39 +138,39 @@ pub fn Mortality.of(groups: [Tally], reference: [Tally], minimum: Minimum) -> Mo
     any end in 1..=11 { has_enough(reference[..end], minimum) }
   }
 
-  if not minimum.is_met_by(groups) { fail Gap.too_little_data }
-  bands = widen(groups, minimum)
-  if find_gap(groups, bands) is some(gap) { fail gap }
+  if not minimum.is_met_by(tallies) { fail Gap.too_little_data }
+  bands = widen(tallies, minimum)
+  if find_gap(tallies, bands) is some(gap) { fail gap }
   if not minimum.has_enough_time(total(reference[very_old.first..])) { fail Gap.too_few_very_old }
   flat_bands = widen(reference, minimum)
   if flat_bands.any(band => band.span() > widest_flat_band) { fail Gap.too_little_in_whole_file }
-  if is_too_small(groups, reference, flat_bands, minimum) { fail Gap.too_small_a_population }
+  if is_too_small(tallies, reference, flat_bands, minimum) { fail Gap.too_small_a_population }
 
-  pattern = rates_by_group(reference, flat_bands)
-  fitted = bands.map(band => fit(band, groups, pattern))
+  pattern = rates_by_age_group(reference, flat_bands)
+  fitted = bands.map(band => fit(band, tallies, pattern))
   Mortality { bands: fitted }
 }
 
-fn find_gap(groups: [Tally], bands: [Band]) -> Gap? {
+fn find_gap(tallies: [Tally], bands: [Band]) -> Gap? {
   last_band = bands.last() else panic("there's always a band")
   if first_age(last_band.first) < earliest_last_band { return :too_little_in_old_age }
 
-  empty = try groups[..last_band.first].find_where(group => group.days == 0)
+  empty = try tallies[..last_band.first].find_where(tally => tally.days == 0)
   :nobody_aged(Band { first: empty, end: empty + 1 })
 }
 
 // `bands` are the reference's. The expected deaths are kept as a fraction, since floating-point
 // numbers could put an exact half on the wrong side.
-fn is_too_small(groups: [Tally], reference: [Tally], bands: [Band], minimum: Minimum) -> Bool {
-  proved require every band in bands { band.end <= groups.size and band.end <= reference.size }
-  claim result != expected_in(bands, groups, reference).rounds_to_at_least(3 * minimum.deaths)
+fn is_too_small(tallies: [Tally], reference: [Tally], bands: [Band], minimum: Minimum) -> Bool {
+  proved require every band in bands { band.end <= tallies.size and band.end <= reference.size }
+  claim result != expected_in(bands, tallies, reference).rounds_to_at_least(3 * minimum.deaths)
 
   var numerator = Integer.from_int(0), denominator = Integer.from_int(1)
   for at, band in bands {
-    invariant numerator.value() == expected_in(bands[..at], groups, reference).numerator
-    invariant denominator.value() == expected_in(bands[..at], groups, reference).denominator
+    invariant numerator.value() == expected_in(bands[..at], tallies, reference).numerator
+    invariant denominator.value() == expected_in(bands[..at], tallies, reference).denominator
 
-    days = total(groups[band.first..band.end]).days
+    days = total(tallies[band.first..band.end]).days
     everywhere = total(reference[band.first..band.end])
     numerator =
       numerator.mul_int(everywhere.days).add(denominator.mul_int(days).mul_int(everywhere.deaths))
@@ -182,21 +182,23 @@ fn is_too_small(groups: [Tally], reference: [Tally], bands: [Band], minimum: Min
   numerator.mul_int(2).compare(denominator.mul_int(least_halves)) < 0
 }
 
-// Gives each group the rate of its band.
-fn rates_by_group(groups: [Tally], bands: [Band]) -> List<F64> {
+// Gives each age group the rate of its band.
+fn rates_by_age_group(tallies: [Tally], bands: [Band]) -> List<F64> {
   bands.flat_map(band => {
-    rate = total(groups[band.first..band.end]).rate() else panic("a band has enough time lived")
+    rate = total(tallies[band.first..band.end]).rate() else panic("a band has enough time lived")
     List.filled(band.end - band.first, rate)
   })
 }
 
-fn fit(band: Band, groups: [Tally], pattern: [F64]) -> FittedBand {
+fn fit(band: Band, tallies: [Tally], pattern: [F64]) -> FittedBand {
   claim result.band == band
 
   var expected = 0.0
-  for group in band.first..band.end { expected += pattern[group] * groups[group].years() }
+  for age_group in band.first..band.end {
+    expected += pattern[age_group] * tallies[age_group].years()
+  }
 
-  deaths = F64(total(groups[band.first..band.end]).deaths)
+  deaths = F64(total(tallies[band.first..band.end]).deaths)
   rates = pattern[band.first..band.end].map(rate => rate * deaths / expected)
   FittedBand { band, deaths, rates }
 }
@@ -205,7 +207,7 @@ fn fit(band: Band, groups: [Tally], pattern: [F64]) -> FittedBand {
 // years that they have left as they enter it.
 pub data LifeRow { survival: F64, expectancy: Estimate }
 
-// Returns a row for each band, from the youngest. The death rate is constant within each group.
+// Returns a row for each band, from the youngest. The death rate is constant within each age group.
 pub fn Mortality.life_table(self) -> List<LifeRow> {
   claim result.size == @band_count()
 
@@ -223,14 +225,14 @@ pub fn Mortality.life_table(self) -> List<LifeRow> {
 fn life_row(fitted: FittedBand, older: Estimate) -> LifeRow {
   // `slope` is the derivative of `years_left` by the logarithm of the band's rates.
   var years_left = older.value, slope = 0.0, survival = 1.0
-  for group in reverse fitted.band.first..fitted.band.end {
-    rate = fitted.rates[group - fitted.band.first]
-    if group == group_count - 1 {
+  for age_group in reverse fitted.band.first..fitted.band.end {
+    rate = fitted.rates[age_group - fitted.band.first]
+    if age_group == age_group_count - 1 {
       (years_left, slope, survival) = (1.0 / rate, -1.0 / rate, 0.0)
       continue
     }
 
-    width = F64(first_age(group + 1) - first_age(group))
+    width = F64(first_age(age_group + 1) - first_age(age_group))
     passing = (-rate * width).exp()
     years_within = -(-rate * width).expm1() / rate
     slope = width * passing * (1.0 - rate * years_left) - years_within + passing * slope
@@ -245,14 +247,14 @@ fn life_row(fitted: FittedBand, older: Estimate) -> LifeRow {
 pub fn Mortality.life_expectancy(self) -> Estimate { @life_table()[0].expectancy }
 
 // The European Standard Population of 2013, from Eurostat. It adds up to 100,000.
-pub const european_standard: [Int; group_count] = [
+pub const european_standard: [Int; age_group_count] = [
   1000, 4000, 5500, 5500, 5500, 6000, 6000, 6500, 7000, 7000, 7000,
   7000, 6500, 6000, 5500, 5000, 4000, 2500, 1500, 800, 200,
 ]
 
-// Returns the death rate that the area would have if its groups had these sizes.
+// Returns the death rate that the area would have if its age groups had these sizes.
 pub fn Mortality.adjusted_rate(self, age_mix: [Int]) -> Estimate {
-  require age_mix.size == group_count and age_mix.sum() > 0
+  require age_mix.size == age_group_count and age_mix.sum() > 0
 
   var value = 0.0, variance = 0.0
   for fitted in @bands {

@@ -1,5 +1,5 @@
-import ./bands { by_group }
-import ./eurostat { standard_groups }
+import ./bands { by_age_group }
+import ./eurostat { standard_ages }
 import ./ledger { Sheet }
 
 const usual = Minimum { deaths: 10, years: 20 }
@@ -11,34 +11,35 @@ const unit_days = 1_461_000
 const unit_deaths = [9, 1, 1, 1, 1, 2, 2, 3, 3, 4, 7, 11, 18, 30, 50, 90, 160, 300, 560, 950, 1600]
 
 fn population(units: fn(Int) -> Int, risk: Int = 1) -> List<Tally> {
-  List.filled_by(group_count, group => Tally {
-    days: unit_days * units(group),
-    deaths: unit_deaths[group] * units(group) * risk,
+  List.filled_by(age_group_count, age_group => Tally {
+    days: unit_days * units(age_group),
+    deaths: unit_deaths[age_group] * units(age_group) * risk,
   })
 }
 
-fn alone(groups: [Tally]) -> Mortality { Mortality.of(groups, groups, usual) }
+fn alone(tallies: [Tally]) -> Mortality { Mortality.of(tallies, tallies, usual) }
 
 test "with one rate at every age, life expectancy is its inverse" {
-  mortality = alone(List.filled(group_count, Tally { days: unit_days, deaths: 50 }))
+  mortality = alone(List.filled(age_group_count, Tally { days: unit_days, deaths: 50 }))
   for row in mortality.life_table() { expect is_close(row.expectancy.value, 80.0) }
   expect is_close(mortality.adjusted_rate(european_standard).value, 0.0125)
   expect european_standard.sum() == 100_000
 }
 
 test "each age has its European weight" {
-  for standard in standard_groups {
-    group = by_group(Sheet { by_age: Map.of_pairs([(standard.first_age, Tally { days: 1 })]) })
-        .find_where(tally => tally.days == 1)
-      else panic("an age is in a group")
-    band = Band { first: group, end: group + 1 }
-    expect ("{band}", european_standard[group]) == ("{standard.ages}", standard.people)
+  for standard in standard_ages {
+    age_group = by_age_group(Sheet {
+      by_age: Map.of_pairs([(standard.first_age, Tally { days: 1 })]),
+    }).find_where(tally => tally.days == 1) else panic("an age is in a age_group")
+
+    band = Band { first: age_group, end: age_group + 1 }
+    expect ("{band}", european_standard[age_group]) == ("{standard.ages}", standard.people)
 
     // One more death for each year lived at these ages raises the rate by their share of people.
-    var groups = population(_ => 10)
-    before = alone(groups).adjusted_rate(european_standard).value
-    groups[group].deaths += 40_000
-    after = alone(groups).adjusted_rate(european_standard).value
+    var tallies = population(_ => 10)
+    before = alone(tallies).adjusted_rate(european_standard).value
+    tallies[age_group].deaths += 40_000
+    after = alone(tallies).adjusted_rate(european_standard).value
     expect is_close(after - before, F64(standard.people) / 100_000.0)
   }
 }
@@ -56,14 +57,15 @@ test "life expectancy is the area under the survival curve" {
 }
 
 test "the same rates give the same figures, whatever the age mix and the bands" (
-  sizes: [u8; group_count],
+  sizes: [u8; age_group_count],
   minimum_deaths: u8,
   is_doubled: Bool,
 ) {
   risk = if is_doubled { 2 } else { 1 }
   minimum = Minimum { deaths: Int(minimum_deaths) + 1, years: 20 }
   reference = population(_ => 1000)
-  uneven = Mortality.of(population(group => Int(sizes[group]) + 1, risk), reference, minimum)
+  uneven =
+    Mortality.of(population(age_group => Int(sizes[age_group]) + 1, risk), reference, minimum)
   even = alone(population(_ => 10, risk))
 
   expect is_close(uneven.life_expectancy().value, even.life_expectancy().value)
@@ -73,13 +75,13 @@ test "the same rates give the same figures, whatever the age mix and the bands" 
   )
 }
 
-test "adjusting to an area's own age mix gives its crude rate" (sizes: [u8; group_count]) {
-  groups = population(group => Int(sizes[group]) + 1)
-  reference = groups.map(group => group.plus(Tally { days: unit_days, deaths: 77 }))
-  adjusted = Mortality.of(groups, reference, usual).adjusted_rate(groups.map(group => group.days))
-  crude = total(groups).rate() else panic("time was lived")
+test "adjusting to an area's own age mix gives its crude rate" (sizes: [u8; age_group_count]) {
+  tallies = population(age_group => Int(sizes[age_group]) + 1)
+  reference = tallies.map(tally => tally.plus(Tally { days: unit_days, deaths: 77 }))
+  adjusted = Mortality.of(tallies, reference, usual).adjusted_rate(tallies.map(tally => tally.days))
+  crude = total(tallies).rate() else panic("time was lived")
   expect is_close(adjusted.value, crude)
-  expect is_close(adjusted.variance, crude * crude / F64(total(groups).deaths))
+  expect is_close(adjusted.variance, crude * crude / F64(total(tallies).deaths))
 }
 
 test "the variance of life expectancy agrees with nudging each band's rates" {
@@ -102,79 +104,82 @@ test "the variance of life expectancy agrees with nudging each band's rates" {
 
 test "no figures are given where the data can't support them" {
   expect alone(population(_ => 0)) fails :too_little_data
-  expect alone(population(group => Int(first_age(group) < 70))) fails :too_little_in_old_age
-  under_75 = population(group => Int(first_age(group) < 75))
+  expect alone(population(age_group => Int(first_age(age_group) < 70))) fails :too_little_in_old_age
+  under_75 = population(age_group => Int(first_age(age_group) < 75))
   expect Mortality.of(under_75, population(_ => 1), usual).bands.last()?.band
     == Band { first: 15, end: 21 }
   expect alone(under_75) fails :too_few_very_old
-  expect alone(population(group => Int(first_age(group) >= 65))) fails :nobody_aged(Band {
+  expect alone(population(age_group => Int(first_age(age_group) >= 65))) fails :nobody_aged(Band {
     first: 0,
     end: 1,
   })
 }
 
 test "20 years lived from age 90 are enough, and a day less isn't" {
-  var groups = population(group => Int(first_age(group) < 90))
-  (groups[19].days, groups[20].days) = (7000, 305)
-  expect alone(groups).bands.last()?.band == Band { first: 18, end: 21 }
+  var tallies = population(age_group => Int(first_age(age_group) < 90))
+  (tallies[19].days, tallies[20].days) = (7000, 305)
+  expect alone(tallies).bands.last()?.band == Band { first: 18, end: 21 }
 
-  groups[20].days -= 1
-  expect alone(groups) fails :too_few_very_old
+  tallies[20].days -= 1
+  expect alone(tallies) fails :too_few_very_old
 }
 
 test "a last band of all regions together may be 50+, and not 45+" {
   // The region's own bands are 0 to 69 and 70+, since hardly anybody there is under 65.
-  var groups = List.filled(group_count, Tally { days: 1 })
-  groups[14] = Tally { days: unit_days }
-  groups[15] = Tally { days: unit_days, deaths: 400 }
-  var reference = groups.map(group => group.plus(Tally { days: unit_days }))
+  var tallies = List.filled(age_group_count, Tally { days: 1 })
+  tallies[14] = Tally { days: unit_days }
+  tallies[15] = Tally { days: unit_days, deaths: 400 }
+  var reference = tallies.map(tally => tally.plus(Tally { days: unit_days }))
 
-  (groups[10].deaths, reference[10].deaths) = (10, 10)
+  (tallies[10].deaths, reference[10].deaths) = (10, 10)
   expect widen(reference, usual).map(band => "{band}") == ["0 to 49", "50+"]
-  expect Mortality.of(groups, reference, usual).bands.size == 2
+  expect Mortality.of(tallies, reference, usual).bands.size == 2
 
-  groups.swap(9, 10)
+  tallies.swap(9, 10)
   reference.swap(9, 10)
   expect widen(reference, usual).map(band => "{band}") == ["0 to 44", "45+"]
-  expect Mortality.of(groups, reference, usual) fails :too_little_in_whole_file
+  expect Mortality.of(tallies, reference, usual) fails :too_little_in_whole_file
 }
 
 // All regions have six times the area's days at each age, and 177 deaths. So 29.5 are expected,
 // which floating-point numbers may miss.
 test "29.5 expected deaths are enough and a day less isn't, however many died in the area" (
-  extra_days: [u16; group_count],
+  extra_days: [u16; age_group_count],
   deaths_in_middle_age: u8,
   is_unlucky: Bool,
 ) {
-  var groups = List.filled_by(group_count, group => Tally { days: 10_000 + Int(extra_days[group]) })
-  var reference = groups.map(group => Tally { days: 6 * group.days })
+  var tallies = List.filled_by(age_group_count, age_group => Tally {
+    days: 10_000 + Int(extra_days[age_group]),
+  })
+
+  var reference = tallies.map(tally => Tally { days: 6 * tally.days })
   middle = 10 + Int(deaths_in_middle_age) % 100
-  for (group, deaths) in [(8, 10), (12, middle), (16, 157 - middle), (20, 10)] {
-    reference[group].deaths = deaths
-    groups[group].deaths = if is_unlucky { deaths } else if group > 12 { 10 } else { 0 }
+  for (age_group, deaths) in [(8, 10), (12, middle), (16, 157 - middle), (20, 10)] {
+    reference[age_group].deaths = deaths
+    tallies[age_group].deaths = if is_unlucky { deaths } else if age_group > 12 { 10 } else { 0 }
   }
 
-  expect Mortality.of(groups, reference, usual).bands.size >= 2
+  expect Mortality.of(tallies, reference, usual).bands.size >= 2
 
-  groups[each(0, 12, 20)].days -= 1
-  expect Mortality.of(groups, reference, usual) fails :too_small_a_population
+  tallies[each(0, 12, 20)].days -= 1
+  expect Mortality.of(tallies, reference, usual) fails :too_small_a_population
 }
 
 // A few stray residents may be left at the ages that the register leaves out.
 test "cutting a register off at any age gives no life expectancy, or one within a year" (
-  sizes: [u8; group_count],
-  stray_days: [u8; group_count],
+  sizes: [u8; age_group_count],
+  stray_days: [u8; age_group_count],
 ) {
-  kept = each(1..=group_count)
-  whole = population(group => Int(sizes[group]) + 10)
-  cut = List.filled_by(group_count, group => if group < kept {
-    whole[group]
+  kept = each(1..=age_group_count)
+  whole = population(age_group => Int(sizes[age_group]) + 10)
+  cut = List.filled_by(age_group_count, age_group => if age_group < kept {
+    whole[age_group]
   } else {
-    Tally { days: Int(stray_days[group]) }
+    Tally { days: Int(stray_days[age_group]) }
   })
 
   mortality = alone(cut) catch _ {
-    expect kept < group_count
+    expect kept < age_group_count
     return
   }
 
@@ -182,11 +187,12 @@ test "cutting a register off at any age gives no life expectancy, or one within 
 }
 
 test "extreme data gives a gap or finite figures" (
-  days: [u32; group_count],
-  deaths: [u32; group_count],
+  days: [u32; age_group_count],
+  deaths: [u32; age_group_count],
 ) {
-  groups = List.filled_by(group_count, i => Tally { days: Int(days[i]), deaths: Int(deaths[i]) })
-  mortality = alone(groups) catch _ { return }
+  tallies =
+    List.filled_by(age_group_count, i => Tally { days: Int(days[i]), deaths: Int(deaths[i]) })
+  mortality = alone(tallies) catch _ { return }
   for row in mortality.life_table() {
     expect 0.0 <= row.survival <= 1.0
     expect 0.0 < row.expectancy.value < F64.infinity() and row.expectancy.margin() < F64.infinity()

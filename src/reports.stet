@@ -1,6 +1,6 @@
 // The tables that the commands print.
 import ./areas { Area }
-import ./bands { Band, Minimum, ages_in, group_count, total, widen }
+import ./bands { Band, Minimum, age_group_count, ages_in, total, widen }
 import ./figures { Figure, only }
 import ./ledger { Period, Tally }
 import ./mortality { Estimate, Gap, Mortality, european_standard, supports_figures }
@@ -201,7 +201,7 @@ type Subject {
   labels: List<Text>,
   sexes: Sexes,
   period: Period,
-  groups: List<Tally>,
+  tallies: List<Tally>,
   reference: List<Tally>,
 }
 
@@ -210,8 +210,8 @@ spec fn Subject.is_of(self, study: Study, area: Area, period: Period) -> Bool {
   are_labels(@labels, study, area)
     and @sexes == area.sexes
     and @period == period
-    and study.has_groups(area, period, @groups)
-    and study.has_groups(study.everywhere.with_sexes(area.sexes), period, @reference)
+    and study.has_age_groups(area, period, @tallies)
+    and study.has_age_groups(study.everywhere.with_sexes(area.sexes), period, @reference)
 }
 
 fn subjects(study: Study, method: Method) -> List<Subject> {
@@ -240,13 +240,13 @@ fn subjects(study: Study, method: Method) -> List<Subject> {
         subject.is_of(study, study.areas[k / periods.size], periods[k % periods.size])
       }
 
-      groups = study.age_groups(area, period)
+      tallies = study.age_groups(area, period)
       reference = references[Int(area.sexes)][i]
       found.push(Subject {
         labels: labels(study, area),
         sexes: area.sexes,
         period,
-        groups,
+        tallies,
         reference,
       })
     }
@@ -289,21 +289,21 @@ pub fn life_tables(study: Study, method: Method) -> Table {
 spec fn is_band_row(row: [Text], subject: Subject, band: Band) -> Bool {
   at = subject.labels.size
   row.size == at + 10
-    and band.end <= subject.groups.size
+    and band.end <= subject.tallies.size
     and row[..at] == subject.labels
     and row[at + 3].bytes
-      == signed_decimal(subject.groups[band.first..band.end].sum(group => group.deaths))
+      == signed_decimal(subject.tallies[band.first..band.end].sum(tally => tally.deaths))
     and row[at + 9].starts_with("widened") == (band.end > band.first + 1)
 }
 
 fn life_table_rows(subject: Subject, minimum: Minimum) -> List<List<Text>> {
-  spec widened = widen(subject.groups, minimum)
+  spec widened = widen(subject.tallies, minimum)
   claim result.size == widened.size
   claim every i, row in result { is_band_row(row, subject, widened[i]) }
 
   // The figures are blank where the data can't support them.
   claim if not supports_figures(
-    subject.groups,
+    subject.tallies,
     subject.reference,
     widened[widened.size - 1],
     minimum,
@@ -313,8 +313,8 @@ fn life_table_rows(subject: Subject, minimum: Minimum) -> List<List<Text>> {
     }
   }
 
-  bands = widen(subject.groups, minimum)
-  mortality = Mortality.of(subject.groups, subject.reference, minimum) catch gap {
+  bands = widen(subject.tallies, minimum)
+  mortality = Mortality.of(subject.tallies, subject.reference, minimum) catch gap {
     return bands.map(band => life_table_row(subject, band, ["", "", "", ""], gap))
   }
 
@@ -340,7 +340,7 @@ fn life_table_row(subject: Subject, band: Band, figures: [Text], gap: Gap?) -> L
 
   subject.labels
     + ["{subject.period}", "{band}"]
-    + tally_cells(total(subject.groups[band.first..band.end]))
+    + tally_cells(total(subject.tallies[band.first..band.end]))
     + figures
     + [notes.join(", and ")]
 }
@@ -351,16 +351,16 @@ pub table AgeMix | description: Str {
 }
 
 // A table has one mix for all its years and for both sexes, so that they can be compared too.
-fn AgeMix.group_sizes(self, study: Study) -> List<Int> {
+fn AgeMix.weights(self, study: Study) -> List<Int> {
   claim if succeeds and self == :register {
-    result.size == group_count and every group, days in result {
-      days == study.figure(study.everywhere, study.period(), :days_at(ages_in(group)))
+    result.size == age_group_count and every age_group, days in result {
+      days == study.figure(study.everywhere, study.period(), :days_at(ages_in(age_group)))
     }
   }
 
   match self {
     :europe => copy european_standard[..]
-    :register => study.age_groups(study.everywhere, study.period()).map(group => group.days)
+    :register => study.age_groups(study.everywhere, study.period()).map(tally => tally.days)
   }
 }
 
@@ -368,9 +368,9 @@ pub fn comparison(study: Study, method: Method, age_mix: AgeMix) -> Table {
   claim succeeds == study.is_covered()
 
   // Every adjusted rate in the table has the same age mix.
-  claim AgeMix.group_sizes.calls.size <= 1
+  claim AgeMix.weights.calls.size <= 1
   claim before Mortality.adjusted_rate(_, mix) {
-    last AgeMix.group_sizes returned sizes and sizes == mix
+    last AgeMix.weights returned sizes and sizes == mix
   }
 
   var columns = label_columns(study) + [
@@ -386,12 +386,12 @@ pub fn comparison(study: Study, method: Method, age_mix: AgeMix) -> Table {
   if study.is_by_sex { columns.extend(sex_gap_columns) }
   columns.push(note_column)
 
-  group_sizes = age_mix.group_sizes(study)
+  weights = age_mix.weights(study)
   compared = subjects(study, method)
   period_count = method.periods(study).size
   var rows = List<List<Text>>()
   for at, subject in compared {
-    (figures, note) = comparable_cells(subject, method.minimum, group_sizes)
+    (figures, note) = comparable_cells(subject, method.minimum, weights)
     sex_gap: List<Text> = if not study.is_by_sex {
       []
     } else if subject.sexes == :both {
@@ -401,7 +401,7 @@ pub fn comparison(study: Study, method: Method, age_mix: AgeMix) -> Table {
       ["", ""]
     }
 
-    start = subject.labels + ["{subject.period}"] + tally_cells(total(subject.groups))
+    start = subject.labels + ["{subject.period}"] + tally_cells(total(subject.tallies))
     rows.push(start + figures + sex_gap + [note])
   }
 
@@ -411,21 +411,21 @@ pub fn comparison(study: Study, method: Method, age_mix: AgeMix) -> Table {
 }
 
 // Returns the figures and the note.
-fn comparable_cells(subject: Subject, minimum: Minimum, group_sizes: [Int]) -> (List<Text>, Text) {
-  spec bands = widen(subject.groups, minimum)
+fn comparable_cells(subject: Subject, minimum: Minimum, weights: [Int]) -> (List<Text>, Text) {
+  spec bands = widen(subject.tallies, minimum)
   claim result.0.size == 4
-  claim if supports_figures(subject.groups, subject.reference, bands[bands.size - 1], minimum) {
+  claim if supports_figures(subject.tallies, subject.reference, bands[bands.size - 1], minimum) {
     result.1.starts_with("widened: ") == any band in bands { band.end > band.first + 1 }
   } else {
     (every at in 0..4 { result.0[at].is_empty() }) and result.1.starts_with("no life table: ")
   }
 
-  mortality = Mortality.of(subject.groups, subject.reference, minimum) catch gap {
+  mortality = Mortality.of(subject.tallies, subject.reference, minimum) catch gap {
     return (["", "", "", ""], "no life table: {gap}")
   }
 
-  adjusted = mortality.adjusted_rate(group_sizes)
-  widened = widen(subject.groups, minimum).filter(band => band.is_widened()).map(band => "{band}")
+  adjusted = mortality.adjusted_rate(weights)
+  widened = widen(subject.tallies, minimum).filter(band => band.is_widened()).map(band => "{band}")
   note = if widened.is_empty() { "" } else { "widened: {widened.join(", ")}" }
   figures = [format_rate(adjusted.value), format_rate(adjusted.margin())]
     + expectancy_cells(mortality.life_expectancy())
@@ -433,12 +433,12 @@ fn comparable_cells(subject: Subject, minimum: Minimum, group_sizes: [Int]) -> (
 }
 
 spec fn Subject.has_figures(self, minimum: Minimum) -> Bool {
-  widen(@groups, minimum).last() is some(last)
-    and supports_figures(@groups, @reference, last, minimum)
+  widen(@tallies, minimum).last() is some(last)
+    and supports_figures(@tallies, @reference, last, minimum)
 }
 
 fn Subject.life_expectancy(self, minimum: Minimum) -> Estimate? {
-  mortality = Mortality.of(@groups, @reference, minimum) catch _ { return none }
+  mortality = Mortality.of(@tallies, @reference, minimum) catch _ { return none }
   mortality.life_expectancy()
 }
 

@@ -1,6 +1,6 @@
 // Puts the chosen years and areas together with the census, and gives the tables their counts.
 import ./areas { Area, choose_areas, is_one_place }
-import ./bands { ages_in, by_group, group_count }
+import ./bands { age_group_count, ages_in, by_age_group }
 import ./census { Census, are_lives_of, have_sexes, sexes_add_up }
 import ./coverage { find_doubt, first_death_jump, seems_complete }
 import ./figures {
@@ -165,10 +165,10 @@ pub fn Study.sheet(self, area: Area, years: Period) -> Sheet {
   sheet
 }
 
-pub spec fn Study.has_groups(self, area: Area, years: Period, groups: [Tally]) -> Bool {
-  groups.size == group_count and every group, tally in groups {
-    tally.days == @figure(area, years, :days_at(ages_in(group)))
-      and tally.deaths == @figure(area, years, :deaths_at(ages_in(group)))
+pub spec fn Study.has_age_groups(self, area: Area, years: Period, tallies: [Tally]) -> Bool {
+  tallies.size == age_group_count and every age_group, tally in tallies {
+    tally.days == @figure(area, years, :days_at(ages_in(age_group)))
+      and tally.deaths == @figure(area, years, :deaths_at(ages_in(age_group)))
   }
 }
 
@@ -177,7 +177,7 @@ pub spec fn Study.has_groups(self, area: Area, years: Period, groups: [Tally]) -
 pub fn Study.age_groups(self, area: Area, years: Period) -> List<Tally> {
   proved require @period().covers(years)
   claim succeeds == @is_covered()
-  claim if succeeds { @has_groups(area, years, result) }
+  claim if succeeds { @has_age_groups(area, years, result) }
 
   if @doubt is some(doubt) {
     fail BadRequest {
@@ -185,7 +185,7 @@ pub fn Study.age_groups(self, area: Area, years: Period) -> List<Tally> {
     }
   }
 
-  by_group(@sheet(area, years))
+  by_age_group(@sheet(area, years))
 }
 
 pub proof fn a_year_opens_as_the_last_closed(study: Study, area: Area, year: Period, next: Period) {
