@@ -225,7 +225,7 @@ fn World.case(self, area: Str, sexes: Str, period: List<Int>, choices: Choices) 
   Case { area, sexes, period, counts, everywhere, bands: counts.bands(choices), choices }
 }
 
-fn Case.gap(self) -> Text? {
+fn Case.blank_reason(self) -> Text? {
   if not @counts.is_enough(all_ages(), @choices) { return "too little data" }
   last = @bands[@bands.size - 1][0]
   if standard_ages[last].first_age < 70 { return "too little data in old age" }
@@ -314,7 +314,9 @@ fn World.sex_gap(self, case: Case) -> List<Cell> {
   if not case.choices.is_by_sex { return [] }
   women = @case(case.area, "women", case.period, case.choices)
   men = @case(case.area, "men", case.period, case.choices)
-  if case.sexes != "both" or women.gap() is not none or men.gap() is not none { return blanks(2) }
+  if case.sexes != "both" or women.blank_reason() is not none or men.blank_reason() is not none {
+    return blanks(2)
+  }
 
   [:number(womens, _), :number(womens_margin, _)] = women.expectancy(0) else panic("it's a number")
   [:number(mens, _), :number(mens_margin, _)] = men.expectancy(0) else panic("it's a number")
@@ -330,8 +332,8 @@ pub fn World.comparison(self, choices: Choices) -> List<List<Cell>> {
 
   @cases(choices).map(case => {
     start = case.heading() + case.tally(all_ages())
-    if case.gap() is some(gap) {
-      return start + blanks(4) + @sex_gap(case) + [Cell.words("no life table: {gap}")]
+    if case.blank_reason() is some(reason) {
+      return start + blanks(4) + @sex_gap(case) + [Cell.words("no life table: {reason}")]
     }
 
     adjusted = case.estimate(1, rates => {
@@ -349,9 +351,9 @@ pub fn World.comparison(self, choices: Choices) -> List<List<Cell>> {
 pub fn World.life_tables(self, choices: Choices) -> List<List<Cell>> {
   @cases(choices).flat_map(case => case.bands.map(band => {
     start = case.heading() + [Cell.words(label(band))] + case.tally(band)
-    if case.gap() is some(gap) {
-      reason = "{if band.size > 1 { "widened, and " } else { "" }}no life table: {gap}"
-      return start + blanks(4) + [Cell.words(reason)]
+    if case.blank_reason() is some(reason) {
+      note = "{if band.size > 1 { "widened, and " } else { "" }}no life table: {reason}"
+      return start + blanks(4) + [Cell.words(note)]
     }
 
     rates = case.rates()

@@ -22,7 +22,7 @@ const widest_flat_band = 50
 const minimums_to_expect = 3
 
 // Why an area gets no life expectancy or adjusted rate.
-pub type Gap =
+pub type BlankReason =
   | too_little_data
   | too_little_in_old_age
   | nobody_aged(Band)
@@ -30,7 +30,7 @@ pub type Gap =
   | too_little_in_whole_file
   | too_small_a_population
 
-pub Gap is Shown {
+pub BlankReason is Shown {
   fn text(self) -> Text {
     match self {
       :too_little_data => "too little data"
@@ -115,8 +115,8 @@ pub spec fn supports_figures(
       .rounds_to_at_least(3 * minimum.deaths)
 }
 
-// Fails with a Gap if the area's data can't support a life table. `reference` is all regions
-// together, so it includes `tallies`.
+// Fails with a BlankReason if the area's data can't support a life table. `reference` is all
+// regions together, so it includes `tallies`.
 //
 // One rate for a whole widened band would depend on which of its ages the residents happen to be,
 // and that's the bias that these tables exist to remove. So the band takes the reference's rate for
@@ -138,20 +138,28 @@ pub fn Mortality.of(tallies: [Tally], reference: [Tally], minimum: Minimum) -> M
     any end in 1..=11 { has_enough(reference[..end], minimum) }
   }
 
-  if not minimum.is_met_by(tallies) { fail Gap.too_little_data }
+  if not minimum.is_met_by(tallies) { fail BlankReason.too_little_data }
   bands = widen(tallies, minimum)
-  if find_gap(tallies, bands) is some(gap) { fail gap }
-  if not minimum.has_enough_time(total(reference[very_old.first..])) { fail Gap.too_few_very_old }
+  if find_blank_reason(tallies, bands) is some(reason) { fail reason }
+  if not minimum.has_enough_time(total(reference[very_old.first..])) {
+    fail BlankReason.too_few_very_old
+  }
+
   flat_bands = widen(reference, minimum)
-  if flat_bands.any(band => band.span() > widest_flat_band) { fail Gap.too_little_in_whole_file }
-  if is_too_small(tallies, reference, flat_bands, minimum) { fail Gap.too_small_a_population }
+  if flat_bands.any(band => band.span() > widest_flat_band) {
+    fail BlankReason.too_little_in_whole_file
+  }
+
+  if is_too_small(tallies, reference, flat_bands, minimum) {
+    fail BlankReason.too_small_a_population
+  }
 
   pattern = rates_by_age_group(reference, flat_bands)
   fitted = bands.map(band => fit(band, tallies, pattern))
   Mortality { bands: fitted }
 }
 
-fn find_gap(tallies: [Tally], bands: [Band]) -> Gap? {
+fn find_blank_reason(tallies: [Tally], bands: [Band]) -> BlankReason? {
   last_band = bands.last() else panic("there's always a band")
   if first_age(last_band.first) < earliest_last_band { return :too_little_in_old_age }
 

@@ -186,7 +186,7 @@ test "cutting a register off at any age gives no life expectancy, or one within 
   expect (mortality.life_expectancy().value - alone(whole).life_expectancy().value).abs() < 1.0
 }
 
-test "extreme data gives a gap or finite figures" (
+test "extreme data gives a blank or finite figures" (
   days: [u32; age_group_count],
   deaths: [u32; age_group_count],
 ) {

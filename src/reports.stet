@@ -3,7 +3,7 @@ import ./areas { Area }
 import ./bands { Band, Minimum, age_group_count, ages_in, total, widen }
 import ./figures { Figure, only }
 import ./ledger { Period, Tally }
-import ./mortality { Estimate, Gap, Mortality, european_standard, supports_figures }
+import ./mortality { BlankReason, Estimate, Mortality, european_standard, supports_figures }
 import ./sexes { Sexes }
 import ./study { Study }
 import ./tables { Column, Table }
@@ -314,8 +314,8 @@ fn life_table_rows(subject: Subject, minimum: Minimum) -> List<List<Text>> {
   }
 
   bands = widen(subject.tallies, minimum)
-  mortality = Mortality.of(subject.tallies, subject.reference, minimum) catch gap {
-    return bands.map(band => life_table_row(subject, band, ["", "", "", ""], gap))
+  mortality = Mortality.of(subject.tallies, subject.reference, minimum) catch reason {
+    return bands.map(band => life_table_row(subject, band, ["", "", "", ""], reason))
   }
 
   var rows = List<List<Text>>(), survivors = 100_000.0
@@ -329,14 +329,19 @@ fn life_table_rows(subject: Subject, minimum: Minimum) -> List<List<Text>> {
   rows
 }
 
-fn life_table_row(subject: Subject, band: Band, figures: [Text], gap: Gap?) -> List<Text> {
+fn life_table_row(
+  subject: Subject,
+  band: Band,
+  figures: [Text],
+  blank: BlankReason?,
+) -> List<Text> {
   require figures.size == 4
   claim is_band_row(result, subject, band)
     and result[subject.labels.size + 5..subject.labels.size + 9] == figures
 
   var notes = List<Text>()
   if band.is_widened() { notes.push("widened") }
-  if gap is some(reason) { notes.push("no life table: {reason}") }
+  if blank is some(reason) { notes.push("no life table: {reason}") }
 
   subject.labels
     + ["{subject.period}", "{band}"]
@@ -420,8 +425,8 @@ fn comparable_cells(subject: Subject, minimum: Minimum, weights: [Int]) -> (List
     (every at in 0..4 { result.0[at].is_empty() }) and result.1.starts_with("no life table: ")
   }
 
-  mortality = Mortality.of(subject.tallies, subject.reference, minimum) catch gap {
-    return (["", "", "", ""], "no life table: {gap}")
+  mortality = Mortality.of(subject.tallies, subject.reference, minimum) catch reason {
+    return (["", "", "", ""], "no life table: {reason}")
   }
 
   adjusted = mortality.adjusted_rate(weights)
