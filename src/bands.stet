@@ -93,6 +93,22 @@ pub Band is Shown {
   }
 }
 
+// An area's tallies with their bands, so that the bands are worked out only once.
+pub type Banded {
+  pub readonly tallies: List<Tally>,
+  pub readonly minimum: Minimum,
+  pub readonly bands: List<Band>,
+}
+  claim @tallies.size == age_group_count and @bands == widen(@tallies, @minimum)
+
+pub fn Banded.of(take tallies: List<Tally>, minimum: Minimum) -> Banded {
+  require tallies.size == age_group_count
+  claim result.tallies == old tallies and result.minimum == minimum
+
+  bands = widen(tallies, minimum)
+  Banded { tallies, minimum, bands }
+}
+
 // Goes from young to old, and ends a band as soon as both it and the older ages have enough data.
 pub fn widen(tallies: [Tally], minimum: Minimum) -> List<Band> {
   require not tallies.is_empty()

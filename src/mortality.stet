@@ -2,7 +2,7 @@
 //
 // The variances treat each band's deaths as a Poisson count, and all else as exact.
 import big { Integer }
-import ./bands { Band, Minimum, age_group_count, ages_in, first_age, has_enough, total, widen }
+import ./bands { Band, Banded, Minimum, age_group_count, ages_in, first_age, has_enough, total }
 import ./ledger { Tally }
 
 // Most deaths come after this age, so a last band that starts before it would leave life expectancy
@@ -96,66 +96,59 @@ spec fn expected_in(bands: [Band], tallies: [Tally], reference: [Tally]) -> Frac
 }
 
 // Says whether there's enough data from age 70 up, somebody lived in each age group below the last
-// band, which starts at `last`, all regions together have enough time lived from age 90 up, and
-// narrow bands, and enough deaths are expected.
-pub spec fn supports_figures(
-  tallies: [Tally],
-  reference: [Tally],
-  last: Band,
-  minimum: Minimum,
-) -> Bool {
-  has_enough(tallies, minimum)
+// band, all regions together have enough time lived from age 90 up, and narrow bands, and enough
+// deaths are expected.
+pub spec fn supports_figures(area: Banded, reference: Banded) -> Bool {
+  last = area.bands.last() else return false
+  has_enough(area.tallies, area.minimum)
     and ages_in(last.first).first >= 70
-    and (every i, tally in tallies { i >= last.first or tally.days != 0 })
-    and reference.size == age_group_count
+    and (every i, tally in area.tallies { i >= last.first or tally.days != 0 })
     // The last two age groups are 90 to 94 and 95+.
-    and 100 * (reference[19].days + reference[20].days) >= 36_525 * minimum.years
-    and are_narrow(widen(reference, minimum))
-    and expected_in(widen(reference, minimum), tallies, reference)
-      .rounds_to_at_least(3 * minimum.deaths)
+    and 100 * (reference.tallies[19].days + reference.tallies[20].days)
+      >= 36_525 * area.minimum.years
+    and are_narrow(reference.bands)
+    and expected_in(reference.bands, area.tallies, reference.tallies)
+      .rounds_to_at_least(3 * area.minimum.deaths)
 }
 
 // Fails with a BlankReason if the area's data can't support a life table. `reference` is all
-// regions together, so it includes `tallies`.
+// regions together, so it includes `area`.
 //
 // One rate for a whole widened band would depend on which of its ages the residents happen to be,
 // and that's the bias that these tables exist to remove. So the band takes the reference's rate for
 // each age group, scaled until it gives the band's own number of deaths.
-pub fn Mortality.of(tallies: [Tally], reference: [Tally], minimum: Minimum) -> Mortality {
-  require tallies.size == age_group_count and reference.size == age_group_count
-
-  spec widened = widen(tallies, minimum)
-  claim succeeds == supports_figures(tallies, reference, widened[widened.size - 1], minimum)
-  claim if succeeds { result.has_bands(widened) }
+pub fn Mortality.of(area: Banded, reference: Banded) -> Mortality {
+  require area.minimum == reference.minimum
+  claim succeeds == supports_figures(area, reference)
+  claim if succeeds { result.has_bands(area.bands) }
 
   // Nobody's life expectancy is made up from the young alone.
   claim if succeeds {
-    any age_group in 15..age_group_count { has_enough(tallies[age_group..], minimum) }
+    any age_group in 15..age_group_count { has_enough(area.tallies[age_group..], area.minimum) }
   }
 
   // Nor are the death rates of the young made up from the old: the file has enough data under 50.
   claim if succeeds {
-    any end in 1..=11 { has_enough(reference[..end], minimum) }
+    any end in 1..=11 { has_enough(reference.tallies[..end], area.minimum) }
   }
 
-  if not minimum.is_met_by(tallies) { fail BlankReason.too_little_data }
-  bands = widen(tallies, minimum)
-  if find_blank_reason(tallies, bands) is some(reason) { fail reason }
-  if not minimum.has_enough_time(total(reference[very_old.first..])) {
+  minimum = area.minimum
+  if not minimum.is_met_by(area.tallies) { fail BlankReason.too_little_data }
+  if find_blank_reason(area.tallies, area.bands) is some(reason) { fail reason }
+  if not minimum.has_enough_time(total(reference.tallies[very_old.first..])) {
     fail BlankReason.too_few_very_old
   }
 
-  flat_bands = widen(reference, minimum)
-  if flat_bands.any(band => band.span() > widest_flat_band) {
+  if reference.bands.any(band => band.span() > widest_flat_band) {
     fail BlankReason.too_little_in_whole_file
   }
 
-  if is_too_small(tallies, reference, flat_bands, minimum) {
+  if is_too_small(area.tallies, reference.tallies, reference.bands, minimum) {
     fail BlankReason.too_small_a_population
   }
 
-  pattern = rates_by_age_group(reference, flat_bands)
-  fitted = bands.map(band => fit(band, tallies, pattern))
+  pattern = rates_by_age_group(reference.tallies, reference.bands)
+  fitted = area.bands.map(band => fit(band, area.tallies, pattern))
   Mortality { bands: fitted }
 }
 

@@ -1,4 +1,4 @@
-import ./bands { by_age_group }
+import ./bands { by_age_group, widen }
 import ./eurostat { standard_ages }
 import ./ledger { Sheet }
 
@@ -17,7 +17,11 @@ fn population(units: fn(Int) -> Int, risk: Int = 1) -> List<Tally> {
   })
 }
 
-fn alone(tallies: [Tally]) -> Mortality { Mortality.of(tallies, tallies, usual) }
+fn mortality_of(tallies: [Tally], reference: [Tally], minimum: Minimum) -> Mortality {
+  Mortality.of(Banded.of(tallies, minimum), Banded.of(reference, minimum))
+}
+
+fn alone(tallies: [Tally]) -> Mortality { mortality_of(tallies, tallies, usual) }
 
 test "with one rate at every age, life expectancy is its inverse" {
   mortality = alone(List.filled(age_group_count, Tally { days: unit_days, deaths: 50 }))
@@ -65,7 +69,7 @@ test "the same rates give the same figures, whatever the age mix and the bands" 
   minimum = Minimum { deaths: Int(minimum_deaths) + 1, years: 20 }
   reference = population(_ => 1000)
   uneven =
-    Mortality.of(population(age_group => Int(sizes[age_group]) + 1, risk), reference, minimum)
+    mortality_of(population(age_group => Int(sizes[age_group]) + 1, risk), reference, minimum)
   even = alone(population(_ => 10, risk))
 
   expect is_close(uneven.life_expectancy().value, even.life_expectancy().value)
@@ -78,14 +82,14 @@ test "the same rates give the same figures, whatever the age mix and the bands" 
 test "adjusting to an area's own age mix gives its crude rate" (sizes: [u8; age_group_count]) {
   tallies = population(age_group => Int(sizes[age_group]) + 1)
   reference = tallies.map(tally => tally.plus(Tally { days: unit_days, deaths: 77 }))
-  adjusted = Mortality.of(tallies, reference, usual).adjusted_rate(tallies.map(tally => tally.days))
+  adjusted = mortality_of(tallies, reference, usual).adjusted_rate(tallies.map(tally => tally.days))
   crude = total(tallies).rate() else panic("time was lived")
   expect is_close(adjusted.value, crude)
   expect is_close(adjusted.variance, crude * crude / F64(total(tallies).deaths))
 }
 
 test "the variance of life expectancy agrees with nudging each band's rates" {
-  mortality = Mortality.of(population(_ => 1), population(_ => 100), Minimum {
+  mortality = mortality_of(population(_ => 1), population(_ => 100), Minimum {
     deaths: each(10, 500),
     years: 20,
   })
@@ -106,7 +110,7 @@ test "no figures are given where the data can't support them" {
   expect alone(population(_ => 0)) fails :too_little_data
   expect alone(population(age_group => Int(first_age(age_group) < 70))) fails :too_little_in_old_age
   under_75 = population(age_group => Int(first_age(age_group) < 75))
-  expect Mortality.of(under_75, population(_ => 1), usual).bands.last()?.band
+  expect mortality_of(under_75, population(_ => 1), usual).bands.last()?.band
     == Band { first: 15, end: 21 }
   expect alone(under_75) fails :too_few_very_old
   expect alone(population(age_group => Int(first_age(age_group) >= 65))) fails :nobody_aged(Band {
@@ -133,12 +137,12 @@ test "a last band of all regions together may be 50+, and not 45+" {
 
   (tallies[10].deaths, reference[10].deaths) = (10, 10)
   expect widen(reference, usual).map(band => "{band}") == ["0 to 49", "50+"]
-  expect Mortality.of(tallies, reference, usual).bands.size == 2
+  expect mortality_of(tallies, reference, usual).bands.size == 2
 
   tallies.swap(9, 10)
   reference.swap(9, 10)
   expect widen(reference, usual).map(band => "{band}") == ["0 to 44", "45+"]
-  expect Mortality.of(tallies, reference, usual) fails :too_little_in_whole_file
+  expect mortality_of(tallies, reference, usual) fails :too_little_in_whole_file
 }
 
 // All regions have six times the area's days at each age, and 177 deaths. So 29.5 are expected,
@@ -159,10 +163,10 @@ test "29.5 expected deaths are enough and a day less isn't, however many died in
     tallies[age_group].deaths = if is_unlucky { deaths } else if age_group > 12 { 10 } else { 0 }
   }
 
-  expect Mortality.of(tallies, reference, usual).bands.size >= 2
+  expect mortality_of(tallies, reference, usual).bands.size >= 2
 
   tallies[each(0, 12, 20)].days -= 1
-  expect Mortality.of(tallies, reference, usual) fails :too_small_a_population
+  expect mortality_of(tallies, reference, usual) fails :too_small_a_population
 }
 
 // A few stray residents may be left at the ages that the register leaves out.

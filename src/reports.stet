@@ -1,6 +1,6 @@
 // The tables that the commands print.
 import ./areas { Area }
-import ./bands { Band, Minimum, age_group_count, ages_in, total, widen }
+import ./bands { Band, Banded, Minimum, age_group_count, ages_in, total }
 import ./figures { Figure, only }
 import ./ledger { Period, Tally }
 import ./mortality { BlankReason, Estimate, Mortality, european_standard, supports_figures }
@@ -197,22 +197,20 @@ fn Method.footnotes(self) -> List<Text> {
 }
 
 // One area in one period. `reference` is the same sexes in all regions together, in that period.
-type Subject {
-  labels: List<Text>,
-  sexes: Sexes,
-  period: Period,
-  tallies: List<Tally>,
-  reference: List<Tally>,
-}
+type Subject { labels: List<Text>, sexes: Sexes, period: Period, own: Banded, reference: Banded }
 
-spec fn Subject.is_of(self, study: Study, area: Area, period: Period) -> Bool {
+spec fn Subject.is_of(self, study: Study, area: Area, period: Period, minimum: Minimum) -> Bool {
   opaque
   are_labels(@labels, study, area)
     and @sexes == area.sexes
     and @period == period
-    and study.has_age_groups(area, period, @tallies)
-    and study.has_age_groups(study.everywhere.with_sexes(area.sexes), period, @reference)
+    and study.has_age_groups(area, period, @own.tallies)
+    and study.has_age_groups(study.everywhere.with_sexes(area.sexes), period, @reference.tallies)
+    and @own.minimum == minimum
+    and @reference.minimum == minimum
 }
+
+spec fn Subject.has_figures(self) -> Bool { supports_figures(@own, @reference) }
 
 fn subjects(study: Study, method: Method) -> List<Subject> {
   claim succeeds == study.is_covered()
@@ -222,13 +220,14 @@ fn subjects(study: Study, method: Method) -> List<Subject> {
   claim if succeeds { result.size == study.areas.size * wanted.size }
   claim if succeeds {
     every i, subject in result {
-      subject.is_of(study, study.areas[i / wanted.size], wanted[i % wanted.size])
+      subject.is_of(study, study.areas[i / wanted.size], wanted[i % wanted.size], method.minimum)
     }
   }
 
   periods = method.periods(study)
   references = Sexes.all.map(sexes => {
-    periods.map(period => study.age_groups(study.everywhere.with_sexes(sexes), period))
+    everywhere = study.everywhere.with_sexes(sexes)
+    periods.map(period => Banded.of(study.age_groups(everywhere, period), method.minimum))
   })
 
   var found = List<Subject>()
@@ -237,18 +236,17 @@ fn subjects(study: Study, method: Method) -> List<Subject> {
 
     for i, period in periods {
       invariant every k, subject in found {
-        subject.is_of(study, study.areas[k / periods.size], periods[k % periods.size])
+        subject.is_of(
+          study,
+          study.areas[k / periods.size],
+          periods[k % periods.size],
+          method.minimum,
+        )
       }
 
-      tallies = study.age_groups(area, period)
+      own = Banded.of(study.age_groups(area, period), method.minimum)
       reference = references[Int(area.sexes)][i]
-      found.push(Subject {
-        labels: labels(study, area),
-        sexes: area.sexes,
-        period,
-        tallies,
-        reference,
-      })
+      found.push(Subject { labels: labels(study, area), sexes: area.sexes, period, own, reference })
     }
   }
 
@@ -279,7 +277,7 @@ pub fn life_tables(study: Study, method: Method) -> Table {
     note_column,
   ]
 
-  rows = subjects(study, method).flat_map(subject => life_table_rows(subject, method.minimum))
+  rows = subjects(study, method).flat_map(subject => life_table_rows(subject))
   footnotes = method.footnotes() + [
     "Risk is the chance of dying within the band. Survivors, of 100,000 born, and life expectancy are at its start.",
   ]
@@ -289,32 +287,26 @@ pub fn life_tables(study: Study, method: Method) -> Table {
 spec fn is_band_row(row: [Text], subject: Subject, band: Band) -> Bool {
   at = subject.labels.size
   row.size == at + 10
-    and band.end <= subject.tallies.size
+    and band.end <= subject.own.tallies.size
     and row[..at] == subject.labels
     and row[at + 3].bytes
-      == signed_decimal(subject.tallies[band.first..band.end].sum(tally => tally.deaths))
+      == signed_decimal(subject.own.tallies[band.first..band.end].sum(tally => tally.deaths))
     and row[at + 9].starts_with("widened") == (band.end > band.first + 1)
 }
 
-fn life_table_rows(subject: Subject, minimum: Minimum) -> List<List<Text>> {
-  spec widened = widen(subject.tallies, minimum)
-  claim result.size == widened.size
-  claim every i, row in result { is_band_row(row, subject, widened[i]) }
+fn life_table_rows(subject: Subject) -> List<List<Text>> {
+  claim result.size == subject.own.bands.size
+  claim every i, row in result { is_band_row(row, subject, subject.own.bands[i]) }
 
   // The figures are blank where the data can't support them.
-  claim if not supports_figures(
-    subject.tallies,
-    subject.reference,
-    widened[widened.size - 1],
-    minimum,
-  ) {
+  claim if not subject.has_figures() {
     every row in result {
       every at in 5..9 { row[subject.labels.size + at].is_empty() }
     }
   }
 
-  bands = widen(subject.tallies, minimum)
-  mortality = Mortality.of(subject.tallies, subject.reference, minimum) catch reason {
+  bands = subject.own.bands
+  mortality = Mortality.of(subject.own, subject.reference) catch reason {
     return bands.map(band => life_table_row(subject, band, ["", "", "", ""], reason))
   }
 
@@ -345,7 +337,7 @@ fn life_table_row(
 
   subject.labels
     + ["{subject.period}", "{band}"]
-    + tally_cells(total(subject.tallies[band.first..band.end]))
+    + tally_cells(total(subject.own.tallies[band.first..band.end]))
     + figures
     + [notes.join(", and ")]
 }
@@ -396,17 +388,17 @@ pub fn comparison(study: Study, method: Method, age_mix: AgeMix) -> Table {
   period_count = method.periods(study).size
   var rows = List<List<Text>>()
   for at, subject in compared {
-    (figures, note) = comparable_cells(subject, method.minimum, weights)
+    (figures, note) = comparable_cells(subject, weights)
     sex_gap: List<Text> = if not study.is_by_sex {
       []
     } else if subject.sexes == :both {
       // A region has all its periods for women, then for men, and then for both.
-      sex_gap_cells(compared[at - 2 * period_count], compared[at - period_count], method.minimum)
+      sex_gap_cells(compared[at - 2 * period_count], compared[at - period_count])
     } else {
       ["", ""]
     }
 
-    start = subject.labels + ["{subject.period}"] + tally_cells(total(subject.tallies))
+    start = subject.labels + ["{subject.period}"] + tally_cells(total(subject.own.tallies))
     rows.push(start + figures + sex_gap + [note])
   }
 
@@ -416,45 +408,39 @@ pub fn comparison(study: Study, method: Method, age_mix: AgeMix) -> Table {
 }
 
 // Returns the figures and the note.
-fn comparable_cells(subject: Subject, minimum: Minimum, weights: [Int]) -> (List<Text>, Text) {
-  spec bands = widen(subject.tallies, minimum)
+fn comparable_cells(subject: Subject, weights: [Int]) -> (List<Text>, Text) {
   claim result.0.size == 4
-  claim if supports_figures(subject.tallies, subject.reference, bands[bands.size - 1], minimum) {
-    result.1.starts_with("widened: ") == any band in bands { band.end > band.first + 1 }
+  claim if subject.has_figures() {
+    result.1.starts_with("widened: ") == any band in subject.own.bands { band.end > band.first + 1 }
   } else {
     (every at in 0..4 { result.0[at].is_empty() }) and result.1.starts_with("no life table: ")
   }
 
-  mortality = Mortality.of(subject.tallies, subject.reference, minimum) catch reason {
+  mortality = Mortality.of(subject.own, subject.reference) catch reason {
     return (["", "", "", ""], "no life table: {reason}")
   }
 
   adjusted = mortality.adjusted_rate(weights)
-  widened = widen(subject.tallies, minimum).filter(band => band.is_widened()).map(band => "{band}")
+  widened = subject.own.bands.filter(band => band.is_widened()).map(band => "{band}")
   note = if widened.is_empty() { "" } else { "widened: {widened.join(", ")}" }
   figures = [format_rate(adjusted.value), format_rate(adjusted.margin())]
     + expectancy_cells(mortality.life_expectancy())
   (figures, note)
 }
 
-spec fn Subject.has_figures(self, minimum: Minimum) -> Bool {
-  widen(@tallies, minimum).last() is some(last)
-    and supports_figures(@tallies, @reference, last, minimum)
-}
-
-fn Subject.life_expectancy(self, minimum: Minimum) -> Estimate? {
-  mortality = Mortality.of(@tallies, @reference, minimum) catch _ { return none }
+fn Subject.life_expectancy(self) -> Estimate? {
+  mortality = Mortality.of(@own, @reference) catch _ { return none }
   mortality.life_expectancy()
 }
 
-fn sex_gap_cells(women: Subject, men: Subject, minimum: Minimum) -> List<Text> {
+fn sex_gap_cells(women: Subject, men: Subject) -> List<Text> {
   claim result.size == 2
-  claim if not (women.has_figures(minimum) and men.has_figures(minimum)) {
+  claim if not (women.has_figures() and men.has_figures()) {
     every cell in result { cell.is_empty() }
   }
 
-  womens = women.life_expectancy(minimum) else return ["", ""]
-  mens = men.life_expectancy(minimum) else return ["", ""]
+  womens = women.life_expectancy() else return ["", ""]
+  mens = men.life_expectancy() else return ["", ""]
   sex_gap = womens.less(mens)
   [format_difference(sex_gap.value), sex_gap.margin().to_fixed(2)]
 }
