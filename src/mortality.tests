@@ -1,4 +1,4 @@
-import ./bands { by_age_group, widen }
+import ./bands { Minimum, by_age_group, widen }
 import ./eurostat { standard_ages }
 import ./ledger { Sheet }
 

@@ -1,9 +1,10 @@
 // The tables that the commands print.
 import ./areas { Area }
 import ./bands { Band, Banded, Minimum, age_group_count, ages_in, total }
+import ./blanks { BlankReason, supports_figures }
 import ./figures { Figure, only }
 import ./ledger { Period, Tally }
-import ./mortality { BlankReason, Estimate, Mortality, european_standard, supports_figures }
+import ./mortality { Estimate, Mortality, european_standard }
 import ./sexes { Sexes }
 import ./study { Study }
 import ./tables { Column, Table }
