@@ -197,14 +197,18 @@ fn Method.footnotes(self) -> List<Text> {
   ]
 }
 
+// Tells a table's subjects apart. No two areas have the same name.
+type SubjectKey { area_name: Text, sexes: Sexes, period: Period }
+
 // One area in one period. `reference` is the same sexes in all regions together, in that period.
-type Subject { labels: List<Text>, sexes: Sexes, period: Period, own: Banded, reference: Banded }
+type Subject { key: SubjectKey, labels: List<Text>, own: Banded, reference: Banded }
 
 spec fn Subject.is_of(self, study: Study, area: Area, period: Period, minimum: Minimum) -> Bool {
   opaque
   are_labels(@labels, study, area)
-    and @sexes == area.sexes
-    and @period == period
+    and @key.area_name == area.name
+    and @key.sexes == area.sexes
+    and @key.period == period
     and study.has_age_groups(area, period, @own.tallies)
     and study.has_age_groups(study.everywhere.with_sexes(area.sexes), period, @reference.tallies)
     and @own.minimum == minimum
@@ -247,7 +251,8 @@ fn subjects(study: Study, method: Method) -> List<Subject> {
 
       own = Banded.of(study.age_groups(area, period), method.minimum)
       reference = references[Int(area.sexes)][i]
-      found.push(Subject { labels: labels(study, area), sexes: area.sexes, period, own, reference })
+      key = SubjectKey { area_name: area.name, sexes: area.sexes, period }
+      found.push(Subject { key, labels: labels(study, area), own, reference })
     }
   }
 
@@ -261,6 +266,8 @@ fn expectancy_cells(expectancy: Estimate) -> List<Text> {
 fn tally_cells(tally: Tally) -> List<Text> {
   [tally.years().to_fixed(1), "{tally.deaths}", format_rate(tally.rate())]
 }
+
+fn blank_note(reason: BlankReason) -> Text { "no life table: {reason}" }
 
 pub fn life_tables(study: Study, method: Method) -> Table {
   claim succeeds == study.is_covered()
@@ -334,10 +341,10 @@ fn life_table_row(
 
   var notes = List<Text>()
   if band.is_widened() { notes.push("widened") }
-  if blank is some(reason) { notes.push("no life table: {reason}") }
+  if blank is some(reason) { notes.push(blank_note(reason)) }
 
   subject.labels
-    + ["{subject.period}", "{band}"]
+    + ["{subject.key.period}", "{band}"]
     + tally_cells(total(subject.own.tallies[band.first..band.end]))
     + figures
     + [notes.join(", and ")]
@@ -385,22 +392,11 @@ pub fn comparison(study: Study, method: Method, age_mix: AgeMix) -> Table {
   columns.push(note_column)
 
   weights = age_mix.weights(study)
-  compared = subjects(study, method)
-  period_count = method.periods(study).size
-  var rows = List<List<Text>>()
-  for at, subject in compared {
-    (figures, note) = comparable_cells(subject, weights)
-    sex_gap: List<Text> = if not study.is_by_sex {
-      []
-    } else if subject.sexes == :both {
-      // A region has all its periods for women, then for men, and then for both.
-      sex_gap_cells(compared[at - 2 * period_count], compared[at - period_count])
-    } else {
-      ["", ""]
-    }
-
-    start = subject.labels + ["{subject.period}"] + tally_cells(total(subject.own.tallies))
-    rows.push(start + figures + sex_gap + [note])
+  compared = subjects(study, method).map(subject => Compared.of(subject, weights))
+  rows = if study.is_by_sex {
+    rows_with_sex_gaps(compared)
+  } else {
+    compared.map(item => item.row(sex_gap: []))
   }
 
   footnotes = method.footnotes()
@@ -408,40 +404,66 @@ pub fn comparison(study: Study, method: Method, age_mix: AgeMix) -> Table {
   Table { title: "Regions compared, {study.period()}", columns, rows, footnotes }
 }
 
-// Returns the figures and the note.
-fn comparable_cells(subject: Subject, weights: [Int]) -> (List<Text>, Text) {
-  claim result.0.size == 4
+// All that a row of `compare` gets from its own subject.
+type Compared {
+  key: SubjectKey,
+  start: List<Text>,  // These are the cells before the figures.
+  figures: List<Text>,
+  note: Text,
+  expectancy: Estimate?,
+}
+
+fn Compared.of(subject: Subject, weights: [Int]) -> Compared {
+  claim result.figures.size == 4
+  claim (result.expectancy is not none) == subject.has_figures()
   claim if subject.has_figures() {
-    result.1.starts_with("widened: ") == any band in subject.own.bands { band.end > band.first + 1 }
+    result.note.starts_with("widened: ")
+      == any band in subject.own.bands { band.end > band.first + 1 }
   } else {
-    (every at in 0..4 { result.0[at].is_empty() }) and result.1.starts_with("no life table: ")
+    (every at in 0..4 { result.figures[at].is_empty() })
+      and result.note.starts_with("no life table: ")
   }
 
+  start = subject.labels + ["{subject.key.period}"] + tally_cells(total(subject.own.tallies))
   mortality = Mortality.of(subject.own, subject.reference) catch reason {
-    return (["", "", "", ""], "no life table: {reason}")
+    return Compared {
+      key: subject.key,
+      start,
+      figures: ["", "", "", ""],
+      note: blank_note(reason),
+      expectancy: none,
+    }
   }
 
   adjusted = mortality.adjusted_rate(weights)
+  expectancy = mortality.life_expectancy()
+  figures =
+    [format_rate(adjusted.value), format_rate(adjusted.margin())] + expectancy_cells(expectancy)
   widened = subject.own.bands.filter(band => band.is_widened()).map(band => "{band}")
   note = if widened.is_empty() { "" } else { "widened: {widened.join(", ")}" }
-  figures = [format_rate(adjusted.value), format_rate(adjusted.margin())]
-    + expectancy_cells(mortality.life_expectancy())
-  (figures, note)
+  Compared { key: subject.key, start, figures, note, expectancy }
 }
 
-fn Subject.life_expectancy(self) -> Estimate? {
-  mortality = Mortality.of(@own, @reference) catch _ { return none }
-  mortality.life_expectancy()
+fn Compared.row(self, sex_gap: [Text]) -> List<Text> { @start + @figures + sex_gap + [@note] }
+
+// Each `both` row gets "Women less men" for its own area and period.
+fn rows_with_sex_gaps(compared: [Compared]) -> List<List<Text>> {
+  expectancies = Map.of(compared, item => (item.key, item.expectancy))
+  compared.map(item => {
+    if item.key.sexes != :both { return item.row(sex_gap: ["", ""]) }
+    women = expectancies[SubjectKey { ..item.key, sexes: :women }]
+    men = expectancies[SubjectKey { ..item.key, sexes: :men }]
+    item.row(sex_gap: sex_gap_cells(women, men))
+  })
 }
 
-fn sex_gap_cells(women: Subject, men: Subject) -> List<Text> {
+fn sex_gap_cells(women: Estimate?, men: Estimate?) -> List<Text> {
   claim result.size == 2
-  claim if not (women.has_figures() and men.has_figures()) {
+  claim if women is none or men is none {
     every cell in result { cell.is_empty() }
   }
 
-  womens = women.life_expectancy() else return ["", ""]
-  mens = men.life_expectancy() else return ["", ""]
+  (some(womens), some(mens)) = (women, men) else return ["", ""]
   sex_gap = womens.less(mens)
   [format_difference(sex_gap.value), sex_gap.margin().to_fixed(2)]
 }
