@@ -37,20 +37,7 @@ pub fn Balance.without_moves(self, count: Int) -> Balance {
   Balance { ..self, moves_in: @moves_in - count, moves_out: @moves_out - count }
 }
 
-pub spec fn Balance.is_sum(self, a: Balance, b: Balance) -> Bool {
-  @opening == a.opening + b.opening
-    and @births == a.births + b.births
-    and @moves_in == a.moves_in + b.moves_in
-    and @immigrations == a.immigrations + b.immigrations
-    and @deaths == a.deaths + b.deaths
-    and @moves_out == a.moves_out + b.moves_out
-    and @emigrations == a.emigrations + b.emigrations
-    and @closing == a.closing + b.closing
-}
-
 pub fn Balance.plus(self, other: Balance) -> Balance {
-  claim result.is_sum(self, other)
-
   Balance {
     opening: @opening + other.opening,
     births: @births + other.births,

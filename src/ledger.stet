@@ -81,9 +81,6 @@ pub spec fn Sheet.figure(self, figure: Figure) -> Int {
 }
 
 fn Sheet.add_tally(edit self, age: Int, tally: Tally) {
-  claim @at_age(age).days == (old self).at_age(age).days + tally.days
-  claim @at_age(age).deaths == (old self).at_age(age).deaths + tally.deaths
-  claim every other: Int { other == age or @at_age(other) == (old self).at_age(other) }
   claim every ages: Ages {
     @days_at(ages) == (old self).days_at(ages) + if ages.has(age) { tally.days } else { 0 }
   }
@@ -100,18 +97,7 @@ fn Sheet.add_piece(edit self, piece: Piece) {
   if piece.days() > 0 { @add_tally(piece.age, Tally { days: piece.days() }) }
 }
 
-spec fn days_at_age(stay: Stay, year: Year, age: Int) -> Int {
-  (before, after) = stay.cut(year)
-  (if before.age == age { before.days() } else { 0 })
-    + if after.age == age { after.days() } else { 0 }
-}
-
 fn Sheet.add_days(edit self, stay: Stay, year: Year) {
-  claim every age: Int {
-    @at_age(age).days == (old self).at_age(age).days + days_at_age(stay, year, age)
-      and @at_age(age).deaths == (old self).at_age(age).deaths
-  }
-
   claim every ages: Ages {
     @days_at(ages) == (old self).days_at(ages) + days_lived(stay, year, ages)
   } by {
@@ -125,23 +111,7 @@ fn Sheet.add_days(edit self, stay: Stay, year: Year) {
   @add_piece(after_birthday)
 }
 
-spec fn dies_at_age(stay: Stay, year: Year, age: Int) -> Bool {
-  stay.ending is some(end)
-    and end.exit == :death
-    and end.date.year == year
-    and age_on(end.date, stay.born) == age
-}
-
-// Says whether `after` is `before` with the stay's part of the year added exactly once.
-spec fn gains(before: Sheet, after: Sheet, stay: Stay, year: Year) -> Bool {
-  after.balance.is_sum(before.balance, Balance.of_stay(stay, year)) and every age: Int {
-    after.at_age(age).days == before.at_age(age).days + days_at_age(stay, year, age)
-      and after.at_age(age).deaths == before.at_age(age).deaths + Int(dies_at_age(stay, year, age))
-  }
-}
-
 fn Sheet.add_stay(edit self, stay: Stay, year: Year) {
-  claim gains(old self, self, stay, year)
   claim every figure: Figure {
     @figure(figure) == (old self).figure(figure) + share(stay, year, figure)
   }
@@ -190,18 +160,13 @@ spec fn sheet_in(sheets: Map<(Int, Int), Sheet>, region: Int, year: Int) -> Shee
 pub fn Ledger.new(period: Period) -> Ledger { Ledger { period, sheets: Map() } }
 
 pub fn Ledger.add(edit self, stay: Stay) {
-  // The stay is counted in every year of the period, in its own region and no other.
+  // With the claim on Ledger, these say that the stay adds its share to each of its region's
+  // figures.
   claim @period == old @period
   claim @stays == old @stays + [stay]
-  claim every year in @period.first..=@period.last {
-    gains(
-      sheet_in(old @sheets, stay.region, year),
-      sheet_in(@sheets, stay.region, year),
-      stay,
-      year,
-    )
-  }
 
+  // This says more than the figures can. An age with no days and no deaths changes no figure, but
+  // would get a row in `lived`.
   claim every region: Size, year: Year {
     if region != stay.region {
       identical(sheet_in(@sheets, region, year), sheet_in(old @sheets, region, year))
@@ -211,15 +176,6 @@ pub fn Ledger.add(edit self, stay: Stay) {
   first = max(@period.first, stay.start.year)
   last = if stay.ending is some(end) { min(@period.last, end.date.year) } else { @period.last }
   for year in first..last + 1 {
-    invariant every done in first..year {
-      gains(
-        sheet_in(old @sheets, stay.region, done),
-        sheet_in(@sheets, stay.region, done),
-        stay,
-        done,
-      )
-    }
-
     invariant every figure: Figure {
       every done in first..year {
         sheet_in(@sheets, stay.region, done).figure(figure)
@@ -237,6 +193,14 @@ pub fn Ledger.add(edit self, stay: Stay) {
   }
 
   @stays = proof_only(@stays + [stay])
+
+  // Ledger's claim that each year opens as the last closed needs these two figures by name.
+  prove every region: Size {
+    every year in @period.first..@period.last {
+      sheet_in(@sheets, region, year).figure(:closing)
+        == sheet_in(@sheets, region, year + 1).figure(:opening)
+    }
+  }
 }
 
 pub fn Ledger.add_all(edit self, stays: [Stay]) {
