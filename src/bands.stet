@@ -136,6 +136,9 @@ pub fn widen(tallies: [Tally], minimum: Minimum) -> List<Band> {
     }
   }
 
+  // The search would give this too, but a table may have thousands of tiny areas.
+  if not minimum.is_met_by(tallies) { return [Band { first: 0, end: tallies.size }] }
+
   var bands = List<Band>(), first: Size = 0
   for end in 1..tallies.size {
     invariant first < end and bands.all(band => band.end <= tallies.size)

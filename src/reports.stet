@@ -201,7 +201,7 @@ fn Method.footnotes(self) -> List<Text> {
 type SubjectKey { area_name: Text, sexes: Sexes, period: Period }
 
 // One area in one period. `reference` is the same sexes in all regions together, in that period.
-type Subject { key: SubjectKey, labels: List<Text>, own: Banded, reference: Banded }
+type Subject { key: SubjectKey, labels: List<Text>, own: Banded, reference: Frozen<Banded> }
 
 spec fn Subject.is_of(self, study: Study, area: Area, period: Period, minimum: Minimum) -> Bool {
   opaque
@@ -209,13 +209,30 @@ spec fn Subject.is_of(self, study: Study, area: Area, period: Period, minimum: M
     and @key.area_name == area.name
     and @key.sexes == area.sexes
     and @key.period == period
-    and study.has_age_groups(area, period, @own.tallies)
-    and study.has_age_groups(study.everywhere.with_sexes(area.sexes), period, @reference.tallies)
-    and @own.minimum == minimum
-    and @reference.minimum == minimum
+    and is_banded(@own, study, area, period, minimum)
+    and is_banded(@reference, study, study.everywhere.with_sexes(area.sexes), period, minimum)
 }
 
 spec fn Subject.has_figures(self) -> Bool { supports_figures(@own, @reference) }
+
+spec fn is_banded(
+  counts: Banded,
+  study: Study,
+  area: Area,
+  period: Period,
+  minimum: Minimum,
+) -> Bool {
+  opaque
+  study.has_age_groups(area, period, counts.tallies) and counts.minimum == minimum
+}
+
+fn banded(study: Study, area: Area, period: Period, minimum: Minimum) -> Banded {
+  proved require study.period().covers(period)
+  claim succeeds == study.is_covered()
+  claim if succeeds { is_banded(result, study, area, period, minimum) }
+
+  Banded.of(study.age_groups(area, period), minimum)
+}
 
 fn subjects(study: Study, method: Method) -> List<Subject> {
   claim succeeds == study.is_covered()
@@ -231,8 +248,9 @@ fn subjects(study: Study, method: Method) -> List<Subject> {
 
   periods = method.periods(study)
   references = Sexes.all.map(sexes => {
-    everywhere = study.everywhere.with_sexes(sexes)
-    periods.map(period => Banded.of(study.age_groups(everywhere, period), method.minimum))
+    periods.map(
+      period => Frozen.of(banded(study, study.everywhere.with_sexes(sexes), period, method.minimum))
+    )
   })
 
   var found = List<Subject>()
@@ -249,7 +267,7 @@ fn subjects(study: Study, method: Method) -> List<Subject> {
         )
       }
 
-      own = Banded.of(study.age_groups(area, period), method.minimum)
+      own = banded(study, area, period, method.minimum)
       reference = references[Int(area.sexes)][i]
       key = SubjectKey { area_name: area.name, sexes: area.sexes, period }
       found.push(Subject { key, labels: labels(study, area), own, reference })
@@ -392,13 +410,9 @@ pub fn comparison(study: Study, method: Method, age_mix: AgeMix) -> Table {
   columns.push(note_column)
 
   weights = age_mix.weights(study)
-  compared = subjects(study, method).map(subject => Compared.of(subject, weights))
-  rows = if study.is_by_sex {
-    rows_with_sex_gaps(compared)
-  } else {
-    compared.map(item => item.row(sex_gap: []))
-  }
-
+  var compared = List<Compared>()
+  for subject in take subjects(study, method) { compared.push(Compared.of(subject, weights)) }
+  rows = if study.is_by_sex { rows_with_sex_gaps(compared) } else { plain_rows(compared) }
   footnotes = method.footnotes()
     + ["Rates are adjusted to {age_mix.description}. Life expectancy is at birth."]
   Table { title: "Regions compared, {study.period()}", columns, rows, footnotes }
@@ -413,7 +427,7 @@ type Compared {
   expectancy: Estimate?,
 }
 
-fn Compared.of(subject: Subject, weights: [Int]) -> Compared {
+fn Compared.of(take subject: Subject, weights: [Int]) -> Compared {
   claim result.figures.size == 4
   claim (result.expectancy is not none) == subject.has_figures()
   claim if subject.has_figures() {
@@ -424,10 +438,11 @@ fn Compared.of(subject: Subject, weights: [Int]) -> Compared {
       and result.note.starts_with("no life table: ")
   }
 
-  start = subject.labels + ["{subject.key.period}"] + tally_cells(total(subject.own.tallies))
-  mortality = Mortality.of(subject.own, subject.reference) catch reason {
+  Subject { key, labels: label_cells, own, reference } = take subject
+  start = label_cells + ["{key.period}"] + tally_cells(total(own.tallies))
+  mortality = Mortality.of(own, reference) catch reason {
     return Compared {
-      key: subject.key,
+      key,
       start,
       figures: ["", "", "", ""],
       note: blank_note(reason),
@@ -439,22 +454,43 @@ fn Compared.of(subject: Subject, weights: [Int]) -> Compared {
   expectancy = mortality.life_expectancy()
   figures =
     [format_rate(adjusted.value), format_rate(adjusted.margin())] + expectancy_cells(expectancy)
-  widened = subject.own.bands.filter(band => band.is_widened()).map(band => "{band}")
+  widened = own.bands.filter(band => band.is_widened()).map(band => "{band}")
   note = if widened.is_empty() { "" } else { "widened: {widened.join(", ")}" }
-  Compared { key: subject.key, start, figures, note, expectancy }
+  Compared { key, start, figures, note, expectancy }
 }
 
-fn Compared.row(self, sex_gap: [Text]) -> List<Text> { @start + @figures + sex_gap + [@note] }
+fn Compared.into_row(take self, take sex_gap: List<Text>) -> List<Text> {
+  @start + @figures + sex_gap + [@note]
+}
+
+fn plain_rows(take compared: List<Compared>) -> List<List<Text>> {
+  var rows = List<List<Text>>()
+  for item in take compared { rows.push(item.into_row(sex_gap: [])) }
+  rows
+}
 
 // Each `both` row gets "Women less men" for its own area and period.
-fn rows_with_sex_gaps(compared: [Compared]) -> List<List<Text>> {
-  expectancies = Map.of(compared, item => (item.key, item.expectancy))
-  compared.map(item => {
-    if item.key.sexes != :both { return item.row(sex_gap: ["", ""]) }
-    women = expectancies[SubjectKey { ..item.key, sexes: :women }]
-    men = expectancies[SubjectKey { ..item.key, sexes: :men }]
-    item.row(sex_gap: sex_gap_cells(women, men))
-  })
+fn rows_with_sex_gaps(take compared: List<Compared>) -> List<List<Text>> {
+  var expectancies = Map<SubjectKey, Estimate>()
+  for item in compared {
+    if item.expectancy is some(expectancy) { expectancies[item.key] = expectancy }
+  }
+
+  var rows = List<List<Text>>()
+  for item in take compared {
+    sex_gap: List<Text> = if item.key.sexes == :both {
+      sex_gap_cells(
+        expectancies.get(SubjectKey { ..item.key, sexes: :women }),
+        expectancies.get(SubjectKey { ..item.key, sexes: :men }),
+      )
+    } else {
+      ["", ""]
+    }
+
+    rows.push(item.into_row(sex_gap))
+  }
+
+  rows
 }
 
 fn sex_gap_cells(women: Estimate?, men: Estimate?) -> List<Text> {
