@@ -67,6 +67,8 @@ pub fn Census.of(register: Register, period: Period, take groups: Groups) -> Cen
     invariant not register.is_by_sex or have_sexes(census.lives)
     invariant identical(census.inner_moves.groups, old groups)
 
+    prove every stay in life.stays { stay.region < register.regions.names.size }
+    prove not register.is_by_sex or life.stays.is_empty() or life.sex is not none
     census.add(life)
   })
 

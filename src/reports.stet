@@ -234,6 +234,32 @@ fn banded(study: Study, area: Area, period: Period, minimum: Minimum) -> Banded 
   Banded.of(study.age_groups(area, period), minimum)
 }
 
+// Returns all regions together, for each of the periods.
+fn references_for(
+  study: Study,
+  sexes: Sexes,
+  periods: [Period],
+  minimum: Minimum,
+) -> List<Frozen<Banded>> {
+  proved require periods.size > 0 and every period in periods { study.period().covers(period) }
+  claim succeeds == study.is_covered()
+  claim if succeeds {
+    result.size == periods.size and every i, reference in result {
+      is_banded(reference, study, study.everywhere.with_sexes(sexes), periods[i], minimum)
+    }
+  }
+
+  everywhere = study.everywhere.with_sexes(sexes)
+  var references = List<Frozen<Banded>>()
+  for at, period in periods {
+    invariant at == 0 or study.is_covered()
+
+    references.push(Frozen.of(banded(study, everywhere, period, minimum)))
+  }
+
+  references
+}
+
 fn subjects(study: Study, method: Method) -> List<Subject> {
   claim succeeds == study.is_covered()
 
@@ -247,17 +273,14 @@ fn subjects(study: Study, method: Method) -> List<Subject> {
   }
 
   periods = method.periods(study)
-  references = Sexes.all.map(sexes => {
-    periods.map(
-      period => Frozen.of(banded(study, study.everywhere.with_sexes(sexes), period, method.minimum))
-    )
-  })
+  references = Sexes.all.map(sexes => references_for(study, sexes, periods, method.minimum))
 
   var found = List<Subject>()
   for at, area in study.areas {
     invariant found.size == at * periods.size
 
     for i, period in periods {
+      invariant found.size == at * periods.size + i
       invariant every k, subject in found {
         subject.is_of(
           study,
@@ -269,6 +292,14 @@ fn subjects(study: Study, method: Method) -> List<Subject> {
 
       own = banded(study, area, period, method.minimum)
       reference = references[Int(area.sexes)][i]
+      prove is_banded(
+        reference,
+        study,
+        study.everywhere.with_sexes(area.sexes),
+        period,
+        method.minimum,
+      )
+      prove found.size / periods.size == at and found.size % periods.size == i
       key = SubjectKey { area_name: area.name, sexes: area.sexes, period }
       found.push(Subject { key, labels: labels(study, area), own, reference })
     }
