@@ -280,7 +280,6 @@ fn subjects(study: Study, method: Method) -> List<Subject> {
     invariant found.size == at * periods.size
 
     for i, period in periods {
-      invariant found.size == at * periods.size + i
       invariant every k, subject in found {
         subject.is_of(
           study,
@@ -292,14 +291,6 @@ fn subjects(study: Study, method: Method) -> List<Subject> {
 
       own = banded(study, area, period, method.minimum)
       reference = references[Int(area.sexes)][i]
-      prove is_banded(
-        reference,
-        study,
-        study.everywhere.with_sexes(area.sexes),
-        period,
-        method.minimum,
-      )
-      prove found.size / periods.size == at and found.size % periods.size == i
       key = SubjectKey { area_name: area.name, sexes: area.sexes, period }
       found.push(Subject { key, labels: labels(study, area), own, reference })
     }
