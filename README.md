@@ -90,9 +90,9 @@ Each of these limits can give you a wrong figure with no warning.
 
 **A file can't show for certain what's missing,** and missing deaths make everybody seem to live
 longer. So look at the deaths in `changes` first.
-- The program only notices a year that has lost over half its deaths, next to one with at least 100.
-  A smaller loss passes, such as one region's deaths. So does a loss that all the table's years share,
-  and any loss in a table of one year.
+- A jump in the deaths, under [Years](#years), takes a loss of over half. A smaller loss passes, such as
+  one region's deaths. So does a loss that all the table's years share, and any loss in a table of one
+  year.
 - One death in the first year, even a death abroad, silences the warning that the deaths start late.
 - An extract that ends during December passes. So does a stray date in the December after the last
   real year, if that year has under 100 deaths.
@@ -277,11 +277,13 @@ days and deaths. They cover every input on which the program doesn't crash. Thes
 - **`table` and `compare` start from the right counts,** which are the region's own and those of all
   regions, for the same period and sex. Every adjusted rate in a table has the same age mix.
 - **Widening loses no day or death.** Each band has enough data, unless all ages together have too
-  little, and none is wider than it has to be. A row with figures says "widened" exactly if it was.
+  little, and none is wider than it has to be. A row with figures says "widened" exactly if one of
+  its bands was.
 - **The figures are blank if one of the six reasons applies.** "Women less men" is blank if either of
   the two life expectancies that it's given is.
 - **The years follow `--from` and `--to`,** and no table is made in the four cases under
-  [Years](#years), where they apply. The last three of those rules refuse nothing else.
+  [Years](#years), where they apply. The second of those rules refuses no file with one opening year.
+  The last two refuse only what they describe, and nothing with `--to`.
 
 Every run also checks that nobody's time in a region starts before their birth, or ends before it
 starts.
