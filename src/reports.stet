@@ -482,7 +482,11 @@ fn Compared.of(take subject: Subject, weights: [Int]) -> Compared {
 }
 
 fn Compared.into_row(take self, take sex_gap: List<Text>) -> List<Text> {
-  @start + @figures + sex_gap + [@note]
+  var row = take @start
+  row.append(take @figures)
+  row.append(sex_gap)
+  row.push(take @note)
+  row
 }
 
 fn plain_rows(take compared: List<Compared>) -> List<List<Text>> {
